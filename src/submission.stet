@@ -1,0 +1,71 @@
+// Reads a file of submitted sequences. Each line has a name and then the terms:
+//
+//     A000045 ,0,1,1,2,3,5,8,
+//     lucas: 2, 1, 3, 4, 7
+import ./terms { Terms }
+
+// The sequences of one run, by name, in the order that they were written.
+pub type Batch = Map<Text, Terms>
+
+pub type Problem = not_utf8 | bad_name | no_terms | bad_term(position: Int) | repeated_name(Text)
+
+pub data BadLine { line_number: Int, problem: Problem }
+
+pub fn BadLine.message(self) -> Text {
+  reason = match @problem {
+    :not_utf8 => "it isn't UTF-8"
+    :bad_name => "expected a name: a letter, and then letters, digits, '_', '-' or '.'"
+    :no_terms => "the sequence has no terms"
+    :bad_term(position) => "term {position}, counting from 0, isn't an integer"
+    :repeated_name(name) => "{name} is on an earlier line too"
+  }
+
+  "line {@line_number}: {reason}"
+}
+
+const name_end = ascii_set(" \t,:")
+const name_characters = ascii_set_where(c => c.is_letter() or c.is_digit() or c is '_' | '-' | '.')
+
+// A name begins with a letter, so that a line without one doesn't lose its first term.
+fn is_name(word: Str) -> Bool {
+  word.get(0) is some(first) and first.is_letter() and word.skip(0, name_characters) == word.size
+}
+
+// If there's a comma then only commas separate terms, so that "1, 10 000" is refused, and not
+// taken for three terms.
+fn parse_terms(text: Str) -> Terms {
+  listed = text.trim().trim_prefix(":").trim().trim_prefix(",").trim_suffix(",")
+  if listed.is_blank() { fail Problem.no_terms }
+
+  words = if text.has(',') { listed.split(',').list() } else { listed.words().list() }
+  var parsed = Terms.empty()
+  for position, word in words {
+    if not parsed.push(word.trim()) { fail Problem.bad_term(position) }
+  }
+
+  parsed
+}
+
+fn add_line(edit batch: Batch, line: [u8]) {
+  text = line.utf8() else fail Problem.not_utf8
+  end = text.find_in(name_end) else text.size
+  name = text[..end]
+  if not is_name(name) { fail Problem.bad_name }
+  if batch.has(name) { fail Problem.repeated_name(name) }
+  batch[name] = parse_terms(text[end..])
+}
+
+const byte_order_mark = "\u{feff}"
+
+// Blank lines, and those that begin with #, are skipped.
+pub fn parse(input: [u8]) -> Batch {
+  var batch = Batch(), line_number = 0
+  for whole_line in (input.strip_prefix(byte_order_mark) else input).split('\n') {
+    line_number += 1
+    line = whole_line.trim()
+    if line.is_empty() or line.starts_with("#") { continue }
+    add_line(edit batch, line) catch problem { fail BadLine { line_number, problem } }
+  }
+
+  batch
+}

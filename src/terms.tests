@@ -1,0 +1,42 @@
+import ./helpers { terms_from, terms_of }
+
+test "terms read back as the integers that were written" (values: List<Int>) {
+  expect terms_of(values).integers() == values.map(value => Integer.from_int(value))
+  expect terms_of(values).count() == values.size
+}
+
+test "a term may have any number of digits" {
+  expect terms_from("-1{"0".repeat(6000)}").integers() == [Integer.from_int(10).pow(6000).neg()]
+}
+
+test "a term's spelling doesn't matter" {
+  expect terms_from("+7 007 -007 -0 000 100") == terms_of([7, 7, -7, 0, 0, 100])
+}
+
+test "what isn't an integer is refused" {
+  var made = Terms.empty()
+  expect not made.push(each("", "-", "+", "--1", "-+1", "1-", "1.5", "1e3", "1,2", "٣"))
+  expect made == Terms.empty()
+}
+
+// These are chosen so that one's digits often begin another's.
+type Tricky = Int where it == 1 or it == 12 or it == -1
+
+test "a correction is a difference in a term that both have" (
+  stored: List<Tricky>,
+  submitted: List<Tricky>,
+) {
+  expected: Change = if any n in 0..min(stored.size, submitted.size) { stored[n] != submitted[n] } {
+    :corrected
+  } else if submitted.size == stored.size {
+    :unchanged
+  } else if submitted.size > stored.size {
+    :extended
+  } else {
+    :shorter
+  }
+
+  expect classify(terms_of(stored), terms_of(submitted)) == expected
+}
+
+expect classify(terms_of([1, 1]), terms_of([1, 12])) == :corrected
