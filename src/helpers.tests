@@ -1,5 +1,8 @@
 // Helpers for the tests of several modules.
+import big { Integer }
+import ./relation { Relation }
 import ./terms { Terms }
+import ./view { View }
 
 // Makes terms from integers that are separated by spaces.
 pub fn terms_from(text: Str) -> Terms {
@@ -11,3 +14,21 @@ pub fn terms_from(text: Str) -> Terms {
 pub fn spaced(values: [Int]) -> Text { values.map(value => "{value}").join(" ") }
 
 pub fn terms_of(values: [Int]) -> Terms { terms_from(spaced(values)) }
+
+pub fn integers(values: [Int]) -> List<Integer> { values.map(value => Integer.from_int(value)) }
+
+pub fn relation_of(
+  view: View,
+  shift: Int = 0,
+  multiplier: Int = 1,
+  constant: Int = 0,
+  divisor: Int = 1,
+) -> Relation {
+  Relation {
+    view,
+    shift,
+    multiplier: Integer.from_int(multiplier),
+    constant: Integer.from_int(constant),
+    divisor: Integer.from_int(divisor),
+  }
+}

@@ -1,0 +1,101 @@
+// A relationship between two sequences, and the exact test of it. The search only proposes
+// relationships. `check` alone decides whether one holds.
+import big { Integer }
+import ./view { View, has_value, value_of }
+
+// Says that, wherever both sides exist,
+//
+//     divisor * target(n) = multiplier * view of source(n + shift) + constant
+pub data Relation {
+  view: View,
+  shift: Int,
+  multiplier: Integer,
+  constant: Integer,
+  divisor: Integer,
+}
+
+// Positions in the target, from `start` up to but not including `end`.
+pub data Span { start: Size, end: Size } where start <= end
+
+pub fn Span.length(self) -> Size { @end - @start }
+
+// Returns the positions `n` of one list for which `n + shift` is a position of another.
+pub fn overlap(length: Size, other_length: Size, shift: Int) -> Span {
+  claim every n: Int {
+    (result.start <= n < result.end) == (0 <= n < length and 0 <= n + shift < other_length)
+  }
+
+  start = max(-shift, 0)
+  Span { start, end: max(min(length, other_length - shift), start) }
+}
+
+// The target's term at `position` is `actual`, where the relation gives `predicted` / its divisor.
+pub data Disagreement { position: Size, actual: Integer, predicted: Integer }
+
+// `agreed` is the whole overlap if there's no disagreement, and otherwise the part before it.
+pub data Verdict { agreed: Span, disagreement: Disagreement? }
+
+pub fn Verdict.holds(self) -> Bool { @disagreement is none }
+
+pub fn Relation.check(self, target: [Integer], source: [Integer]) -> Verdict {
+  claim is_true_verdict(result, self, target, source)
+
+  values = @view.values(source)
+  shared = overlap(target.size, values.size, @shift)
+  for n in shared.start..shared.end {
+    invariant every earlier in shared.start..n { agrees(self, target, source, earlier) }
+
+    predicted = @multiplier.mul(values[n + @shift]).add(@constant)
+    if @divisor.mul(target[n]).compare(predicted) != 0 {
+      return Verdict {
+        agreed: Span { start: shared.start, end: n },
+        disagreement: Disagreement { position: n, actual: target[n], predicted },
+      }
+    }
+  }
+
+  Verdict { agreed: shared, disagreement: none }
+}
+
+spec fn overlaps(relation: Relation, target: [Integer], source: [Integer], n: Int) -> Bool {
+  0 <= n < target.size and has_value(relation.view, source.size, n + relation.shift)
+}
+
+spec fn prediction(relation: Relation, source: [Integer], n: Int) -> Int {
+  value = value_of(relation.view, source, n + relation.shift)
+  relation.multiplier.value() * value + relation.constant.value()
+}
+
+spec fn agrees(relation: Relation, target: [Integer], source: [Integer], n: Int) -> Bool {
+  0 <= n < target.size
+    and relation.divisor.value() * target[n].value() == prediction(relation, source, n)
+}
+
+// Every term that's said to agree does. If there's no disagreement, no overlapping term is left
+// out. If there is one, it's real, its numbers are right, and no overlapping term before it is left
+// out, so it's the first.
+pub spec fn is_true_verdict(
+  verdict: Verdict,
+  relation: Relation,
+  target: [Integer],
+  source: [Integer],
+) -> Bool {
+  agreed = verdict.agreed
+  all_agree = every n in agreed.start..agreed.end {
+    overlaps(relation, target, source, n) and agrees(relation, target, source, n)
+  }
+
+  all_agree
+    and if verdict.disagreement is some(first) {
+      first.position == agreed.end
+        and overlaps(relation, target, source, first.position)
+        and not agrees(relation, target, source, first.position)
+        and first.actual == target[first.position]
+        and first.predicted.value() == prediction(relation, source, first.position)
+        and every n in 0..agreed.start { not overlaps(relation, target, source, n) }
+    } else {
+      every n in 0..target.size {
+        if overlaps(relation, target, source, n) { agreed.start <= n < agreed.end }
+      }
+    }
+}
