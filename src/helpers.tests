@@ -32,3 +32,17 @@ pub fn relation_of(
     divisor: Integer.from_int(divisor),
   }
 }
+
+pub fn generate(count: Size, term: fn(Int) -> Int) -> List<Int> { List.filled_by(count, term) }
+
+pub fn thue_morse(count: Size) -> List<Int> { generate(count, n => Int(u64(n).count_ones()) % 2) }
+
+// README.md's rule of variety, on exact values.
+pub fn is_varied(values: [Int]) -> Bool {
+  var blocks = Set<List<Int>>()
+  for end in 8..=values.size {
+    if values[end - 1] != values[end - 2] { blocks.add(copy values[end - 8..end]) }
+  }
+
+  Set.of(values.filter(value => value != 0)).size >= 6 or blocks.size >= 12
+}

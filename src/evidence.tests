@@ -1,0 +1,59 @@
+import random
+import ./helpers { generate, is_varied, terms_of, thue_morse }
+import ./residue { Residues }
+
+fn residues(values: [Int]) -> List<Residue> { Residues.of(terms_of(values)).values(:terms) }
+
+fn counts(ours: [Int], theirs: [Int], shift: Int = 0) -> Bool {
+  is_informative(residues(ours), residues(theirs), shift)
+}
+
+fn counts_as_a_copy(values: [Int]) -> Bool { counts(values, values) }
+
+test "runs and short repeating patterns don't count, however long they are" {
+  zeros = generate(500, _ => 0)
+  expect not counts_as_a_copy(zeros)
+  expect not counts_as_a_copy(generate(500, _ => 7))
+  expect not counts_as_a_copy(generate(500, n => n % 6))
+  expect not counts_as_a_copy(generate(500, n => n / 100))
+  expect not counts_as_a_copy(generate(500, n => if n == 250 { 5 } else { n % 2 }))
+  expect not counts_as_a_copy(zeros + [1, 2, 3, 4, 5] + zeros)
+}
+
+test "six different nonzero values count, and so does an irregular pattern of two" {
+  expect counts_as_a_copy([2, 3, 5, 7, 11, 13])
+  expect not counts_as_a_copy([0, 2, 3, 5, 7, 11, 2])
+  expect counts_as_a_copy(generate(500, _ => 0) + [1, 2, 3, 4, 5, 6])
+  expect counts_as_a_copy(thue_morse(40))
+}
+
+test "an overlap needs a third of the shorter sequence, or 16 terms" {
+  expect counts(generate(30, n => n + 21), generate(30, n => n + 1), 20)
+  expect not counts(generate(30, n => n + 22), generate(30, n => n + 1), 21)
+  expect counts(generate(99, n => n + 84), generate(99, n => n + 1), 83)
+  expect not counts(generate(99, n => n + 85), generate(99, n => n + 1), 84)
+}
+
+test "a geometric overlap counts only if neither side goes on to leave the progression" {
+  powers = generate(12, n => 2.pow(n))
+  expect counts(powers, [1] + powers, 1)
+  expect not counts(powers + [4095], powers)
+  expect not counts(powers, powers + [4095])
+}
+
+test "the shortest varied stretches are those that trying every end finds" (seed: u64) {
+  var rng = random.new(seed)
+  kinds = 2 + rng.below(7)
+  values = generate(rng.below(70), _ => rng.below(kinds) - 1)
+  var expected = List<Size>()
+  for start in 0..values.size {
+    for end in start..=values.size {
+      if is_varied(values[start..end]) {
+        expected.push(end)
+        break
+      }
+    }
+  }
+
+  expect varied_stretch_ends(residues(values)) == expected
+}
