@@ -46,3 +46,8 @@ pub fn is_varied(values: [Int]) -> Bool {
 
   Set.of(values.filter(value => value != 0)).size >= 6 or blocks.size >= 12
 }
+
+pub const primes: List<Int> = [
+  2, 3, 5, 7, 11, 13, 17, 19, 23, 29, 31, 37, 41, 43, 47, 53, 59, 61, 67, 71, 73, 79, 83, 89, 97,
+  101, 103, 107, 109, 113, 127, 131,
+]

@@ -1,0 +1,33 @@
+// Fingerprints of varied stretches. Two stretches have the same one if one is a multiple of the
+// other, and otherwise almost never.
+import splitmix
+import ./evidence
+import ./residue { Residue, minus, plus, times }
+
+const base: Residue = 2_718_281_828_459_045_235
+
+// Returns a fingerprint of the shortest varied stretch at each start that has one. It's a
+// polynomial hash of the stretch, divided by the part that its first nonzero value contributes,
+// which cancels both the scale and the position.
+pub fn fingerprints(values: [Residue]) -> List<u64> {
+  ends = evidence.varied_stretch_ends(values)
+  if ends.is_empty() { return [] }
+
+  var parts = List<Residue>.filled(values.size, 0), weight = residue.one
+  var sums = List<Residue>.filled(values.size + 1, 0)
+  for at, value in values {
+    parts[at] = times(value, weight)
+    sums[at + 1] = plus(sums[at], parts[at])
+    weight = times(weight, base)
+  }
+
+  inverses = residue.inverses(parts)
+  var prints = List<u64>.filled(ends.size, 0), nonzero = 0
+  for start, end in ends {
+    while nonzero < start or values[nonzero] == 0 { nonzero += 1 }
+    hash = times(minus(sums[end], sums[start]), inverses[nonzero])
+    prints[start] = hash ^ splitmix.mix(u64(end - start))
+  }
+
+  prints
+}

@@ -1,0 +1,19 @@
+import ./helpers { generate, terms_of, thue_morse }
+import ./residue { Residues }
+
+fn prints_of(values: [Int]) -> List<u64> {
+  fingerprints(Residues.of(terms_of(values)).values(:terms))
+}
+
+test "scale and position don't change a fingerprint" (prefix: List<i8>, scale: i16) {
+  values = each<List<Int>>([0, 0, 3, 1, 4, 1, 5, 9, 2, 6, 5, 3, 5, 8], thue_morse(50))
+  factor = if scale == 0 { 1 } else { Int(scale) }
+  disguised = prefix.map(value => Int(value)) + values.map(value => value * factor)
+  expect not prints_of(values).is_empty()
+  expect prints_of(disguised)[prefix.size..] == prints_of(values)
+}
+
+test "stretches that aren't multiples of each other have different fingerprints" {
+  expect Set.of(prints_of(generate(1005, n => n + 1))).size == 1000
+  expect prints_of([0, 1, 2, 3, 4, 5, 6])[0] != prints_of([1, 2, 3, 4, 5, 6])[0]
+}

@@ -1,0 +1,192 @@
+// Finds the pairs of sequences that are related, without comparing every pair.
+//
+// An overlap always begins at the start of one of its two sides, and an informative one begins with
+// a varied stretch. So it's enough to put each view's opening stretch in a table, and to look up
+// the stretch at every position of every view.
+import big { Integer }
+import parallel
+import ./evidence
+import ./fingerprint { fingerprints }
+import ./relation { Relation, overlap }
+import ./residue { Residues, times }
+import ./terms { Terms }
+import ./view { View }
+
+pub data Proposal { target: Text, source: Text, relation: Relation }
+
+// In each form, one view of the target is a multiple of one view of the source. The relation that's
+// reported is about the target's own terms and the `reported` view. The lowest rank is simplest.
+table Form      | target_view: View | source_view: View | reported: View | rank: Int {
+  multiple      | :terms            | :terms            | :terms         | 0
+  plus_constant | :differences      | :differences      | :terms         | 1
+  differences   | :terms            | :differences      | :differences   | 2
+  totals        | :terms            | :totals           | :totals        | 2
+  even_terms    | :terms            | :even_terms       | :even_terms    | 2
+  odd_terms     | :terms            | :odd_terms        | :odd_terms     | 2
+}
+
+// A view of a sequence. Here a sequence is named by its position in the index, oldest first.
+data Side { sequence: Size, view: View }
+
+// A relationship that holds modulo the prime, on `length` terms of the target.
+data Lead { target: Size, source: Size, form: Form, shift: Int, length: Size }
+
+fn Lead.pair(self) -> (Size, Size) { (max(@target, @source), min(@target, @source)) }
+
+// Orders the leads of each pair from best to worst: the simplest form, then one that explains the
+// newer sequence by the older, then the longest overlap, then the smallest shift.
+fn Lead.order(self) -> ((Size, Size), (Int, Bool, Int), (Int, Int, Int)) {
+  (@pair(), (@form.rank, @target < @source, -@length), (@shift.abs(), Int(@form), @shift))
+}
+
+// The sides whose opening stretch has each fingerprint.
+type Openings = Map<u64, List<Side>>
+
+fn opening_prints(residues: Residues) -> List<(View, u64)> {
+  View.all.filter_map(
+    view => fingerprints(residues.values(view)).first().map(print => (view, print))
+  )
+}
+
+// Returns true if `probe`, from `start` on, is a multiple of `opening` as far as both go. They're
+// known to have a nonzero value there, since their fingerprints matched.
+fn is_multiple(all: [Residues], probe: Side, start: Size, opening: Side) -> Bool {
+  (ours, theirs) = (all[probe.sequence], all[opening.sequence])
+  var our_unit: residue.Residue = 0, their_unit: residue.Residue = 0
+  for k in 0..min(ours.length(probe.view) - start, theirs.length(opening.view)) {
+    (our, their) = (ours.value(probe.view, start + k), theirs.value(opening.view, k))
+    if our_unit == 0 and their_unit == 0 { (our_unit, their_unit) = (our, their) }
+    if times(our, their_unit) != times(their, our_unit) { return false }
+  }
+
+  our_unit != 0 and their_unit != 0
+}
+
+fn lead_between(all: [Residues], target: Side, source: Side, shift: Int) -> Lead? {
+  // A form that reads the same both ways is always given for the newer sequence.
+  if target.view == source.view and target.sequence < source.sequence { return none }
+
+  form =
+    try Form.all.first_where(f => f.target_view == target.view and f.source_view == source.view)
+  span =
+    overlap(all[target.sequence].length(:terms), all[source.sequence].length(form.reported), shift)
+  Lead { target: target.sequence, source: source.sequence, form, shift, length: span.length() }
+}
+
+// Returns the leads in which another sequence's opening lies somewhere in this one.
+fn leads_within(all: [Residues], sequence: Size, openings: Openings) -> List<Lead> {
+  var leads = List<Lead>()
+  for view in View.all {
+    probe = Side { sequence, view }
+    for start, print in fingerprints(all[sequence].values(view)) {
+      sides = openings.get(print) else continue
+      for opening in sides {
+        if opening.sequence == sequence or not is_multiple(all, probe, start, opening) { continue }
+        if lead_between(all, probe, opening, -start) is some(lead) { leads.push(lead) }
+        if lead_between(all, opening, probe, start) is some(lead) { leads.push(lead) }
+      }
+    }
+  }
+
+  leads
+}
+
+fn Lead.is_informative(self, all: [Residues]) -> Bool {
+  evidence.is_informative(
+    all[@target].values(@form.target_view),
+    all[@source].values(@form.source_view),
+    @shift,
+  )
+}
+
+fn exact_quotient(n: Integer, divisor: Integer) -> Integer {
+  (n.div_rem_truncated(divisor) else panic("a common divisor of nonzero values isn't 0")).quotient
+}
+
+// Works out the lead's scale and constant, and returns its relation if that holds exactly.
+fn Lead.solve(self, target: [Integer], source: [Integer]) -> Relation? {
+  (ours, theirs) = (@form.target_view.values(target), @form.source_view.values(source))
+  span = overlap(ours.size, theirs.size, @shift)
+  n = span.start + try ours[span.start..span.end].find_where(value => not value.is_zero())
+  (our, their) = (ours[n], theirs[n + @shift])
+  if their.is_zero() { return none }
+
+  common = Integer.from_sign_and_magnitude(their.negative, our.magnitude.gcd(their.magnitude))
+  (multiplier, divisor) = (exact_quotient(our, common), exact_quotient(their, common))
+  var constant = Integer.from_int(0)
+  if @form is :plus_constant {
+    constant = divisor.mul(target[n]).sub(multiplier.mul(source[n + @shift]))
+    if constant.is_zero() { return none }  // That's a plain multiple, which has its own lead.
+  }
+
+  solved = Relation { view: @form.reported, shift: @shift, multiplier, constant, divisor }
+  if solved.check(target, source).holds() { solved } else { none }
+}
+
+// Keeps the best lead of each pair that turns out to be a relationship.
+fn best_of_each_pair(
+  sequences: Map<Text, Terms>,
+  all: [Residues],
+  take leads: List<Lead>,
+) -> List<(Lead, Relation)> {
+  leads.sort_by(lead => lead.order())
+  var best = List<(Lead, Relation)>()
+  for lead in leads {
+    if best.last() is some((last, _)) and last.pair() == lead.pair() { continue }
+    if not lead.is_informative(all) { continue }
+
+    (target, source) = (sequences.value_at(lead.target), sequences.value_at(lead.source))
+    if lead.solve(target.integers(), source.integers()) is some(solved) {
+      best.push((lead, solved))
+    }
+  }
+
+  best
+}
+
+// Returns the simplest relationship of each related pair that includes a `changed` sequence.
+// `is_wanted` is given two names and the length of an overlap, and may rule that overlap out.
+pub fn find(
+  sequences: Map<Text, Terms>,
+  changed: Set<Text>,
+  is_wanted: pure fn(Str, Str, Size) -> Bool,
+) -> List<Proposal> {
+  if changed.is_empty() { return [] }
+
+  all = parallel.filled_by(sequences.size, at => Residues.of(sequences.value_at(at)))
+  var every_opening = Openings(), changed_openings = Openings()
+  for sequence, prints in parallel.map(all, residues => opening_prints(residues)) {
+    is_changed = changed.has(sequences.key_at(sequence))
+    for (view, print) in prints {
+      every_opening.get_or_insert(print, []).push(Side { sequence, view })
+      if is_changed {
+        changed_openings.get_or_insert(print, []).push(Side { sequence, view })
+      }
+    }
+  }
+
+  found_within = parallel.filled_by(sequences.size, sequence => {
+    var leads = if changed.has(sequences.key_at(sequence)) {
+      leads_within(all, sequence, every_opening)
+    } else {
+      leads_within(all, sequence, changed_openings)
+    }
+
+    leads.retain(lead => {
+      is_wanted(sequences.key_at(lead.target), sequences.key_at(lead.source), lead.length)
+    })
+
+    best_of_each_pair(sequences, all, leads)
+  })
+
+  // A pair may have been found from both of its sides.
+  var found = List<(Lead, Relation)>()
+  for some_found in take found_within { found.append(some_found) }
+  found.sort_by(((lead, _)) => lead.order())
+  found.dedup_by(((lead, _)) => lead.pair())
+  found.map(((lead, relation)) => Proposal {
+    target: sequences.key_at(lead.target),
+    source: sequences.key_at(lead.source),
+    relation,
+  })
+}

@@ -1,0 +1,83 @@
+import ./helpers { generate, primes, relation_of, terms_of, thue_morse }
+
+// Searches as if `new` had just joined `old`.
+fn search_terms(older: Terms, newer: Terms) -> List<Proposal> {
+  find(Map.of_pairs([("old", older), ("new", newer)]), Set.of(["new"]), (_, _, _) => true)
+}
+
+fn search(older: [Int], newer: [Int]) -> List<Proposal> {
+  search_terms(terms_of(older), terms_of(newer))
+}
+
+fn new_is(relation: Relation) -> List<Proposal> {
+  [Proposal { target: "new", source: "old", relation }]
+}
+
+test "shifts either way, and scales that are whole, fractional or negative" {
+  expect search(primes, primes) == new_is(relation_of(:terms))
+  expect search(primes, primes[5..15]) == new_is(relation_of(:terms, shift: 5))
+  expect search(primes, [9, 9] + primes) == new_is(relation_of(:terms, shift: -2))
+  expect search(primes.map(p => -4 * p), primes.map(p => 6 * p))
+    == new_is(relation_of(:terms, multiplier: -3, divisor: 2))
+}
+
+test "an added constant" {
+  expect search(primes, primes[1..].map(p => (p - 1) / 2))
+    == new_is(relation_of(:terms, shift: 1, constant: -1, divisor: 2))
+}
+
+test "differences and running totals" {
+  (odd, squares) = (generate(12, n => 2 * n + 1), generate(12, n => n * n))
+  expect search(squares, odd) == new_is(relation_of(:differences))
+  expect search(odd, squares) == new_is(relation_of(:totals, shift: -1))
+}
+
+test "alternate terms, whichever came first" {
+  halves = generate(10, n => primes[2 * n + 3])
+  expect search(primes, generate(10, n => primes[2 * n])) == new_is(relation_of(:even_terms))
+  expect search(primes, halves) == new_is(relation_of(:odd_terms, shift: 1))
+  expect search(halves, primes)
+    == [Proposal { target: "old", source: "new", relation: relation_of(:odd_terms, shift: 1) }]
+}
+
+test "of many relationships, the simplest is chosen" {
+  expect search(generate(20, n => 2.pow(n)), generate(20, n => 2.pow(n + 1)))
+    == new_is(relation_of(:terms, multiplier: 2))
+}
+
+test "a pattern of zeros and ones" {
+  expect search(thue_morse(80), thue_morse(80)[3..].map(bit => 5 * bit))
+    == new_is(relation_of(:terms, shift: 3, multiplier: 5))
+}
+
+test "one wrong term anywhere in the overlap rules a match out" {
+  var almost = copy primes
+  almost[each(0..primes.size)] += 1000
+  expect search(primes, almost).is_empty()
+}
+
+test "terms that only agree modulo the prime aren't a match" {
+  var almost = copy primes
+  almost[each(0, 3, 20)] += Int(residue.prime)
+  expect search(primes, almost).is_empty()
+}
+
+test "long runs of zeros aren't a match" {
+  zeros = generate(100, _ => 0)
+  expect search(primes + zeros, zeros + [1, 2, 3]).is_empty()
+  expect search(zeros + [1], zeros + [1]).is_empty()
+}
+
+test "a huge scale is found exactly" {
+  scale = Integer.from_int(7).pow(3000)
+  scaled = helpers.terms_from(primes.map(p => scale.mul_int(p).decimal()).join(" "))
+  expect search_terms(terms_of(primes), scaled)
+    == new_is(Relation { ..relation_of(:terms), multiplier: scale })
+}
+
+test "only pairs with a changed sequence are searched" {
+  sequences: Map<Text, Terms> =
+    Map.of_pairs([("a", terms_of(primes)), ("b", terms_of(primes)), ("c", terms_of(primes))])
+  expect find(sequences, Set.of(["a"]), (_, _, _) => true).map(found => found.target + found.source)
+    == ["ba", "ca"]
+}
