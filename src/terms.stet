@@ -45,6 +45,9 @@ pub fn Terms.begins_with(self, other: Terms) -> Bool { @text.starts_with(other.t
 // What a submission does to a sequence.
 pub type Change = added | extended | corrected | unchanged | shorter
 
+// A shorter version that agrees as far as it goes takes nothing away from the stored one.
+pub fn Change.replaces_terms(self) -> Bool { self is :added | :extended | :corrected }
+
 pub fn classify(stored: Terms, submitted: Terms) -> Change {
   match (submitted.begins_with(stored), stored.begins_with(submitted)) {
     (true, true) => :unchanged
