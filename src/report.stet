@@ -1,0 +1,80 @@
+// Words relationships and the outcome of a run for the editors.
+import big { Integer }
+import ./index { Match, Outcome }
+import ./relation { Relation }
+import ./terms { Change }
+import ./view { View }
+
+// Returns what to append to an expression to add `n` to it.
+fn added(n: Integer) -> Text {
+  if n.is_zero() { "" } else { " {if n.negative { "-" } else { "+" }} {n.magnitude}" }
+}
+
+fn term(name: Str, variable: Str, offset: Int) -> Text {
+  "{name}({variable}{added(Integer.from_int(offset))})"
+}
+
+fn view_expression(view: View, name: Str, shift: Int) -> Text {
+  match view {
+    :terms => term(name, "n", shift)
+    :differences => "{term(name, "n", shift + 1)} - {term(name, "n", shift)}"
+    :totals => "{name}(0) + ... + {term(name, "n", shift)}"
+    :even_terms => term(name, "2n", 2 * shift)
+    :odd_terms => term(name, "2n", 2 * shift + 1)
+  }
+}
+
+pub fn formula(target: Str, source: Str, relation: Relation) -> Text {
+  var text = view_expression(relation.view, source, relation.shift)
+  is_scaled = relation.multiplier.to_int() != 1
+  is_divided = relation.divisor.to_int() != 1
+  if relation.view is :differences | :totals and (is_scaled or is_divided) { text = "({text})" }
+
+  if relation.multiplier.to_int() == -1 {
+    text = "-{text}"
+  } else if is_scaled {
+    text = "{relation.multiplier} * {text}"
+  }
+
+  text += added(relation.constant)
+  if is_divided and not relation.constant.is_zero() { text = "({text})" }
+  if is_divided { text += " / {relation.divisor}" }
+  "{target}(n) = {text}"
+}
+
+fn standing(found: Match) -> Text {
+  agreed = found.verdict.agreed
+  "holds on all {agreed.length()} overlapping terms, n = {agreed.start} to {agreed.end - 1}"
+}
+
+fn entry(found: Match) -> Text {
+  "  {formula(found.target, found.source, found.relation)}\n    {standing(found)}\n"
+}
+
+fn section(title: Str, entries: [Text]) -> Text {
+  if entries.is_empty() { "" } else { "\n{title} ({entries.size}):\n{entries.join("")}" }
+}
+
+fn summary(changes: Map<Text, Change>) -> Text {
+  counts = Change.all.filter_map(kind => {
+    count = changes.count((_, change) => change == kind)
+    if count > 0 { "{count} {kind.name}" } else { none }
+  })
+
+  var text = "Read {changes.size.with_noun("sequence", "sequences")}"
+  text += if counts.is_empty() { ".\n" } else { ": {counts.join(", ")}.\n" }
+  for name, change in changes {
+    match change {
+      :corrected => text += "  {name} is corrected, so its new terms replace all the old ones.\n"
+      :shorter => text += "  {name} has more terms in the index, which are kept.\n"
+      :added | :extended | :unchanged => {}
+    }
+  }
+
+  text
+}
+
+pub fn of_submission(outcome: Outcome) -> Text {
+  news = section("Fresh candidates", outcome.fresh.map(found => entry(found)))
+  summary(outcome.changes) + if news.is_empty() { "\nNothing to report.\n" } else { news }
+}

@@ -1,0 +1,20 @@
+import ./helpers { relation_of }
+
+fn shown(relation: Relation) -> Text { formula("B", "A", relation) }
+
+test "a formula for each view" {
+  expect shown(relation_of(:terms)) == "B(n) = A(n)"
+  expect shown(relation_of(:terms, shift: -2)) == "B(n) = A(n - 2)"
+  expect shown(relation_of(:differences, shift: -1)) == "B(n) = A(n) - A(n - 1)"
+  expect shown(relation_of(:totals, shift: 1)) == "B(n) = A(0) + ... + A(n + 1)"
+  expect shown(relation_of(:even_terms, shift: 2)) == "B(n) = A(2n + 4)"
+  expect shown(relation_of(:odd_terms, shift: -1)) == "B(n) = A(2n - 1)"
+}
+
+test "parentheses go where they're needed" {
+  expect shown(relation_of(:terms, multiplier: -1, constant: 4)) == "B(n) = -A(n) + 4"
+  expect shown(relation_of(:terms, multiplier: 3, divisor: 2)) == "B(n) = 3 * A(n) / 2"
+  expect shown(relation_of(:terms, constant: -1, divisor: 2)) == "B(n) = (A(n) - 1) / 2"
+  expect shown(relation_of(:differences, multiplier: -1)) == "B(n) = -(A(n + 1) - A(n))"
+  expect shown(relation_of(:totals, divisor: 3)) == "B(n) = (A(0) + ... + A(n)) / 3"
+}
