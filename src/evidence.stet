@@ -1,7 +1,8 @@
 // Decides whether an overlap says enough to be worth an editor's time. README.md gives the rules.
 // None of them depends on scale, which lets the search compare sequences before it knows theirs.
-import ./relation { overlap }
-import ./residue { Residue, times }
+import ./relation { Relation, overlap }
+import ./residue { Residue, Residues, times }
+import ./terms { Terms }
 
 const values_needed = 6
 
@@ -78,4 +79,15 @@ pub fn is_informative(ours: [Residue], theirs: [Residue], shift: Int) -> Bool {
   // place where two sequences part out of the overlap.
   not is_geometric(shared)
     or (is_geometric(ours[span.start..]) and is_geometric(theirs[span.start + shift..]))
+}
+
+// Judges a relation that holds. An added constant could make any run of equal steps fit any other,
+// so a relation that has one is judged by the differences.
+pub fn supports(relation: Relation, target: Terms, source: Terms) -> Bool {
+  (ours, theirs) = (Residues.of(target), Residues.of(source))
+  if relation.constant.is_zero() {
+    is_informative(ours.values(:terms), theirs.values(relation.view), relation.shift)
+  } else {
+    is_informative(ours.values(:differences), theirs.values(:differences), relation.shift)
+  }
 }

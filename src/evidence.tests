@@ -1,6 +1,5 @@
 import random
 import ./helpers { generate, is_varied, terms_of, thue_morse }
-import ./residue { Residues }
 
 fn residues(values: [Int]) -> List<Residue> { Residues.of(terms_of(values)).values(:terms) }
 

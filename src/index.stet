@@ -1,5 +1,6 @@
 // All that's remembered between runs, and the rules for changing it.
 import bytes { Bytes }
+import ./evidence
 import ./relation { Relation, Verdict }
 import ./search
 import ./submission { Batch }
@@ -25,7 +26,14 @@ pub Index is Bytes { is_saved = true }
 pub fn Index.empty() -> Index { Index { sequences: Map(), matches: Map() } }
 
 // What a submission did, for the report.
-pub data Outcome { changes: Map<Text, Change>, fresh: List<Match> }
+pub data Outcome { changes: Map<Text, Change>, retested: Retested, fresh: List<Match> }
+
+// The remembered matches that no longer stand as they did.
+pub data Retested {
+  broken: List<Match> = [],
+  restored: List<Match> = [],   // These were broken, and a correction has made them hold.
+  withdrawn: List<Match> = [],  // These hold, but a correction has left too little evidence.
+}
 
 fn judge(sequences: Map<Text, Terms>, target: Str, source: Str, relation: Relation) -> Verdict {
   relation.check(sequences[target].integers(), sequences[source].integers())
@@ -47,11 +55,58 @@ fn store(edit sequences: Map<Text, Terms>, batch: Batch) -> Map<Text, Change> {
   changes
 }
 
-fn Index.is_open_to(self, pair: Pair) -> Bool { not @matches.has(pair) }
+fn is_changed(changes: Map<Text, Change>, name: Str) -> Bool {
+  changes.get(name) is some(change) and change.replaces_terms()
+}
+
+fn is_corrected(changes: Map<Text, Change>, name: Str) -> Bool { changes.get(name) == :corrected }
+
+// Tests each match of a changed sequence again, and returns the matches that are still remembered.
+fn retest(
+  matches: Map<Pair, Match>,
+  sequences: Map<Text, Terms>,
+  changes: Map<Text, Change>,
+) -> (Map<Pair, Match>, Retested) {
+  var kept = Map<Pair, Match>(), retested = Retested {}
+  for pair, was in matches {
+    if not is_changed(changes, was.target) and not is_changed(changes, was.source) {
+      kept[pair] = was
+      continue
+    }
+
+    now = Match { ..was, verdict: judge(sequences, was.target, was.source, was.relation) }
+    if not now.verdict.holds() {
+      if now.verdict != was.verdict { retested.broken.push(now) }
+    } else if is_corrected(changes, now.target) or is_corrected(changes, now.source) {
+      if not evidence.supports(now.relation, sequences[now.target], sequences[now.source]) {
+        retested.withdrawn.push(now)
+        continue
+      }
+
+      if not was.verdict.holds() { retested.restored.push(now) }
+    }
+
+    kept[pair] = now
+  }
+
+  (kept, retested)
+}
+
+// A pair has one match at most. A broken one only gives way to a relationship that holds on more
+// terms than it did. Otherwise a sequence that resembles itself, as the Fibonacci numbers do, would
+// come straight back in a form that stops just short of the disagreement.
+fn Index.is_open_to(self, pair: Pair, overlap_length: Size) -> Bool {
+  known = @matches.get(pair) else return true
+  not known.verdict.holds() and overlap_length > known.verdict.agreed.length()
+}
 
 // Searches for matches of the changed sequences, and remembers and returns them.
 fn Index.discover(edit self, changed: Set<Text>) -> List<Match> {
-  proposals = search.find(@sequences, changed, (one, other, _) => @is_open_to(pair_of(one, other)))
+  proposals = search.find(
+    @sequences,
+    changed,
+    (one, other, length) => @is_open_to(pair_of(one, other), length),
+  )
   var fresh = List<Match>()
   for proposal in proposals {
     search.Proposal { target, source, relation } = proposal
@@ -68,6 +123,8 @@ fn Index.discover(edit self, changed: Set<Text>) -> List<Match> {
 
 pub fn Index.submit(edit self, batch: Batch) -> Outcome {
   changes = store(edit @sequences, batch)
+  (kept, retested) = retest(@matches, @sequences, changes)
+  @matches = kept
   changed = Set.of(changes.filter((_, change) => change.replaces_terms()).keys())
-  Outcome { changes, fresh: @discover(changed) }
+  Outcome { changes, retested, fresh: @discover(changed) }
 }

@@ -1,4 +1,4 @@
-import ./helpers { primes, relation_of, terms_of }
+import ./helpers { generate, primes, relation_of, terms_of }
 
 fn Index.put(edit self, name: Str, values: [Int]) -> ignorable Outcome {
   @submit(Map.of_pairs([(name, terms_of(values))]))
@@ -28,4 +28,73 @@ test "a shorter version takes no terms away, unless it corrects one" {
   expect index.sequences["a"] == terms_of([1, 2, 3])
   expect index.put("a", [1, 5]).changes["a"] == :corrected
   expect index.sequences["a"] == terms_of([1, 5])
+}
+
+// In this index, b is the first ten terms of a.
+fn matched() -> Index {
+  var index = Index.empty()
+  index.put("a", primes)
+  index.put("b", primes[..10])
+  index
+}
+
+fn Match.breaks_at(self) -> Size? { @verdict.disagreement?.position }
+
+test "terms that agree lengthen a match, without a report" {
+  var index = matched()
+  expect index.put("b", primes[..15]).retested == Retested {}
+  expect index.matches[("a", "b")].verdict.agreed.length() == 15
+}
+
+test "a break is reported once, at its first term" {
+  var index = matched()
+  expect index.put("b", primes[..12] + [0, 0]).retested.broken.map(m => m.breaks_at()) == [12]
+  expect index.put("b", primes[..12] + [0, 0, 0]).retested == Retested {}
+}
+
+test "terms that are added to the source can break a match too" {
+  var index = matched()
+  expect index.put("b", primes + [1]).retested == Retested {}
+  expect index.put("a", primes + [2]).retested.broken.map(m => m.breaks_at()) == [primes.size]
+}
+
+test "a correction can break a match, move its break, or restore it" {
+  var index = matched()
+  expect index.put("b", [2, 3, 0, 7, 11, 13, 0]).retested.broken.map(m => m.breaks_at()) == [2]
+  expect index.put("b", [2, 3, 5, 7, 11, 13, 0]).retested.broken.map(m => m.breaks_at()) == [6]
+  outcome = index.put("b", primes[..7])
+  expect outcome.retested.restored.map(m => m.breaks_at()) == [none] and outcome.fresh.is_empty()
+}
+
+test "a match is withdrawn if a correction leaves too little of it" {
+  var index = matched()
+  index.put("c", [0] + primes[..10])
+  expect index.put("c", [1, 2, 3]).retested.withdrawn.size == 2
+  expect index.matches.keys() == [("a", "b")]
+}
+
+test "a broken pair comes back by a relationship that holds on more terms" {
+  var index = matched()
+  outcome = index.put("b", primes[..10].map(p => 2 * p))
+  expect outcome.retested.broken.map(m => m.breaks_at()) == [0]
+  expect outcome.fresh.map(m => m.relation) == [relation_of(:terms, multiplier: 2)]
+}
+
+test "a broken pair doesn't come back by stopping short of the disagreement" {
+  fibonacci: List<Int> = [0, 1, 1, 2, 3, 5, 8, 13, 21, 34, 55, 89, 144]
+  var index = Index.empty()
+  index.put("a", fibonacci + [233])
+  index.put("b", fibonacci)
+  outcome = index.put("b", fibonacci + [234])
+  expect outcome.retested.broken.size == 1 and outcome.fresh.is_empty()
+}
+
+test "equal steps aren't evidence for an added constant, after a correction either" {
+  var index = Index.empty()
+  steps = generate(10, n => n + 1)
+  whole = steps + primes[5..15].map(p => p * p)
+  index.put("a", whole)
+  index.put("b", [0] + whole.map(value => value + 100))
+  expect index.matches[("a", "b")].relation == relation_of(:terms, shift: -1, constant: 100)
+  expect index.put("b", [1] + steps.map(value => value + 100)).retested.withdrawn.size == 1
 }

@@ -46,6 +46,33 @@ test "fresh candidates are reported once" with scenarios {
   })
 }
 
+test "a match is broken by new terms, restored by a correction and withdrawn by another"
+    with scenarios {
+  with_tool(() => {
+    expect run_command("submit new").exit_code == 0
+    expect run_command("submit longer") == prints("""
+      Read 1 sequence: 1 extended.
+
+      Broken matches (1):
+        twice(n) = 2 * fib(n + 2)
+          first disagrees at twice(9) = 177, where the formula gives 178
+      """)
+    expect run_command("submit -", input: "twice 2 4 6 10 16 26 42 68 110 178") == prints("""
+      Read 1 sequence: 1 corrected.
+        twice is corrected, so its new terms replace all the old ones.
+
+      Restored by a correction (1):
+        twice(n) = 2 * fib(n + 2)
+          holds on all 10 overlapping terms, n = 0 to 9
+      """)
+    expect run_command("submit -", input: "fib 1 0 1 2").stdout.ends_with("""
+      Withdrawn, as a correction leaves too little evidence (1):
+        twice and fib
+
+      """)
+  })
+}
+
 test "corrections and shorter versions are pointed out" with scenarios {
   with_tool(() => {
     expect run_command("submit -", input: "fib 0 1 1\nodd 1 3 6") == prints("""

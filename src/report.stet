@@ -42,14 +42,28 @@ pub fn formula(target: Str, source: Str, relation: Relation) -> Text {
   "{target}(n) = {text}"
 }
 
+// Writes a quotient as an integer if it is one, and otherwise as a fraction.
+fn quotient(numerator: Integer, divisor: Integer) -> Text {
+  division = numerator.div_rem_truncated(divisor) else panic("a relation's divisor isn't 0")
+  if division.remainder.is_zero() { "{division.quotient}" } else { "{numerator}/{divisor}" }
+}
+
 fn standing(found: Match) -> Text {
   agreed = found.verdict.agreed
-  "holds on all {agreed.length()} overlapping terms, n = {agreed.start} to {agreed.end - 1}"
+  if found.verdict.disagreement is some(first) {
+    predicted = quotient(first.predicted, found.relation.divisor)
+    "first disagrees at {found.target}({first.position}) = {first.actual}, "
+      + "where the formula gives {predicted}"
+  } else {
+    "holds on all {agreed.length()} overlapping terms, n = {agreed.start} to {agreed.end - 1}"
+  }
 }
 
 fn entry(found: Match) -> Text {
   "  {formula(found.target, found.source, found.relation)}\n    {standing(found)}\n"
 }
+
+fn pair_entry(one: Str, other: Str) -> Text { "  {one} and {other}\n" }
 
 fn section(title: Str, entries: [Text]) -> Text {
   if entries.is_empty() { "" } else { "\n{title} ({entries.size}):\n{entries.join("")}" }
@@ -75,6 +89,13 @@ fn summary(changes: Map<Text, Change>) -> Text {
 }
 
 pub fn of_submission(outcome: Outcome) -> Text {
+  retested = outcome.retested
   news = section("Fresh candidates", outcome.fresh.map(found => entry(found)))
+    + section("Broken matches", retested.broken.map(found => entry(found)))
+    + section("Restored by a correction", retested.restored.map(found => entry(found)))
+    + section(
+      "Withdrawn, as a correction leaves too little evidence",
+      retested.withdrawn.map(found => pair_entry(found.target, found.source)),
+    )
   summary(outcome.changes) + if news.is_empty() { "\nNothing to report.\n" } else { news }
 }

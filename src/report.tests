@@ -18,3 +18,6 @@ test "parentheses go where they're needed" {
   expect shown(relation_of(:differences, multiplier: -1)) == "B(n) = -(A(n + 1) - A(n))"
   expect shown(relation_of(:totals, divisor: 3)) == "B(n) = (A(0) + ... + A(n)) / 3"
 }
+
+expect quotient(Integer.from_int(-6), Integer.from_int(2)) == "-3"
+expect quotient(Integer.from_int(-7), Integer.from_int(2)) == "-7/2"
