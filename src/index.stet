@@ -14,19 +14,31 @@ pub fn pair_of(one: Str, other: Str) -> Pair {
 }
 
 // A relationship that has been reported, and how it stands on the terms that the index has now.
-pub data Match { target: Text, source: Text, relation: Relation, verdict: Verdict }
+pub data Match {
+  target: Text,
+  source: Text,
+  relation: Relation,
+  verdict: Verdict,
+  is_confirmed: Bool = false,
+}
 
 pub type Index {
   pub readonly sequences: Map<Text, Terms>,  // oldest first
   pub readonly matches: Map<Pair, Match>,
+  pub readonly dismissed: Set<Pair>,  // These have no match, and aren't searched.
 }
 
 pub Index is Bytes { is_saved = true }
 
-pub fn Index.empty() -> Index { Index { sequences: Map(), matches: Map() } }
+pub fn Index.empty() -> Index { Index { sequences: Map(), matches: Map(), dismissed: Set() } }
 
 // What a submission did, for the report.
-pub data Outcome { changes: Map<Text, Change>, retested: Retested, fresh: List<Match> }
+pub data Outcome {
+  changes: Map<Text, Change>,
+  retested: Retested,
+  lifted: List<Pair>,  // These were dismissed, until a correction to one of the two.
+  fresh: List<Match>,
+}
 
 // The remembered matches that no longer stand as they did.
 pub data Retested {
@@ -59,7 +71,9 @@ fn is_changed(changes: Map<Text, Change>, name: Str) -> Bool {
   changes.get(name) is some(change) and change.replaces_terms()
 }
 
-fn is_corrected(changes: Map<Text, Change>, name: Str) -> Bool { changes.get(name) == :corrected }
+fn has_correction(changes: Map<Text, Change>, pair: Pair) -> Bool {
+  changes.get(pair.0) == :corrected or changes.get(pair.1) == :corrected
+}
 
 // Tests each match of a changed sequence again, and returns the matches that are still remembered.
 fn retest(
@@ -77,7 +91,7 @@ fn retest(
     now = Match { ..was, verdict: judge(sequences, was.target, was.source, was.relation) }
     if not now.verdict.holds() {
       if now.verdict != was.verdict { retested.broken.push(now) }
-    } else if is_corrected(changes, now.target) or is_corrected(changes, now.source) {
+    } else if has_correction(changes, pair) {
       if not evidence.supports(now.relation, sequences[now.target], sequences[now.source]) {
         retested.withdrawn.push(now)
         continue
@@ -92,10 +106,17 @@ fn retest(
   (kept, retested)
 }
 
+fn lift_dismissals(edit dismissed: Set<Pair>, changes: Map<Text, Change>) -> List<Pair> {
+  lifted = dismissed.keys().filter(pair => has_correction(changes, pair))
+  dismissed.retain(pair => not has_correction(changes, pair))
+  lifted
+}
+
 // A pair has one match at most. A broken one only gives way to a relationship that holds on more
 // terms than it did. Otherwise a sequence that resembles itself, as the Fibonacci numbers do, would
 // come straight back in a form that stops just short of the disagreement.
 fn Index.is_open_to(self, pair: Pair, overlap_length: Size) -> Bool {
+  if @dismissed.has(pair) { return false }
   known = @matches.get(pair) else return true
   not known.verdict.holds() and overlap_length > known.verdict.agreed.length()
 }
@@ -125,6 +146,24 @@ pub fn Index.submit(edit self, batch: Batch) -> Outcome {
   changes = store(edit @sequences, batch)
   (kept, retested) = retest(@matches, @sequences, changes)
   @matches = kept
+  lifted = lift_dismissals(edit @dismissed, changes)
   changed = Set.of(changes.filter((_, change) => change.replaces_terms()).keys())
-  Outcome { changes, retested, fresh: @discover(changed) }
+  Outcome { changes, retested, lifted, fresh: @discover(changed) }
+}
+
+pub type Refusal = no_match(Pair) | dismissed(Pair) | broken(Pair)
+
+// A confirmed match is still retested, since it was only ever known to hold on the terms so far.
+pub fn Index.confirm(edit self, pair: Pair) {
+  if @dismissed.has(pair) { fail Refusal.dismissed(pair) }
+  edit known = @matches.get(pair) else fail Refusal.no_match(pair)
+  if not known.verdict.holds() { fail Refusal.broken(pair) }
+  known.is_confirmed = true
+}
+
+// Only a pair that has been reported can be dismissed, so that a mistyped name is noticed.
+pub fn Index.dismiss(edit self, pair: Pair) {
+  if not @matches.has(pair) and not @dismissed.has(pair) { fail Refusal.no_match(pair) }
+  @matches.retain((other, _) => other != pair)
+  @dismissed.add(pair)
 }

@@ -98,3 +98,29 @@ test "equal steps aren't evidence for an added constant, after a correction eith
   expect index.matches[("a", "b")].relation == relation_of(:terms, shift: -1, constant: 100)
   expect index.put("b", [1] + steps.map(value => value + 100)).retested.withdrawn.size == 1
 }
+
+test "a dismissal outlasts new terms, whether or not they agree, and shorter versions" {
+  var index = matched()
+  index.dismiss(pair_of("b", "a"))
+  outcome = index.put("b", each<List<Int>>(primes, primes[..10] + [0], copy primes[..8]))
+  expect outcome.fresh.is_empty() and outcome.lifted.is_empty() and outcome.retested == Retested {}
+  expect index.dismissed.has(("a", "b")) and index.matches.is_empty()
+}
+
+test "a correction to either sequence lifts a dismissal, and one to another doesn't" {
+  var index = matched()
+  index.put("c", [1])
+  index.dismiss(("a", "b"))
+  expect index.put("c", [2]).lifted.is_empty()
+  outcome = index.put(each("a", "b"), primes.map(p => -p))
+  expect outcome.lifted == [("a", "b")] and outcome.fresh.size == 1 and index.dismissed.is_empty()
+}
+
+test "a confirmation lasts through a break and its repair, but not into another relationship" {
+  var index = matched()
+  index.confirm(("a", "b"))
+  expect index.put("b", primes[..10] + [0]).retested.broken.map(m => m.is_confirmed) == [true]
+  expect index.confirm(("a", "b")) fails :broken(_)
+  expect index.put("b", primes).retested.restored.map(m => m.is_confirmed) == [true]
+  expect index.put("b", primes.map(p => -p)).fresh.map(m => m.is_confirmed) == [false]
+}

@@ -22,6 +22,8 @@ fn decode(contents: [u8]) -> Index {
   bytes.try_decode<Index>(body) else fail Damaged {}
 }
 
+pub fn load(path: Path) -> Index { decode(io.read(path)) }
+
 // Changes the index while other runs wait, saves it whole or not at all, and returns the report
 // that `change` made. A missing file is an empty index.
 pub fn update<E>(path: Path, change: readonly fn(edit Index) -> Text fails E) -> Text {

@@ -2,6 +2,7 @@
 import cli
 import io
 import system
+import ./index { pair_of }
 import ./index_file
 import ./report
 import ./submission
@@ -13,19 +14,31 @@ data Options {
 }
 
 type Command =
-  | submit(file: cli.FileOrDash)  // index new, extended or corrected sequences, and report
+  | submit(file: cli.FileOrDash)     // index new, extended or corrected sequences, and report
+  | list                             // show every remembered match and ruling
+  | confirm(one: Text, other: Text)  // rule that two sequences really are related
+  | dismiss(one: Text, other: Text)  // rule that they aren't, until one is corrected
 
 Options is cli.Cli { index as "-i --index FILE", command as "COMMAND" }
 
 fn submit(index_path: Path, file: Path?) -> Text {
   batch = submission.parse(io.reader_or_stdin(file).read_all())
-  index_file.update(index_path, (edit index) => report.of_submission(index.submit(batch)))
+  index_file.update(index_path, (edit known) => report.of_submission(known.submit(batch)))
 }
 
 fn run(options: Options) -> Text {
   index_path: Path = options.index?.path() else "lookalikes.index"
   match options.command {
     :submit(file) => submit(index_path, file.path())
+    :list => report.of_index(index_file.load(index_path))
+    :confirm(one, other) => index_file.update(index_path, (edit known) => {
+      known.confirm(pair_of(one, other))
+      report.of_ruling("Confirmed", pair_of(one, other))
+    })
+    :dismiss(one, other) => index_file.update(index_path, (edit known) => {
+      known.dismiss(pair_of(one, other))
+      report.of_ruling("Dismissed", pair_of(one, other))
+    })
   }
 }
 
@@ -38,13 +51,14 @@ fn main() -> u8 {
   output = run(options) catch failure {
     return match failure {
       submission.BadLine(bad) => complain(1, bad.message())
+      index.Refusal(refusal) => complain(1, report.of_refusal(refusal))
       index_file.Damaged(_) => complain(2, "the index file is damaged, or isn't an index")
       io.Error(e) => complain(2, "{e}")
     }
   }
 
   io.with_stdout(add => add(output)) catch e {
-    return complain(3, "the work is saved, but its report is incomplete: {e}")
+    return complain(3, "any changes are saved, but the report is incomplete: {e}")
   }
 
   0

@@ -67,7 +67,7 @@ test "a match is broken by new terms, restored by a correction and withdrawn by 
       """)
     expect run_command("submit -", input: "fib 1 0 1 2").stdout.ends_with("""
       Withdrawn, as a correction leaves too little evidence (1):
-        twice and fib
+        fib and twice
 
       """)
   })
@@ -82,6 +82,56 @@ test "corrections and shorter versions are pointed out" with scenarios {
 
       Nothing to report.
       """)
+  })
+}
+
+test "rulings are remembered and listed" with scenarios {
+  with_tool(() => {
+    expect run_command("submit new").exit_code == 0
+    expect run_command("submit -", input: "copy 1 3 5 7 9 11\nhalf 1 2 3 5 8 13").exit_code == 0
+    expect run_command("confirm twice fib") == prints("Confirmed fib and twice.")
+    expect run_command("confirm odd copy") == prints("Confirmed copy and odd.")
+    expect run_command("dismiss half fib") == prints("Dismissed fib and half.")
+    expect run_command("dismiss half twice") == prints("Dismissed half and twice.")
+    expect run_command("dismiss odd squares") == prints("Dismissed odd and squares.")
+    expect run_command("submit longer").exit_code == 0
+    expect run_command("list") == prints("""
+      The index has 6 sequences.
+
+      Candidates awaiting a ruling (1):
+        copy(n) = squares(n + 1) - squares(n)
+          holds on all 6 overlapping terms, n = 0 to 5
+
+      Confirmed matches (1):
+        copy(n) = odd(n)
+          holds on all 6 overlapping terms, n = 0 to 5
+
+      Broken matches (1):
+        twice(n) = 2 * fib(n + 2)
+          first disagrees at twice(9) = 177, where the formula gives 178 (was confirmed)
+
+      Dismissed pairs (3):
+        fib and half
+        half and twice
+        odd and squares
+      """)
+    expect run_command("submit -", input: "squares 1 2").stdout
+      .ends_with("Dismissals lifted by a correction (1):\n  odd and squares\n")
+  })
+}
+
+test "a ruling that makes no sense is refused" with scenarios {
+  with_tool(() => {
+    expect run_command("{each("confirm", "dismiss")} fib odd")
+      == refuses(1, "there's no remembered match between fib and odd")
+    expect run_command("submit new").exit_code == 0
+    expect run_command("submit longer").exit_code == 0
+    expect run_command("confirm fib twice")
+      == refuses(1, "the match between fib and twice is broken, so it can't be confirmed")
+    expect run_command("dismiss fib twice").exit_code == 0
+    expect run_command("confirm fib twice")
+      == refuses(1, "fib and twice were dismissed, and stay so unless one is corrected")
+    expect run_command("-i typo list") == refuses(2, "\"typo\": no such file or folder")
   })
 }
 
@@ -122,11 +172,18 @@ test "two commands at once act as if one ran after the other" (
   first: Concurrent,
   second: Concurrent,
 ) with scenarios {
-  with_tool(() => check_concurrent(first.arguments, second.arguments))
+  with_tool(() => {
+    expect run_command("submit -", input: "twice 2 4 6 10 16 26").exit_code == 0
+    check_concurrent(first.arguments, second.arguments)
+  })
 }
 
 test "whatever fails, the index is the old one or the new one" with scenarios {
-  with_tool(() => check_all_or_nothing("submit new"))
+  with_tool(() => {
+    check_all_or_nothing("submit new")
+    expect run_command("submit new").exit_code == 0
+    check_all_or_nothing("dismiss twice fib")
+  })
 }
 
 test "a reader that goes away ends the tool with 141" with scenarios {

@@ -1,6 +1,6 @@
 // Words relationships and the outcome of a run for the editors.
 import big { Integer }
-import ./index { Match, Outcome }
+import ./index { Index, Match, Outcome, Pair, Refusal }
 import ./relation { Relation }
 import ./terms { Change }
 import ./view { View }
@@ -60,10 +60,13 @@ fn standing(found: Match) -> Text {
 }
 
 fn entry(found: Match) -> Text {
-  "  {formula(found.target, found.source, found.relation)}\n    {standing(found)}\n"
+  ruling = if found.is_confirmed and not found.verdict.holds() { " (was confirmed)" } else { "" }
+  "  {formula(found.target, found.source, found.relation)}\n    {standing(found)}{ruling}\n"
 }
 
-fn pair_entry(one: Str, other: Str) -> Text { "  {one} and {other}\n" }
+fn names(pair: Pair) -> Text { "{pair.0} and {pair.1}" }
+
+fn pair_entry(pair: Pair) -> Text { "  {names(pair)}\n" }
 
 fn section(title: Str, entries: [Text]) -> Text {
   if entries.is_empty() { "" } else { "\n{title} ({entries.size}):\n{entries.join("")}" }
@@ -95,7 +98,37 @@ pub fn of_submission(outcome: Outcome) -> Text {
     + section("Restored by a correction", retested.restored.map(found => entry(found)))
     + section(
       "Withdrawn, as a correction leaves too little evidence",
-      retested.withdrawn.map(found => pair_entry(found.target, found.source)),
+      retested.withdrawn.map(found => pair_entry(index.pair_of(found.target, found.source))),
     )
+    + section("Dismissals lifted by a correction", outcome.lifted.map(pair => pair_entry(pair)))
   summary(outcome.changes) + if news.is_empty() { "\nNothing to report.\n" } else { news }
+}
+
+pub fn of_index(known: Index) -> Text {
+  var candidates = List<Text>(), confirmed = List<Text>(), broken = List<Text>()
+  for _, found in known.matches {
+    if not found.verdict.holds() {
+      broken.push(entry(found))
+    } else if found.is_confirmed {
+      confirmed.push(entry(found))
+    } else {
+      candidates.push(entry(found))
+    }
+  }
+
+  "The index has {known.sequences.size.with_noun("sequence", "sequences")}.\n"
+    + section("Candidates awaiting a ruling", candidates)
+    + section("Confirmed matches", confirmed)
+    + section("Broken matches", broken)
+    + section("Dismissed pairs", known.dismissed.map(pair => pair_entry(pair)))
+}
+
+pub fn of_ruling(verb: Str, pair: Pair) -> Text { "{verb} {names(pair)}.\n" }
+
+pub fn of_refusal(refusal: Refusal) -> Text {
+  match refusal {
+    :no_match(pair) => "there's no remembered match between {names(pair)}"
+    :dismissed(pair) => "{names(pair)} were dismissed, and stay so unless one is corrected"
+    :broken(pair) => "the match between {names(pair)} is broken, so it can't be confirmed"
+  }
 }
