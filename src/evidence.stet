@@ -82,12 +82,12 @@ pub fn is_informative(ours: [Residue], theirs: [Residue], shift: Int) -> Bool {
 }
 
 // Judges a relation that holds. An added constant could make any run of equal steps fit any other,
-// so a relation that has one is judged by the differences.
+// so a relation that has one is judged only by the differences. A plain multiple may be too.
 pub fn supports(relation: Relation, target: Terms, source: Terms) -> Bool {
-  (ours, theirs) = (Residues.of(target), Residues.of(source))
-  if relation.constant.is_zero() {
-    is_informative(ours.values(:terms), theirs.values(relation.view), relation.shift)
-  } else {
-    is_informative(ours.values(:differences), theirs.values(:differences), relation.shift)
-  }
+  (ours, theirs, shift) = (Residues.of(target), Residues.of(source), relation.shift)
+  by_terms = relation.constant.is_zero()
+    and is_informative(ours.values(:terms), theirs.values(relation.view), shift)
+  by_differences = relation.view is :terms
+    and is_informative(ours.values(:differences), theirs.values(:differences), shift)
+  by_terms or by_differences
 }

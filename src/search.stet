@@ -116,7 +116,6 @@ fn Lead.solve(self, target: [Integer], source: [Integer]) -> Relation? {
   var constant = Integer.from_int(0)
   if @form is :plus_constant {
     constant = divisor.mul(target[n]).sub(multiplier.mul(source[n + @shift]))
-    if constant.is_zero() { return none }  // That's a plain multiple, which has its own lead.
   }
 
   solved = Relation { view: @form.reported, shift: @shift, multiplier, constant, divisor }

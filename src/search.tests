@@ -50,6 +50,14 @@ test "a pattern of zeros and ones" {
     == new_is(relation_of(:terms, shift: 3, multiplier: 5))
 }
 
+test "a copy is found wherever the same copy plus a constant would be" {
+  // The terms have too few different blocks, but their differences have enough.
+  bits = "01101011101110110000011100010".bytes.map(digit => Int(digit) - Int('0'))
+  constant = each(0, 5)
+  expect search(bits, bits.map(bit => bit + constant))
+    == new_is(relation_of(:terms, constant: constant))
+}
+
 test "one wrong term anywhere in the overlap rules a match out" {
   var almost = copy primes
   almost[each(0..primes.size)] += 1000
