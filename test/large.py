@@ -1,0 +1,150 @@
+#!/usr/bin/env python3
+"""Runs the built program on an index the size of the OEIS, and on very long and very large terms.
+
+Every formula that it prints is read back here, and tried with Python's own integers.
+"""
+import itertools
+import os
+import random
+import re
+import subprocess
+import sys
+import time
+from fractions import Fraction
+
+if hasattr(sys, "set_int_max_str_digits"):
+    sys.set_int_max_str_digits(0)
+
+COUNT = 380_000
+rng = random.Random(1)
+sequences = {}
+
+
+def run(label, *arguments, text=""):
+    start = time.monotonic()
+    command = [os.environ["PROGRAM"], *arguments]
+    output = subprocess.run(command, input=text, stdout=subprocess.PIPE, text=True, check=True)
+    print(f"{label}: {time.monotonic() - start:.1f} s")
+    return output.stdout
+
+
+class Outside(Exception):
+    pass
+
+
+def term(name, n):
+    if not 0 <= n < len(sequences[name]):
+        raise Outside
+    return sequences[name][n]
+
+
+def total(name, n):
+    term(name, n)
+    return sum(sequences[name][: n + 1])
+
+
+def evaluate(target, formula):
+    """Returns (n, value) for each term of the target that the formula gives a value for."""
+    code = re.sub(r"(A\d+)\(0\) \+ \.\.\. \+ \1\(", r"total('\1', ", formula)
+    code = re.sub(r"(A\d+)\(", r"term('\1', ", code).replace("2n", "2 * n")
+    code = compile(re.sub(r"/ (\d+)$", r"/ Fraction(\1)", code), "formula", "eval")
+    values = []
+    for n in range(len(sequences[target])):
+        try:
+            values.append((n, eval(code, globals(), {"n": n})))
+        except Outside:
+            pass
+    return values
+
+
+def check(report):
+    """Checks each match in a report, and returns the pairs that hold and those that are broken."""
+    holding, broken = set(), set()
+    for target, formula, standing in re.findall(r"^  (A\d+)\(n\) = (.*)\n    (.*)$", report, re.M):
+        pair = frozenset([target, re.search(r"A\d+", formula)[0]])
+        values = evaluate(target, formula)
+        wrong = [(n, value) for n, value in values if sequences[target][n] != value]
+        if wrong:
+            n, value = wrong[0]
+            said = re.fullmatch(r"first disagrees at (.*), where the formula gives (.*)", standing)
+            assert said and said[1] == f"{target}({n}) = {sequences[target][n]}", standing
+            assert Fraction(said[2]) == value, standing
+            broken.add(pair)
+        else:
+            span = f"n = {values[0][0]} to {values[-1][0]}"
+            assert standing == f"holds on all {len(values)} overlapping terms, {span}", standing
+            holding.add(pair)
+    return holding, broken
+
+
+def submit(label, batch):
+    sequences.update(batch)
+    text = "".join(f"{name} ,{','.join(map(str, terms))},\n" for name, terms in batch.items())
+    return check(run(label, "submit", "-", text=text))
+
+
+def ordinary():
+    return [rng.getrandbits(4 + n) for n in range(36)]
+
+
+def background(number):
+    """Mostly unrelated sequences, with the crowds of near misses that a real encyclopedia has."""
+    kind = number % 100
+    if kind == 0:
+        return [*range(1, 13), *ordinary()[12:]]
+    if kind == 1:
+        return [0] * 80 + [rng.randrange(9) for _ in range(4)]
+    if kind < 5:
+        return [rng.getrandbits(1) for _ in range(100)]
+    if kind < 10:
+        return [rng.randrange(10) for _ in range(100)]
+    if number % 1000 == 10:
+        return [2**n for n in range(10)] + ordinary()[10:]
+    return ordinary()
+
+
+DISGUISES = [
+    lambda terms: terms[3:],
+    lambda terms: [1, 1] + [-(10**40) * x for x in terms],
+    lambda terms: [3 * x - 7 for x in terms],
+    lambda terms: [2 * (b - a) for a, b in zip(terms, terms[1:])],
+    lambda terms: list(itertools.accumulate(terms[2:])),
+    lambda terms: terms[2::2],
+    lambda terms: terms[1::2],
+    lambda terms: [x for pair in zip(ordinary(), terms) for x in (pair[0], 5 * pair[1])],
+]
+
+submit("first import", {f"A{number:06}": background(number) for number in range(COUNT)})
+
+planted, batch = set(), {}
+for number in range(400):
+    name, source = f"A{COUNT + number}", f"A{number * 100 + 50:06}"
+    batch[name] = DISGUISES[number % len(DISGUISES)](sequences[source])
+    planted.add(frozenset([name, source]))
+assert submit("400 disguises", batch) == (planted, set())
+
+# Each source and its disguise get terms that have nothing to do with each other.
+longer = {name: sequences[name] + ordinary()[30:] for pair in planted for name in sorted(pair)}
+assert submit("800 extensions", longer) == (set(), planted)
+
+run("dismiss", "dismiss", *min(map(sorted, planted)))
+assert len(check(run("list", "list"))[1]) == len(planted) - 1
+
+os.remove("lookalikes.index")
+long = [rng.getrandbits(40) for _ in range(100_000)]
+huge = [rng.getrandbits(100_000) for _ in range(8)]
+scale = rng.getrandbits(30_000)
+extremes = {
+    "A1": long,
+    "A2": [3 * x for x in long[1::2]],
+    "A3": huge,
+    "A4": [scale * x for x in huge],
+    "A5": [0] * 200_000,
+    "A6": [0] * 200_000 + [1],
+    "A7": [n % 10 for n in range(20_000)],
+    "A8": [n % 10 for n in range(3, 20_000)],
+    "A9": [3**n for n in range(2000)],
+    "A10": [2 * 3**n for n in range(1500)],
+}
+expected = {frozenset([f"A{n}", f"A{n + 1}"]) for n in (1, 3, 7, 9)}
+assert submit("long sequences and huge terms", extremes) == (expected, set())
