@@ -11,6 +11,11 @@ const values_needed = 6
 const block_length = 8
 const blocks_needed = 12
 
+// Among thousands of sequences of bits, short stretches coincide by chance. So a pattern has to be
+// this long, unless it has this many different nonzero values.
+const long_pattern = 32
+const pattern_values = 3
+
 // An overlap this long needn't be a large share of either sequence.
 const long_overlap = 16
 
@@ -48,8 +53,11 @@ pub fn varied_stretch_ends(values: [Residue]) -> List<Size> {
   var ends = ends_with_enough(values, values_needed)
   block_count = max(values.size - block_length + 1, 0)
   blocks = List.filled_by(block_count, start => block_key(values[start..start + block_length]))
+  several_ends = ends_with_enough(values, pattern_values)
   for start, blocks_end in ends_with_enough(blocks, blocks_needed) {
-    end = blocks_end + block_length - 1
+    long_end = start + long_pattern
+    end = max(blocks_end + block_length - 1, min(several_ends.get(start) else long_end, long_end))
+    if end > values.size { break }
     if start < ends.size { ends[start] = min(ends[start], end) } else { ends.push(end) }
   }
 

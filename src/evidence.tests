@@ -26,6 +26,11 @@ test "six different nonzero values count, and so does an irregular pattern of tw
   expect counts_as_a_copy(thue_morse(40))
 }
 
+test "a pattern of bits needs 32 terms" {
+  bits = "01001101000101101110010101100101".bytes.map(digit => Int(digit) - Int('0'))
+  expect counts_as_a_copy(bits) and not counts_as_a_copy(bits[..31])
+}
+
 test "an overlap needs a third of the shorter sequence, or 16 terms" {
   expect counts(generate(30, n => n + 21), generate(30, n => n + 1), 20)
   expect not counts(generate(30, n => n + 22), generate(30, n => n + 1), 21)

@@ -44,7 +44,8 @@ pub fn is_varied(values: [Int]) -> Bool {
     if values[end - 1] != values[end - 2] { blocks.add(copy values[end - 8..end]) }
   }
 
-  Set.of(values.filter(value => value != 0)).size >= 6 or blocks.size >= 12
+  kinds = Set.of(values.filter(value => value != 0)).size
+  kinds >= 6 or (blocks.size >= 12 and (kinds >= 3 or values.size >= 32))
 }
 
 pub const primes: List<Int> = [

@@ -52,7 +52,7 @@ test "a pattern of zeros and ones" {
 
 test "a copy is found wherever the same copy plus a constant would be" {
   // The terms have too few different blocks, but their differences have enough.
-  bits = "01101011101110110000011100010".bytes.map(digit => Int(digit) - Int('0'))
+  bits = "111110011110010111111101111000111011".bytes.map(digit => Int(digit) - Int('0'))
   constant = each(0, 5)
   expect search(bits, bits.map(bit => bit + constant))
     == new_is(relation_of(:terms, constant: constant))

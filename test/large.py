@@ -114,7 +114,10 @@ DISGUISES = [
     lambda terms: [x for pair in zip(ordinary(), terms) for x in (pair[0], 5 * pair[1])],
 ]
 
-submit("first import", {f"A{number:06}": background(number) for number in range(COUNT)})
+unrelated = {f"A{number:06}": background(number) for number in range(COUNT)}
+coincidences, _ = submit("first import", unrelated)
+print(f"{len(coincidences)} coincidences")
+assert len(coincidences) <= 5
 
 planted, batch = set(), {}
 for number in range(400):
