@@ -51,7 +51,16 @@ fn block_key(block: [Residue]) -> u64 {
 // come last, and are left out.
 pub fn varied_stretch_ends(values: [Residue]) -> List<Size> {
   var ends = ends_with_enough(values, values_needed)
-  block_count = max(values.size - block_length + 1, 0)
+
+  // Usually the values suffice within fewer terms than the blocks would take.
+  shortest_pattern = blocks_needed + block_length - 1
+  pattern_starts = values.size - shortest_pattern + 1
+  if ends.size >= pattern_starts
+      and every start in 0..pattern_starts { ends[start] <= start + shortest_pattern } {
+    return ends
+  }
+
+  block_count = values.size - block_length + 1
   blocks = List.filled_by(block_count, start => block_key(values[start..start + block_length]))
   several_ends = ends_with_enough(values, pattern_values)
   for start, blocks_end in ends_with_enough(blocks, blocks_needed) {

@@ -31,3 +31,11 @@ pub fn fingerprints(values: [Residue]) -> List<u64> {
 
   prints
 }
+
+// Most sequences are varied within this many values. This only affects speed.
+const usual_opening = 10
+
+// Returns the first of `fingerprints(values)`.
+pub fn opening(values: [Residue]) -> u64? {
+  fingerprints(values.first_items(usual_opening)).first() else fingerprints(values).first()
+}

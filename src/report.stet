@@ -75,7 +75,7 @@ fn section(title: Str, entries: [Text]) -> Text {
 fn summary(changes: Map<Text, Change>) -> Text {
   counts = Change.all.filter_map(kind => {
     count = changes.count((_, change) => change == kind)
-    if count > 0 { "{count} {kind.name}" } else { none }
+    if count > 0 { "{count.with_commas()} {kind.name}" } else { none }
   })
 
   var text = "Read {changes.size.with_noun("sequence", "sequences")}"

@@ -44,7 +44,7 @@ type Openings = Map<u64, List<Side>>
 
 fn opening_prints(residues: Residues) -> List<(View, u64)> {
   View.all.filter_map(
-    view => fingerprints(residues.values(view)).first().map(print => (view, print))
+    view => fingerprint.opening(residues.values(view)).map(print => (view, print))
   )
 }
 
