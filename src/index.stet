@@ -27,6 +27,7 @@ pub type Index {
   pub readonly matches: Map<Pair, Match>,
   pub readonly dismissed: Set<Pair>,  // These have no match, and aren't searched.
 }
+  claim every pair in @dismissed { not @matches.has(pair) }
 
 pub Index is Bytes { is_saved = true }
 
@@ -51,9 +52,27 @@ fn judge(sequences: Map<Text, Terms>, target: Str, source: Str, relation: Relati
   relation.check(sequences[target].integers(), sequences[source].integers())
 }
 
+spec fn corrects(batch: Batch, sequences: Map<Text, Terms>, name: Str) -> Bool {
+  batch.get(name) is some(submitted)
+    and sequences.get(name) is some(stored)
+    and terms.conflict(stored, submitted)
+}
+
 fn store(edit sequences: Map<Text, Terms>, batch: Batch) -> Map<Text, Change> {
+  claim every name: Text {
+    (result.get(name) == :corrected) == corrects(batch, old sequences, name)
+  }
+
   var changes = Map<Text, Change>()
   for name, submitted in batch {
+    invariant every other: Text {
+      if _rest.has(other) {
+        not changes.has(other) and sequences.get(other) == (old sequences).get(other)
+      } else {
+        (changes.get(other) == :corrected) == corrects(batch, old sequences, other)
+      }
+    }
+
     change = if sequences.get(name) is some(stored) {
       terms.classify(stored, submitted)
     } else {
@@ -81,6 +100,8 @@ fn retest(
   sequences: Map<Text, Terms>,
   changes: Map<Text, Change>,
 ) -> (Map<Pair, Match>, Retested) {
+  claim every pair, _ in result.0 { matches.has(pair) }
+
   var kept = Map<Pair, Match>(), retested = Retested {}
   for pair, was in matches {
     if not is_changed(changes, was.target) and not is_changed(changes, was.source) {
@@ -107,6 +128,10 @@ fn retest(
 }
 
 fn lift_dismissals(edit dismissed: Set<Pair>, changes: Map<Text, Change>) -> List<Pair> {
+  claim every pair: Pair {
+    dismissed.has(pair) == ((old dismissed).has(pair) and not has_correction(changes, pair))
+  }
+
   lifted = dismissed.keys().filter(pair => has_correction(changes, pair))
   dismissed.retain(pair => not has_correction(changes, pair))
   lifted
@@ -123,6 +148,9 @@ fn Index.is_open_to(self, pair: Pair, overlap_length: Size) -> Bool {
 
 // Searches for matches of the changed sequences, and remembers and returns them.
 fn Index.discover(edit self, changed: Set<Text>) -> List<Match> {
+  claim identical(@dismissed, old @dismissed) and identical(@sequences, old @sequences)
+  claim every found in result { not @dismissed.has(pair_of(found.target, found.source)) }
+
   proposals = search.find(
     @sequences,
     changed,
@@ -134,6 +162,8 @@ fn Index.discover(edit self, changed: Set<Text>) -> List<Match> {
     verdict = judge(@sequences, target, source, relation)
     if not verdict.holds() { panic("the search only proposes relationships that hold") }
 
+    if @dismissed.has(pair_of(target, source)) { panic("the search leaves out dismissed pairs") }
+
     found = Match { target, source, relation, verdict }
     @matches[pair_of(target, source)] = found
     fresh.push(found)
@@ -143,6 +173,16 @@ fn Index.discover(edit self, changed: Set<Text>) -> List<Match> {
 }
 
 pub fn Index.submit(edit self, batch: Batch) -> Outcome {
+  // A dismissal is lifted exactly when one of the pair's existing terms is corrected.
+  claim every pair: Pair {
+    @dismissed.has(pair)
+      == ((old @dismissed).has(pair)
+        and not corrects(batch, old @sequences, pair.0)
+        and not corrects(batch, old @sequences, pair.1))
+  }
+
+  claim every found in result.fresh { not @dismissed.has(pair_of(found.target, found.source)) }
+
   changes = store(edit @sequences, batch)
   (kept, retested) = retest(@matches, @sequences, changes)
   @matches = kept
@@ -155,6 +195,8 @@ pub type Refusal = no_match(Pair) | dismissed(Pair) | broken(Pair)
 
 // A confirmed match is still retested, since it was only ever known to hold on the terms so far.
 pub fn Index.confirm(edit self, pair: Pair) {
+  claim identical(@dismissed, old @dismissed)
+
   if @dismissed.has(pair) { fail Refusal.dismissed(pair) }
   edit known = @matches.get(pair) else fail Refusal.no_match(pair)
   if not known.verdict.holds() { fail Refusal.broken(pair) }
@@ -163,6 +205,11 @@ pub fn Index.confirm(edit self, pair: Pair) {
 
 // Only a pair that has been reported can be dismissed, so that a mistyped name is noticed.
 pub fn Index.dismiss(edit self, pair: Pair) {
+  claim succeeds == ((old @matches).has(pair) or (old @dismissed).has(pair))
+  claim every other: Pair {
+    @dismissed.has(other) == ((old @dismissed).has(other) or (succeeds and other == pair))
+  }
+
   if not @matches.has(pair) and not @dismissed.has(pair) { fail Refusal.no_match(pair) }
   @matches.retain((other, _) => other != pair)
   @dismissed.add(pair)

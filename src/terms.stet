@@ -48,7 +48,16 @@ pub type Change = added | extended | corrected | unchanged | shorter
 // A shorter version that agrees as far as it goes takes nothing away from the stored one.
 pub fn Change.replaces_terms(self) -> Bool { self is :added | :extended | :corrected }
 
+// The two versions differ somewhere that both reach. Since each term ends with a comma, that's in
+// a term that both have.
+pub spec fn conflict(one: Terms, other: Terms) -> Bool {
+  shared = min(one.text.size, other.text.size)
+  one.text.bytes[..shared] != other.text.bytes[..shared]
+}
+
 pub fn classify(stored: Terms, submitted: Terms) -> Change {
+  claim (result is :corrected) == conflict(stored, submitted)
+
   match (submitted.begins_with(stored), stored.begins_with(submitted)) {
     (true, true) => :unchanged
     (true, false) => :extended
