@@ -1,7 +1,7 @@
 // All that's remembered between runs, and the rules for changing it.
 import bytes { Bytes }
 import ./evidence
-import ./relation { Relation, Verdict }
+import ./relation { Relation, Verdict, is_true_verdict }
 import ./search
 import ./submission { Batch }
 import ./terms { Change, Terms }
@@ -48,7 +48,26 @@ pub data Retested {
   withdrawn: List<Match> = [],  // These hold, but a correction has left too little evidence.
 }
 
+// The match's verdict is true of these sequences.
+spec fn is_current(found: Match, sequences: Map<Text, Terms>) -> Bool {
+  sequences.get(found.target) is some(target)
+    and sequences.get(found.source) is some(source)
+    and is_true_verdict(found.verdict, found.relation, target.integers(), source.integers())
+}
+
+spec fn all_current(matches: Map<Pair, Match>, sequences: Map<Text, Terms>) -> Bool {
+  every _, found in matches { is_current(found, sequences) }
+}
+
+// If the match held before and doesn't hold on these sequences, it's among the `broken`.
+spec fn is_reported_if_broken(was: Match, sequences: Map<Text, Terms>, broken: [Match]) -> Bool {
+  now = Match { ..was, verdict: judge(sequences, was.target, was.source, was.relation) }
+  not was.verdict.holds() or now.verdict.holds() or broken.has(now)
+}
+
 fn judge(sequences: Map<Text, Terms>, target: Str, source: Str, relation: Relation) -> Verdict {
+  claim is_current(Match { target, source, relation, verdict: result }, sequences)
+
   relation.check(sequences[target].integers(), sequences[source].integers())
 }
 
@@ -63,6 +82,10 @@ fn store(edit sequences: Map<Text, Terms>, batch: Batch) -> Map<Text, Change> {
     (result.get(name) == :corrected) == corrects(batch, old sequences, name)
   }
 
+  claim every name: Text {
+    is_changed(result, name) or sequences.get(name) == (old sequences).get(name)
+  }
+
   var changes = Map<Text, Change>()
   for name, submitted in batch {
     invariant every other: Text {
@@ -70,6 +93,7 @@ fn store(edit sequences: Map<Text, Terms>, batch: Batch) -> Map<Text, Change> {
         not changes.has(other) and sequences.get(other) == (old sequences).get(other)
       } else {
         (changes.get(other) == :corrected) == corrects(batch, old sequences, other)
+          and (is_changed(changes, other) or sequences.get(other) == (old sequences).get(other))
       }
     }
 
@@ -90,6 +114,10 @@ fn is_changed(changes: Map<Text, Change>, name: Str) -> Bool {
   changes.get(name) is some(change) and change.replaces_terms()
 }
 
+fn is_affected(changes: Map<Text, Change>, found: Match) -> Bool {
+  is_changed(changes, found.target) or is_changed(changes, found.source)
+}
+
 fn has_correction(changes: Map<Text, Change>, pair: Pair) -> Bool {
   changes.get(pair.0) == :corrected or changes.get(pair.1) == :corrected
 }
@@ -101,10 +129,21 @@ fn retest(
   changes: Map<Text, Change>,
 ) -> (Map<Pair, Match>, Retested) {
   claim every pair, _ in result.0 { matches.has(pair) }
+  claim every _, now in result.0 {
+    is_current(now, sequences)
+      or (not is_affected(changes, now) and any _, was in matches { was == now })
+  }
+
+  claim every now in result.1.broken { not now.verdict.holds() and is_current(now, sequences) }
+  claim every _, was in matches {
+    if is_affected(changes, was) { is_reported_if_broken(was, sequences, result.1.broken) }
+  }
+
+  claim every now in result.1.restored { now.verdict.holds() and is_current(now, sequences) }
 
   var kept = Map<Pair, Match>(), retested = Retested {}
   for pair, was in matches {
-    if not is_changed(changes, was.target) and not is_changed(changes, was.source) {
+    if not is_affected(changes, was) {
       kept[pair] = was
       continue
     }
@@ -149,6 +188,8 @@ fn Index.is_open_to(self, pair: Pair, overlap_length: Size) -> Bool {
 // Searches for matches of the changed sequences, and remembers and returns them.
 fn Index.discover(edit self, changed: Set<Text>) -> List<Match> {
   claim identical(@dismissed, old @dismissed) and identical(@sequences, old @sequences)
+  claim if all_current(old @matches, @sequences) { all_current(@matches, @sequences) }
+  claim every found in result { found.verdict.holds() and is_current(found, @sequences) }
   claim every found in result { not @dismissed.has(pair_of(found.target, found.source)) }
 
   proposals = search.find(
@@ -161,7 +202,6 @@ fn Index.discover(edit self, changed: Set<Text>) -> List<Match> {
     search.Proposal { target, source, relation } = proposal
     verdict = judge(@sequences, target, source, relation)
     if not verdict.holds() { panic("the search only proposes relationships that hold") }
-
     if @dismissed.has(pair_of(target, source)) { panic("the search leaves out dismissed pairs") }
 
     found = Match { target, source, relation, verdict }
@@ -173,6 +213,29 @@ fn Index.discover(edit self, changed: Set<Text>) -> List<Match> {
 }
 
 pub fn Index.submit(edit self, batch: Batch) -> Outcome {
+  // What's reported, and what's remembered, is true of the terms that the index now has.
+  claim every found in result.fresh { found.verdict.holds() and is_current(found, @sequences) }
+  claim every found in result.retested.restored {
+    found.verdict.holds() and is_current(found, @sequences)
+  }
+
+  claim every found in result.retested.broken {
+    not found.verdict.holds() and is_current(found, @sequences)
+  }
+
+  claim if all_current(old @matches, old @sequences) { all_current(@matches, @sequences) }
+
+  // No break goes unreported.
+  claim every _, was in old @matches {
+    if is_affected(result.changes, was) {
+      is_reported_if_broken(was, @sequences, result.retested.broken)
+    }
+  }
+
+  claim every name: Text {
+    is_changed(result.changes, name) or @sequences.get(name) == (old @sequences).get(name)
+  }
+
   // A dismissal is lifted exactly when one of the pair's existing terms is corrected.
   claim every pair: Pair {
     @dismissed.has(pair)
@@ -195,7 +258,8 @@ pub type Refusal = no_match(Pair) | dismissed(Pair) | broken(Pair)
 
 // A confirmed match is still retested, since it was only ever known to hold on the terms so far.
 pub fn Index.confirm(edit self, pair: Pair) {
-  claim identical(@dismissed, old @dismissed)
+  claim identical(@dismissed, old @dismissed) and identical(@sequences, old @sequences)
+  claim if all_current(old @matches, @sequences) { all_current(@matches, @sequences) }
 
   if @dismissed.has(pair) { fail Refusal.dismissed(pair) }
   edit known = @matches.get(pair) else fail Refusal.no_match(pair)
@@ -205,6 +269,8 @@ pub fn Index.confirm(edit self, pair: Pair) {
 
 // Only a pair that has been reported can be dismissed, so that a mistyped name is noticed.
 pub fn Index.dismiss(edit self, pair: Pair) {
+  claim identical(@sequences, old @sequences)
+  claim if all_current(old @matches, @sequences) { all_current(@matches, @sequences) }
   claim succeeds == ((old @matches).has(pair) or (old @dismissed).has(pair))
   claim every other: Pair {
     @dismissed.has(other) == ((old @dismissed).has(other) or (succeeds and other == pair))

@@ -12,7 +12,7 @@ pub data Relation {
   multiplier: Integer,
   constant: Integer,
   divisor: Integer,
-}
+} where not divisor.is_zero()
 
 // Positions in the target, from `start` up to but not including `end`.
 pub data Span { start: Size, end: Size } where start <= end
