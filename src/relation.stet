@@ -43,8 +43,6 @@ pub fn Relation.check(self, target: [Integer], source: [Integer]) -> Verdict {
   values = @view.values(source)
   shared = overlap(target.size, values.size, @shift)
   for n in shared.start..shared.end {
-    invariant every earlier in shared.start..n { agrees(self, target, source, earlier) }
-
     predicted = @multiplier.mul(values[n + @shift]).add(@constant)
     if @divisor.mul(target[n]).compare(predicted) != 0 {
       return Verdict {

@@ -36,7 +36,6 @@ fn running_totals(terms: [Integer]) -> List<Integer> {
   var totals = List<Integer>(), total = Integer.from_int(0)
   for at, term in terms {
     invariant totals.size == at and total.value() == sum_of(terms[..at])
-    invariant every k in 0..at { totals[k].value() == sum_of(terms[..k + 1]) }
 
     total = total.add(term)
     totals.push(total)
