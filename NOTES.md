@@ -9,6 +9,7 @@
   that were added after the dismissal, or that lie outside the overlap.
 - **Is a shorter resubmission a correction?** Not if it agrees as far as it goes. The longer version
   is kept and the report says so. So a last term can be corrected, but not simply taken away.
+- **Can an editor take a dismissal back?** No, since the spec gives a correction as the only way.
 
 ## Rules that must always hold
 1. A relationship that's reported as holding holds exactly on every overlapping term, however large.
@@ -18,3 +19,18 @@
 4. A lookalike with an informative overlap isn't missed, in whichever order the two arrive.
 5. I'm not shown matches that rest on runs of zeros or the like.
 6. No sequence or ruling is lost to a crash, a bad input file or another editor's run.
+
+## Other rules that a user would notice
+- A pair has one match at a time, the simplest: a plain multiple, then an added constant, then the
+  rest. Among equals, the newer sequence is given in terms of the older, and then the longest overlap.
+- A candidate is reported once, and so is a break, unless a correction changes the disagreement.
+- A broken pair is offered again only by a relationship that holds on more terms than the broken one
+  did. That replaces the broken match, and needs a new ruling.
+- A correction that makes a broken match hold restores it, with its confirmation if it had one.
+- A correction that leaves a match too little evidence withdraws it, even if it was confirmed.
+- A correction replaces all of a sequence's terms, even if it has fewer.
+- Only a pair with a remembered match can be ruled on. A broken match can be dismissed, but not
+  confirmed.
+- A name begins with a letter, and has ASCII letters, digits, `_`, `-` and `.`. Case matters.
+- One bad line, or a name that's given twice, refuses the whole file.
+- The index is saved before the report is printed. If a report is lost, `list` has its matches.
