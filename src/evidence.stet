@@ -1,8 +1,9 @@
 // Decides whether an overlap says enough to be worth an editor's time. README.md gives the rules.
 // None of them depends on scale, which lets the search compare sequences before it knows theirs.
+import big { Integer }
 import ./relation { Relation, overlap }
-import ./residue { Residue, Residues, times }
 import ./terms { Terms }
+import ./view { View }
 
 const values_needed = 6
 
@@ -18,6 +19,21 @@ const pattern_values = 3
 
 // An overlap this long needn't be a large share of either sequence.
 const long_overlap = 16
+
+// Returns a key for each item, which only equal items share. Only `nothing` has the key 0.
+fn numbered<T: Key + Copy>(items: [T], nothing: T) -> List<u64> {
+  var numbers = Map<T, u64>(), keys = List<u64>.filled(items.size, 0)
+  numbers.reserve(items.size + 1)
+  numbers[nothing] = 0
+  for at, item in items {
+    unused = u64(numbers.size)
+    keys[at] = numbers.get_or_insert(item, unused)
+  }
+
+  keys
+}
+
+pub fn keys_of(values: [Integer]) -> List<u64> { numbered(values, Integer.from_int(0)) }
 
 // Returns, for each start, where the shortest stretch that has `needed` different keys ends. A key
 // of 0 doesn't count. Starts that have no such stretch come last, and are left out.
@@ -39,17 +55,21 @@ fn ends_with_enough(keys: [u64], needed: Int) -> List<Size> {
 
 // A block that ends by repeating a term only continues a run, so it gets the key that doesn't
 // count.
-fn block_key(block: [Residue]) -> u64 {
-  if block[block_length - 1] == block[block_length - 2] { return 0 }
+fn block_keys(values: [u64]) -> List<u64> {
+  run: [u64; block_length] = [0; block_length]
+  blocks = List.filled_by(values.size - block_length + 1, start => {
+    var block = run
+    block.copy_from(values[start..start + block_length])
+    if block[block_length - 1] == block[block_length - 2] { run } else { block }
+  })
 
-  var key: u64 = 1
-  for value in block { key = key *% 0x9e37_79b9_7f4a_7c15 +% value }
-  key
+  numbered(blocks, run)
 }
 
 // Returns, for each start, where the shortest varied stretch ends. Starts that have no such stretch
-// come last, and are left out.
-pub fn varied_stretch_ends(values: [Residue]) -> List<Size> {
+// come last, and are left out. It only matters which values are equal and which are 0, so they're
+// given by their keys.
+pub fn varied_stretch_ends(values: [u64]) -> List<Size> {
   var ends = ends_with_enough(values, values_needed)
 
   // Usually the values suffice within fewer terms than the blocks would take.
@@ -60,10 +80,8 @@ pub fn varied_stretch_ends(values: [Residue]) -> List<Size> {
     return ends
   }
 
-  block_count = values.size - block_length + 1
-  blocks = List.filled_by(block_count, start => block_key(values[start..start + block_length]))
   several_ends = ends_with_enough(values, pattern_values)
-  for start, blocks_end in ends_with_enough(blocks, blocks_needed) {
+  for start, blocks_end in ends_with_enough(block_keys(values), blocks_needed) {
     long_end = start + long_pattern
     end = max(blocks_end + block_length - 1, min(several_ends.get(start) else long_end, long_end))
     if end > values.size { break }
@@ -73,38 +91,61 @@ pub fn varied_stretch_ends(values: [Residue]) -> List<Size> {
   ends
 }
 
-fn is_geometric(values: [Residue]) -> Bool {
-  every k in 2..values.size {
-    times(values[k - 2], values[k]) == times(values[k - 1], values[k - 1])
+// Returns, for each start, where the longest geometric progression ends.
+fn geometric_stretch_ends(values: [Integer]) -> List<Size> {
+  var ends = List<Size>()
+  for k in 2..values.size {
+    if values[k - 2].mul(values[k]) != values[k - 1].mul(values[k - 1]) { ends.grow_to(k - 1, k) }
+  }
+
+  ends.grow_to(values.size, values.size)
+  ends
+}
+
+// A view's exact values, and what it takes to judge any overlap with them in a few steps. Two
+// sequences that resemble themselves may have thousands of overlaps to judge.
+pub type Profile {
+  pub readonly values: List<Integer>,
+  varied_ends: List<Size>,
+  geometric_ends: List<Size>,
+}
+
+pub fn Profile.of(terms: Terms, view: View) -> Profile {
+  values = view.values(terms.integers())
+  Profile {
+    varied_ends: varied_stretch_ends(keys_of(values)),
+    geometric_ends: geometric_stretch_ends(values),
+    values,
   }
 }
 
-// Judges an overlap on which `ours[n]` is a multiple of `theirs[n + shift]`.
-pub fn is_informative(ours: [Residue], theirs: [Residue], shift: Int) -> Bool {
-  span = overlap(ours.size, theirs.size, shift)
-  if span.length() < values_needed { return false }
+// Judges an overlap on which our value `n` is a multiple of their value `n + shift`.
+pub fn is_informative(ours: Profile, theirs: Profile, shift: Int) -> Bool {
+  (our_length, their_length) = (ours.values.size, theirs.values.size)
+  span = overlap(our_length, their_length, shift)
 
   // Among many sequences, the last few terms of one are often the first few of another.
-  if span.length() < long_overlap and 3 * span.length() < min(ours.size, theirs.size) {
+  if span.length() < long_overlap and 3 * span.length() < min(our_length, their_length) {
     return false
   }
 
-  shared = ours[span.start..span.end]
-  if varied_stretch_ends(shared).is_empty() { return false }
+  varied_end = ours.varied_ends.get(span.start) else return false
+  if varied_end > span.end { return false }
 
   // A geometric progression fits itself at every shift, so a shift could be chosen just to push the
   // place where two sequences part out of the overlap.
-  not is_geometric(shared)
-    or (is_geometric(ours[span.start..]) and is_geometric(theirs[span.start + shift..]))
+  our_end = ours.geometric_ends[span.start]
+  our_end < span.end
+    or (our_end == our_length and theirs.geometric_ends[span.start + shift] == their_length)
 }
 
 // Judges a relation that holds. An added constant could make any run of equal steps fit any other,
 // so a relation that has one is judged only by the differences. A plain multiple may be too.
 pub fn supports(relation: Relation, target: Terms, source: Terms) -> Bool {
-  (ours, theirs, shift) = (Residues.of(target), Residues.of(source), relation.shift)
+  shift = relation.shift
   by_terms = relation.constant.is_zero()
-    and is_informative(ours.values(:terms), theirs.values(relation.view), shift)
+    and is_informative(Profile.of(target, :terms), Profile.of(source, relation.view), shift)
   by_differences = relation.view is :terms
-    and is_informative(ours.values(:differences), theirs.values(:differences), shift)
+    and is_informative(Profile.of(target, :differences), Profile.of(source, :differences), shift)
   by_terms or by_differences
 }

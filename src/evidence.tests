@@ -1,10 +1,9 @@
 import random
-import ./helpers { generate, is_varied, terms_of, thue_morse }
-
-fn residues(values: [Int]) -> List<Residue> { Residues.of(terms_of(values)).values(:terms) }
+import ./helpers { generate, integers, is_varied, terms_of, thue_morse }
+import ./residue
 
 fn counts(ours: [Int], theirs: [Int], shift: Int = 0) -> Bool {
-  is_informative(residues(ours), residues(theirs), shift)
+  is_informative(Profile.of(terms_of(ours), :terms), Profile.of(terms_of(theirs), :terms), shift)
 }
 
 fn counts_as_a_copy(values: [Int]) -> Bool { counts(values, values) }
@@ -45,6 +44,15 @@ test "a geometric overlap counts only if neither side goes on to leave the progr
   expect not counts(powers, powers + [4095])
 }
 
+test "values that are only equal, or only geometric, modulo the search's prime aren't taken to be" {
+  prime = Int(residue.prime)
+  expect counts_as_a_copy([2, 3, 5, 7, 11, each(prime, 2 + prime)])
+
+  powers = generate(12, n => 2.pow(n))
+  expect not counts(powers + [4096 + prime], powers)
+  expect counts(powers + [4096 + prime, 1], powers + [4096 + prime])
+}
+
 test "the shortest varied stretches are those that trying every end finds" (seed: u64) {
   var rng = random.new(seed)
   kinds = 2 + rng.below(7)
@@ -59,5 +67,5 @@ test "the shortest varied stretches are those that trying every end finds" (seed
     }
   }
 
-  expect varied_stretch_ends(residues(values)) == expected
+  expect varied_stretch_ends(keys_of(integers(values))) == expected
 }

@@ -5,7 +5,7 @@
 // the stretch at every position of every view.
 import big { Integer }
 import parallel
-import ./evidence
+import ./evidence { Profile }
 import ./fingerprint { fingerprints }
 import ./relation { Relation, overlap }
 import ./residue { Residues, times }
@@ -91,21 +91,28 @@ fn leads_within(all: [Residues], sequence: Size, openings: Openings) -> List<Lea
   leads
 }
 
-fn Lead.is_informative(self, all: [Residues]) -> Bool {
-  evidence.is_informative(
-    all[@target].values(@form.target_view),
-    all[@source].values(@form.source_view),
-    @shift,
-  )
-}
-
 fn exact_quotient(n: Integer, divisor: Integer) -> Integer {
   (n.div_rem_truncated(divisor) else panic("a common divisor of nonzero values isn't 0")).quotient
 }
 
-// Works out the lead's scale and constant, and returns its relation if that holds exactly.
-fn Lead.solve(self, target: [Integer], source: [Integer]) -> Relation? {
-  (ours, theirs) = (@form.target_view.values(target), @form.source_view.values(source))
+// The two views that the lead compares, and then the two sequences' own terms.
+fn Lead.sides(self) -> [Side; 4] {
+  [
+    Side { sequence: @target, view: @form.target_view },
+    Side { sequence: @source, view: @form.source_view },
+    Side { sequence: @target, view: :terms },
+    Side { sequence: @source, view: :terms },
+  ]
+}
+
+// Works out the lead's scale and constant, and returns its relation if that's informative and holds
+// exactly. `profiles` has each of its sides.
+fn Lead.solve(self, profiles: Map<Side, Profile>) -> Relation? {
+  [our_side, their_side, target_side, source_side] = @sides()
+  if not evidence.is_informative(profiles[our_side], profiles[their_side], @shift) { return none }
+
+  (ours, theirs) = (profiles[our_side].values[..], profiles[their_side].values[..])
+  (target, source) = (profiles[target_side].values[..], profiles[source_side].values[..])
   span = overlap(ours.size, theirs.size, @shift)
   n = span.start + try ours[span.start..span.end].find_where(value => not value.is_zero())
   (our, their) = (ours[n], theirs[n + @shift])
@@ -122,21 +129,26 @@ fn Lead.solve(self, target: [Integer], source: [Integer]) -> Relation? {
   if solved.check(target, source).holds() { solved } else { none }
 }
 
-// Keeps the best lead of each pair that turns out to be a relationship.
+// Keeps the best lead of each pair that turns out to be a relationship. `sequence` is in every
+// pair.
 fn best_of_each_pair(
   sequences: Map<Text, Terms>,
-  all: [Residues],
+  sequence: Size,
   take leads: List<Lead>,
 ) -> List<(Lead, Relation)> {
   leads.sort_by(lead => lead.order())
-  var best = List<(Lead, Relation)>()
-  for lead in leads {
-    if best.last() is some((last, _)) and last.pair() == lead.pair() { continue }
-    if not lead.is_informative(all) { continue }
+  var best = List<(Lead, Relation)>(), profiles = Map<Side, Profile>()
+  for leads_of_pair in leads.chunks_by(lead => lead.pair()) {
+    profiles.retain((side, _) => side.sequence == sequence)
+    for lead in leads_of_pair {
+      for side in lead.sides() {
+        if profiles.has(side) { continue }
+        profiles[side] = Profile.of(sequences.value_at(side.sequence), side.view)
+      }
 
-    (target, source) = (sequences.value_at(lead.target), sequences.value_at(lead.source))
-    if lead.solve(target.integers(), source.integers()) is some(solved) {
+      solved = lead.solve(profiles) else continue
       best.push((lead, solved))
+      break
     }
   }
 
@@ -175,7 +187,7 @@ pub fn find(
       is_wanted(sequences.key_at(lead.target), sequences.key_at(lead.source), lead.length)
     })
 
-    best_of_each_pair(sequences, all, leads)
+    best_of_each_pair(sequences, sequence, leads)
   })
 
   // A pair may have been found from both of its sides.
