@@ -8,9 +8,10 @@ const base: Residue = 2_718_281_828_459_045_235
 
 // Returns a fingerprint of the shortest varied stretch at each start that has one. It's a
 // polynomial hash of the stretch, divided by the part that its first nonzero value contributes,
-// which cancels both the scale and the position.
-pub fn fingerprints(values: [Residue]) -> List<u64> {
-  ends = evidence.varied_stretch_ends(values)
+// which cancels both the scale and the position. It takes a view's stand-ins and keys from a
+// Sketch.
+pub fn fingerprints(values: [Residue], keys: [u64]) -> List<u64> {
+  ends = evidence.varied_stretch_ends(keys)
   if ends.is_empty() { return [] }
 
   var parts = List<Residue>.filled(values.size, 0), weight = residue.one
@@ -35,7 +36,8 @@ pub fn fingerprints(values: [Residue]) -> List<u64> {
 // Most sequences are varied within this many values. This only affects speed.
 const usual_opening = 10
 
-// Returns the first of `fingerprints(values)`.
-pub fn opening(values: [Residue]) -> u64? {
-  fingerprints(values.first_items(usual_opening)).first() else fingerprints(values).first()
+// Returns the first of `fingerprints(values, keys)`.
+pub fn opening(values: [Residue], keys: [u64]) -> u64? {
+  early = fingerprints(values.first_items(usual_opening), keys.first_items(usual_opening))
+  early.first() else fingerprints(values, keys).first()
 }

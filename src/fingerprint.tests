@@ -1,8 +1,9 @@
 import ./helpers { generate, terms_of, thue_morse }
-import ./residue { Residues }
+import ./sketch { Sketch }
 
 fn prints_of(values: [Int]) -> List<u64> {
-  fingerprints(Residues.of(terms_of(values)).values(:terms))
+  made = Sketch.of(terms_of(values))
+  fingerprints(made.stand_ins(:terms), made.keys(:terms))
 }
 
 test "scale and position don't change a fingerprint" (prefix: List<i8>, scale: i16) {

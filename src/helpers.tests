@@ -17,6 +17,10 @@ pub fn terms_of(values: [Int]) -> Terms { terms_from(spaced(values)) }
 
 pub fn integers(values: [Int]) -> List<Integer> { values.map(value => Integer.from_int(value)) }
 
+pub fn terms_of_integers(values: [Integer]) -> Terms {
+  terms_from(values.map(value => value.decimal()).join(" "))
+}
+
 pub fn relation_of(
   view: View,
   shift: Int = 0,

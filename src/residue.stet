@@ -77,13 +77,25 @@ fn of_decimal(word: Str) -> Residue {
 
 // A sequence's residues. `sums[k]` adds up its first `k` terms, which gives any value of any view
 // in one step.
-pub type Residues { sums: List<Residue> } where sums.size > 0
+pub type Residues {
+  sums: List<Residue>,
+  small_count: Size,  // The magnitudes of this many terms add up to less than half the prime.
+} where sums.size > 0
 
 pub fn Residues.of(terms: Terms) -> Residues {
   decimals = terms.decimals()
-  var sums = List<Residue>.filled(decimals.size + 1, 0)
-  for at, word in decimals { sums[at + 1] = plus(sums[at], of_decimal(word)) }
-  Residues { sums }
+  var sums = List<Residue>.filled(decimals.size + 1, 0), small_count = 0, room = prime / 2
+  for at, word in decimals {
+    term = of_decimal(word)
+    sums[at + 1] = plus(sums[at], term)
+    magnitude = if word.size <= chunk_digits { min(u64(term), prime - term) } else { prime }
+    if small_count == at and magnitude <= room {
+      small_count += 1
+      room -= magnitude
+    }
+  }
+
+  Residues { sums, small_count }
 }
 
 pub fn Residues.length(self, view: View) -> Size { view.length(@sums.size - 1) }
@@ -102,4 +114,23 @@ pub fn Residues.value(self, view: View, k: Int) -> Residue {
 
 pub fn Residues.values(self, view: View) -> List<Residue> {
   List.filled_by(@length(view), k => @value(view, k))
+}
+
+// Returns true only if, in every view, different values have different residues, and only 0 has the
+// residue 0. Values that are made from the small terms are too close together to share a residue.
+// Any other has to have one to itself.
+pub fn Residues.tell_values_apart(self) -> Bool {
+  if @small_count == @length(:terms) { return true }
+
+  var seen = Set<Residue>()
+  for view in View.all {
+    seen.clear()
+    seen.add(0)
+    for k in 0..@length(view) {
+      is_new = seen.add(@value(view, k))
+      if not is_new and k >= view.length(@small_count) { return false }
+    }
+  }
+
+  true
 }

@@ -8,7 +8,8 @@ import parallel
 import ./evidence { Profile }
 import ./fingerprint { fingerprints }
 import ./relation { Relation, overlap }
-import ./residue { Residues, times }
+import ./residue { times }
+import ./sketch { Sketch }
 import ./terms { Terms }
 import ./view { View }
 
@@ -42,19 +43,20 @@ fn Lead.order(self) -> ((Size, Size), (Int, Bool, Int), (Int, Int, Int)) {
 // The sides whose opening stretch has each fingerprint.
 type Openings = Map<u64, List<Side>>
 
-fn opening_prints(residues: Residues) -> List<(View, u64)> {
+fn opening_prints(sketched: Sketch) -> List<(View, u64)> {
   View.all.filter_map(
-    view => fingerprint.opening(residues.values(view)).map(print => (view, print))
+    view => fingerprint.opening(sketched.stand_ins(view), sketched.keys(view))
+      .map(print => (view, print))
   )
 }
 
 // Returns true if `probe`, from `start` on, is a multiple of `opening` as far as both go. They're
 // known to have a nonzero value there, since their fingerprints matched.
-fn is_multiple(all: [Residues], probe: Side, start: Size, opening: Side) -> Bool {
+fn is_multiple(all: [Sketch], probe: Side, start: Size, opening: Side) -> Bool {
   (ours, theirs) = (all[probe.sequence], all[opening.sequence])
   var our_unit: residue.Residue = 0, their_unit: residue.Residue = 0
   for k in 0..min(ours.length(probe.view) - start, theirs.length(opening.view)) {
-    (our, their) = (ours.value(probe.view, start + k), theirs.value(opening.view, k))
+    (our, their) = (ours.stand_in(probe.view, start + k), theirs.stand_in(opening.view, k))
     if our_unit == 0 and their_unit == 0 { (our_unit, their_unit) = (our, their) }
     if times(our, their_unit) != times(their, our_unit) { return false }
   }
@@ -62,7 +64,7 @@ fn is_multiple(all: [Residues], probe: Side, start: Size, opening: Side) -> Bool
   our_unit != 0 and their_unit != 0
 }
 
-fn lead_between(all: [Residues], target: Side, source: Side, shift: Int) -> Lead? {
+fn lead_between(all: [Sketch], target: Side, source: Side, shift: Int) -> Lead? {
   // A form that reads the same both ways is always given for the newer sequence.
   if target.view == source.view and target.sequence < source.sequence { return none }
 
@@ -74,11 +76,11 @@ fn lead_between(all: [Residues], target: Side, source: Side, shift: Int) -> Lead
 }
 
 // Returns the leads in which another sequence's opening lies somewhere in this one.
-fn leads_within(all: [Residues], sequence: Size, openings: Openings) -> List<Lead> {
+fn leads_within(all: [Sketch], sequence: Size, openings: Openings) -> List<Lead> {
   var leads = List<Lead>()
   for view in View.all {
     probe = Side { sequence, view }
-    for start, print in fingerprints(all[sequence].values(view)) {
+    for start, print in fingerprints(all[sequence].stand_ins(view), all[sequence].keys(view)) {
       sides = openings.get(print) else continue
       for opening in sides {
         if opening.sequence == sequence or not is_multiple(all, probe, start, opening) { continue }
@@ -164,9 +166,9 @@ pub fn find(
 ) -> List<Proposal> {
   if changed.is_empty() { return [] }
 
-  all = parallel.filled_by(sequences.size, at => Residues.of(sequences.value_at(at)))
+  all = parallel.filled_by(sequences.size, at => Sketch.of(sequences.value_at(at)))
   var every_opening = Openings(), changed_openings = Openings()
-  for sequence, prints in parallel.map(all, residues => opening_prints(residues)) {
+  for sequence, prints in parallel.map(all, sketched => opening_prints(sketched)) {
     is_changed = changed.has(sequences.key_at(sequence))
     for (view, print) in prints {
       every_opening.get_or_insert(print, []).push(Side { sequence, view })

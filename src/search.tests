@@ -1,4 +1,6 @@
-import ./helpers { generate, primes, relation_of, terms_of, thue_morse }
+import ./helpers {
+  generate, integers, primes, relation_of, terms_of, terms_of_integers, thue_morse,
+}
 
 // Searches as if `new` had just joined `old`.
 fn search_terms(older: Terms, newer: Terms) -> List<Proposal> {
@@ -68,6 +70,23 @@ test "terms that only agree modulo the prime aren't a match" {
   var almost = copy primes
   almost[each(0, 3, 20)] += Int(residue.prime)
   expect search(primes, almost).is_empty()
+}
+
+test "a scale that's a multiple of the prime is found, in either order" {
+  scale = Integer.from_int(Int(residue.prime)).pow(each(1, 3))
+  plain = each<List<Int>>([2, 3, 5, 7, 11, 13, 17, 19, 23], thue_morse(50))
+  scaled = terms_of_integers(plain.map(value => scale.mul_int(value)))
+  expect search_terms(terms_of(plain), scaled)
+    == new_is(Relation { ..relation_of(:terms), multiplier: scale })
+  expect search_terms(scaled, terms_of(plain))
+    == new_is(Relation { ..relation_of(:terms), divisor: scale })
+}
+
+test "each disguise is found of terms that are all the same modulo the prime" {
+  terms = integers(primes).map(value => value.mul_int(Int(residue.prime)).add_int(1))
+  view = each(View.all)
+  expect search_terms(terms_of_integers(terms), terms_of_integers(view.values(terms)[1..]))
+    == new_is(relation_of(view, shift: 1))
 }
 
 test "long runs of zeros aren't a match" {
