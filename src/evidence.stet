@@ -38,16 +38,16 @@ pub fn keys_of(values: [Integer]) -> List<u64> { numbered(values, Integer.from_i
 // Returns, for each start, where the shortest stretch that has `needed` different keys ends. A key
 // of 0 doesn't count. Starts that have no such stretch come last, and are left out.
 fn ends_with_enough(keys: [u64], needed: Int) -> List<Size> {
-  var ends = List<Size>(), counts = Map<u64, Int>()
+  // Where each different key of the current stretch was last seen, in order. There are so few that
+  // a list is quicker than a Map.
+  var last_seen = List<Size>(), ends = List<Size>()
+  last_seen.reserve(needed)
+  ends.reserve(keys.size)
   for at, key in keys {
-    if key != 0 { counts.increment(key) }
-    while counts.size == needed {
-      leaving = keys[ends.size]
-      ends.push(at + 1)
-      if leaving == 0 { continue }
-      counts[leaving] -= 1
-      if counts[leaving] == 0 { counts.swap_remove(leaving) }
-    }
+    if key == 0 { continue }
+    if last_seen.find_where(earlier => keys[earlier] == key) is some(k) { last_seen.remove(k) }
+    last_seen.push(at)
+    if last_seen.size == needed { ends.grow_to(last_seen.remove(0) + 1, at + 1) }
   }
 
   ends
