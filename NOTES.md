@@ -23,6 +23,8 @@
 ## Other rules that a user would notice
 - A pair has one match at a time, the simplest: a plain multiple, then an added constant, then the
   rest. Among equals, the newer sequence is given in terms of the older, and then the longest overlap.
+  A tie goes to the smallest shift, then to README.md's order of disguises, with even terms before
+  odd ones, and then to a negative shift.
 - A candidate is reported once, and so is a break, unless a correction changes the disagreement.
 - A broken pair is offered again only by a relationship that holds on more terms than the broken one
   did. That replaces the broken match, and needs a new ruling.

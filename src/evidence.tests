@@ -56,7 +56,7 @@ test "values that are only equal, or only geometric, modulo the search's prime a
 test "the shortest varied stretches are those that trying every end finds" (seed: u64) {
   var rng = random.new(seed)
   kinds = 2 + rng.below(7)
-  values = generate(rng.below(70), _ => rng.below(kinds) - 1)
+  values = integers(generate(rng.below(70), _ => rng.below(kinds) - 1))
   var expected = List<Size>()
   for start in 0..values.size {
     for end in start..=values.size {
@@ -67,5 +67,5 @@ test "the shortest varied stretches are those that trying every end finds" (seed
     }
   }
 
-  expect varied_stretch_ends(keys_of(integers(values))) == expected
+  expect varied_stretch_ends(keys_of(values)) == expected
 }

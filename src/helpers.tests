@@ -42,13 +42,13 @@ pub fn generate(count: Size, term: fn(Int) -> Int) -> List<Int> { List.filled_by
 pub fn thue_morse(count: Size) -> List<Int> { generate(count, n => Int(u64(n).count_ones()) % 2) }
 
 // README.md's rule of variety, on exact values.
-pub fn is_varied(values: [Int]) -> Bool {
-  var blocks = Set<List<Int>>()
+pub fn is_varied(values: [Integer]) -> Bool {
+  var blocks = Set<List<Integer>>()
   for end in 8..=values.size {
     if values[end - 1] != values[end - 2] { blocks.add(copy values[end - 8..end]) }
   }
 
-  kinds = Set.of(values.filter(value => value != 0)).size
+  kinds = Set.of(values.filter(value => not value.is_zero())).size
   kinds >= 6 or (blocks.size >= 12 and (kinds >= 3 or values.size >= 32))
 }
 

@@ -1,18 +1,24 @@
-// Runs random histories through the index, beside a slow model of README.md's rules. The model
-// tries every form and shift on small integers, and calls none of the program's code to do so.
-import big
+// Runs random histories through the index, beside a slow model of README.md's and NOTES.md's rules.
+// The model tries every form and shift on exact integers. It keeps its own matches and rulings, and
+// calls none of the program's code.
+import big { Integer }
 import random
-import ./helpers { generate, is_varied, terms_of }
-import ./index { Index, Match, Pair }
+import ./helpers { generate, integers, is_varied, terms_of_integers }
+import ./index { Index, Match, Outcome, Pair, Refusal, Retested }
+import ./relation { Disagreement, Relation, Span, Verdict }
+import ./residue
+import ./terms { Change }
 import ./view { View }
 
-fn viewed(view: View, terms: [Int]) -> List<Int> {
-  var values = List<Int>()
+const zero = Integer.from_int(0)
+
+fn viewed(view: View, terms: [Integer]) -> List<Integer> {
+  var values = List<Integer>()
   for n, term in terms {
     match view {
       :terms => values.push(term)
-      :differences => if n > 0 { values.push(term - terms[n - 1]) }
-      :totals => values.push(terms[..n + 1].sum())
+      :differences => if n > 0 { values.push(term.sub(terms[n - 1])) }
+      :totals => values.push(term.add(values.last() else zero))
       :even_terms => if n % 2 == 0 { values.push(term) }
       :odd_terms => if n % 2 == 1 { values.push(term) }
     }
@@ -21,178 +27,264 @@ fn viewed(view: View, terms: [Int]) -> List<Int> {
   values
 }
 
-fn positions(ours: [Int], theirs: [Int], shift: Int) -> List<Int> {
-  generate(ours.size, n => n).filter(n => 0 <= n + shift < theirs.size)
+// Returns the first `n` for which both `ours[n]` and `theirs[n + shift]` exist, and their end.
+fn bounds(ours: [Integer], theirs: [Integer], shift: Int) -> (Size, Size) {
+  start = max(0, -shift)
+  var end = start
+  while end < ours.size and end + shift < theirs.size { end += 1 }
+  (start, end)
 }
 
-fn is_geometric(values: [Int]) -> Bool {
-  every k in 2..values.size { values[k - 2] * values[k] == values[k - 1] * values[k - 1] }
+fn is_geometric(values: [Integer]) -> Bool {
+  every k in 2..values.size { values[k - 2].mul(values[k]) == values[k - 1].pow(2) }
 }
 
-fn is_informative(ours: [Int], theirs: [Int], shift: Int) -> Bool {
-  shared = positions(ours, theirs, shift)
-  values = shared.map(n => ours[n])
-  is_varied(values)
-    and (shared.size >= 16 or 3 * shared.size >= min(ours.size, theirs.size))
-    and (not is_geometric(values)
-      or (is_geometric(ours[shared[0]..]) and is_geometric(theirs[shared[0] + shift..])))
+fn is_informative(ours: [Integer], theirs: [Integer], shift: Int) -> Bool {
+  (start, end) = bounds(ours, theirs, shift)
+  start < end
+    and (end - start >= 16 or 3 * (end - start) >= min(ours.size, theirs.size))
+    and is_varied(ours[start..end])
+    and (not is_geometric(ours[start..end])
+      or (is_geometric(ours[start..]) and is_geometric(theirs[start + shift..])))
 }
 
-// Returns the length of each informative overlap on which one side is a multiple of the other.
-fn multiple_lengths(ours: [Int], theirs: [Int]) -> List<Int> {
-  var lengths = List<Int>()
-  for shift in -ours.size..theirs.size {
-    shared = positions(ours, theirs, shift)
-    unit = shared.first_where(n => ours[n] != 0 and theirs[n + shift] != 0) else continue
-    is_multiple = shared.all(n => ours[n] * theirs[unit + shift] == theirs[n + shift] * ours[unit])
-    if is_multiple and is_informative(ours, theirs, shift) { lengths.push(shared.size) }
+// If our side of the overlap is a multiple of theirs, returns that fraction in its lowest terms.
+fn scale_between(ours: [Integer], theirs: [Integer], shift: Int) -> (Integer, Integer)? {
+  (start, end) = bounds(ours, theirs, shift)
+  unit = start + try ours[start..end].find_where(value => value != zero)
+  (top, bottom) = (ours[unit], theirs[unit + shift])
+  if any n in start..end { ours[n].mul(bottom) != theirs[n + shift].mul(top) } { return none }
+
+  common = top.magnitude.gcd(bottom.magnitude).to_integer().mul_int(bottom.sign())
+  ((try top.div_rem_floor(common)).quotient, (try bottom.div_rem_floor(common)).quotient)
+}
+
+// Returns each informative relationship that gives `target` from `source`, with its rank, which is
+// lower for a simpler one.
+fn relations(target: [Integer], source: [Integer]) -> List<(Int, Relation)> {
+  var found = List<(Int, Relation)>()
+  for view in View.all {
+    theirs = viewed(view, source)
+    for shift in -target.size..theirs.size {
+      (multiplier, divisor) = scale_between(target, theirs, shift) else continue
+      if not is_informative(target, theirs, shift) { continue }
+      rank = if view is :terms { 0 } else { 2 }
+      found.push((rank, Relation { view, shift, multiplier, constant: zero, divisor }))
+    }
   }
 
-  lengths
-}
-
-// Returns the longest informative overlap of any relationship that gives `target` from `source`.
-fn longest_overlap(target: [Int], source: [Int]) -> Int {
-  lengths = View.all.flat_map(view => multiple_lengths(target, viewed(view, source)))
-  steps = multiple_lengths(viewed(:differences, target), viewed(:differences, source))
-  (lengths + steps.map(length => length + 1)).max() else 0
-}
-
-fn small(n: big.Integer) -> Int { n.to_int() else panic("the model's numbers are small") }
-
-// Returns how many terms agree, and the position of the first that doesn't.
-fn standing(found: Match, sequences: Map<Text, List<Int>>) -> (Int, Int?) {
-  (r, target) = (found.relation, sequences[found.target])
-  values = viewed(r.view, sequences[found.source])
-  shared = positions(target, values, r.shift)
-  for count, n in shared {
-    predicted = small(r.multiplier) * values[n + r.shift] + small(r.constant)
-    if small(r.divisor) * target[n] != predicted { return (count, n) }
+  (our_steps, their_steps) = (viewed(:differences, target), viewed(:differences, source))
+  for shift in -our_steps.size..their_steps.size {
+    (multiplier, divisor) = scale_between(our_steps, their_steps, shift) else continue
+    if not is_informative(our_steps, their_steps, shift) { continue }
+    n = max(0, -shift)
+    constant = divisor.mul(target[n]).sub(multiplier.mul(source[n + shift]))
+    rank = if constant == zero { 0 } else { 1 }
+    found.push((rank, Relation { view: :terms, shift, multiplier, constant, divisor }))
   }
 
-  (shared.size, none)
+  found
 }
 
-fn has_evidence(found: Match, sequences: Map<Text, List<Int>>) -> Bool {
-  (r, target, source) = (found.relation, sequences[found.target], sequences[found.source])
-  if r.constant.is_zero() and is_informative(target, viewed(r.view, source), r.shift) {
-    return true
+type Model {
+  sequences: Map<Text, List<Integer>> = Map(),  // oldest first
+  matches: Map<Pair, Match> = Map(),
+  dismissed: Set<Pair> = Set(),
+}
+
+fn Model.verdict(self, target: Str, source: Str, relation: Relation) -> Verdict {
+  (ours, theirs) = (@sequences[target], viewed(relation.view, @sequences[source]))
+  (start, end) = bounds(ours, theirs, relation.shift)
+  for n in start..end {
+    predicted = relation.multiplier.mul(theirs[n + relation.shift]).add(relation.constant)
+    if relation.divisor.mul(ours[n]) != predicted {
+      disagreement = Disagreement { position: n, actual: ours[n], predicted }
+      return Verdict { agreed: Span { start, end: n }, disagreement }
+    }
   }
+
+  Verdict { agreed: Span { start, end }, disagreement: none }
+}
+
+fn Model.has_evidence(self, found: Match) -> Bool {
+  (r, target, source) = (found.relation, @sequences[found.target], @sequences[found.source])
+  if r.constant == zero and is_informative(target, viewed(r.view, source), r.shift) { return true }
 
   r.view is :terms
     and is_informative(viewed(:differences, target), viewed(:differences, source), r.shift)
 }
 
-type Model {
-  index: Index = Index.empty(),
-  sequences: Map<Text, List<Int>> = Map(),
-  dismissed: Set<Pair> = Set(),
-}
-
-fn pairs_in(matches: [Match]) -> List<Pair> {
-  matches.map(found => index.pair_of(found.target, found.source)).sorted()
-}
-
-fn Model.submit(edit self, batch: Map<Text, List<Int>>) {
-  var changed = Set<Text>(), corrected = Set<Text>()
-  before = copy @sequences
-  for name, values in batch {
-    stored: List<Int> = before.get(name) else []
-    if any n in 0..min(stored.size, values.size) { stored[n] != values[n] } { corrected.add(name) }
-    if corrected.has(name) or values.size > stored.size {
-      changed.add(name)
-      @sequences[name] = values
+// Returns the match that NOTES.md prefers, of those that hold on more than `to_beat` terms.
+fn Model.best_match(self, newer: Str, older: Str, to_beat: Int) -> Match? {
+  var options = List<((Int, Bool, Int, (Int, Int, Int)), Match)>()
+  for (target, source) in [(newer, older), (older, newer)] {
+    for (rank, relation) in relations(@sequences[target], @sequences[source]) {
+      verdict = @verdict(target, source, relation)
+      length = verdict.agreed.end - verdict.agreed.start
+      if length <= to_beat { continue }
+      tie_break = (relation.shift.abs(), Int(relation.view), relation.shift)
+      preference = (rank, target == older, -length, tie_break)
+      options.push((preference, Match { target, source, relation, verdict }))
     }
   }
 
-  @dismissed.retain(pair => not corrected.has(pair.0) and not corrected.has(pair.1))
-  remembered = copy @index.matches
-  outcome = @index.submit(Map.of(batch.keys(), name => (name, terms_of(batch[name]))))
-  expect @index.dismissed == @dismissed
+  (try options.min_by(option => option.0)).1
+}
 
-  var fresh = List<Pair>()
-  for one, ours in @sequences {
-    for other, theirs in @sequences {
-      pair: Pair = (one, other)
-      if one >= other or @dismissed.has(pair) { continue }
-      if not changed.has(one) and not changed.has(other) { continue }
+fn Model.store(edit self, name: Str, submitted: [Integer]) -> Change {
+  stored: List<Integer> = @sequences.get(name) else []
+  is_corrected = any n in 0..min(stored.size, submitted.size) { stored[n] != submitted[n] }
+  if not is_corrected and submitted.size == stored.size { return :unchanged }
+  if not is_corrected and submitted.size < stored.size { return :shorter }
 
-      var to_beat = 0
-      if remembered.get(pair) is some(was) {
-        (agreed, wrong) = standing(was, @sequences)
-        is_corrected = corrected.has(one) or corrected.has(other)
-        is_reported = pairs_in(outcome.retested.broken).has(pair)
-        if wrong is none {
-          is_withdrawn = is_corrected and not has_evidence(was, @sequences)
-          expect not is_reported and pairs_in(outcome.retested.withdrawn).has(pair) == is_withdrawn
-          if not is_withdrawn { continue }
-        } else {
-          if wrong != standing(was, before).1 { expect is_reported }
-          if not is_corrected { expect is_reported == (standing(was, before).1 is none) }
-          to_beat = agreed
-        }
-      }
+  @sequences[name] = submitted
+  if is_corrected { :corrected } else if stored.is_empty() { :added } else { :extended }
+}
 
-      if max(longest_overlap(ours, theirs), longest_overlap(theirs, ours)) > to_beat {
-        fresh.push(pair)
-      }
-    }
-  }
-
-  expect pairs_in(outcome.fresh) == fresh.sorted()
-  for found in outcome.fresh {
-    expect found.verdict.holds() and has_evidence(found, @sequences)
-  }
-
-  for found in outcome.fresh + outcome.retested.broken + @index.matches.values() {
-    expect (found.verdict.agreed.length(), found.verdict.disagreement?.position)
-      == standing(found, @sequences)
-    expect not @dismissed.has(index.pair_of(found.target, found.source))
+fn Model.retest(edit self, pair: Pair, is_corrected: Bool, edit retested: Retested) {
+  was = @matches.get(pair) else return
+  now = Match { ..was, verdict: @verdict(was.target, was.source, was.relation) }
+  @matches[pair] = now
+  if now.verdict.disagreement is not none {
+    if now.verdict.disagreement != was.verdict.disagreement { retested.broken.push(now) }
+  } else if is_corrected and not @has_evidence(now) {
+    retested.withdrawn.push(now)
+    @matches.swap_remove(pair)
+  } else if was.verdict.disagreement is not none {
+    retested.restored.push(now)
   }
 }
 
-fn original(edit rng: random.Rng) -> List<Int> {
-  match rng.below(6) {
+fn Model.offer(edit self, pair: Pair, newer: Str, older: Str) -> Match? {
+  if @dismissed.has(pair) { return none }
+
+  var to_beat = 0
+  if @matches.get(pair) is some(known) {
+    if known.verdict.disagreement is none { return none }
+    to_beat = known.verdict.agreed.end - known.verdict.agreed.start
+  }
+
+  found = try @best_match(newer, older, to_beat)
+  @matches[pair] = found
+  found
+}
+
+fn Model.submit(edit self, batch: Map<Text, List<Integer>>) -> Outcome {
+  var outcome = Outcome { changes: Map(), retested: Retested {}, lifted: [], fresh: [] }
+  for name, submitted in batch { outcome.changes[name] = @store(name, submitted) }
+
+  names = @sequences.keys()
+  for age, newer in names {
+    for older in names[..age] {
+      changes = [newer, older].filter_map(name => outcome.changes.get(name))
+      if changes.all(change => change is :unchanged | :shorter) { continue }
+
+      pair: Pair = if newer < older { (newer, older) } else { (older, newer) }
+      if changes.has(:corrected) and @dismissed.swap_remove(pair) { outcome.lifted.push(pair) }
+      @retest(pair, changes.has(:corrected), edit outcome.retested)
+      if @offer(pair, newer, older) is some(found) { outcome.fresh.push(found) }
+    }
+  }
+
+  outcome
+}
+
+fn Model.confirm(edit self, pair: Pair) -> Refusal? {
+  if @dismissed.has(pair) { return :dismissed(pair) }
+  edit known = @matches.get(pair) else return :no_match(pair)
+  if known.verdict.disagreement is not none { return :broken(pair) }
+  known.is_confirmed = true
+  none
+}
+
+fn Model.dismiss(edit self, pair: Pair) -> Refusal? {
+  if @matches.swap_remove(pair) is not none { @dismissed.add(pair) }
+  if @dismissed.has(pair) { none } else { :no_match(pair) }
+}
+
+// The rules leave the order within a section of the report open.
+fn in_order(take outcome: Outcome) -> Outcome {
+  outcome.fresh.sort_by(found => "{found.target} {found.source}")
+  outcome.retested.broken.sort_by(found => "{found.target} {found.source}")
+  outcome.retested.restored.sort_by(found => "{found.target} {found.source}")
+  outcome.retested.withdrawn.sort_by(found => "{found.target} {found.source}")
+  outcome.lifted.sort()
+  outcome
+}
+
+fn refusal_of(rule: fn() fails Refusal) -> Refusal? {
+  rule() catch refusal { return refusal }
+  none
+}
+
+fn expect_same_state(real: Index, model: Model) {
+  expect real.sequences.keys() == model.sequences.keys()
+  for name, values in model.sequences { expect real.sequences[name].integers() == values }
+  expect real.matches == model.matches
+  expect real.dismissed == model.dismissed
+}
+
+fn original(edit rng: random.Rng) -> List<Integer> {
+  integers(match rng.below(7) {
     0 => generate(60, _ => rng.below(2))
     1 => generate(20, n => 2.pow(n))
     2 => generate(24, n => n + 1)
     3 => generate(40, n => if n < 20 { 0 } else { rng.below(9) - 4 })
     4 => generate(40, n => (n * n) % 13)
+    5 => generate(16, _ => rng.below(6))
     else => generate(24, _ => rng.below(41) - 20)
-  }
+  })
 }
 
-fn disguise(edit rng: random.Rng, terms: [Int]) -> List<Int> {
+// The search works modulo this, so it's the scale, constant or typo that's likeliest to fool it.
+const prime = Int(residue.prime)
+
+fn disguise(edit rng: random.Rng, terms: [Integer]) -> List<Integer> {
   values = viewed(if rng.below(2) == 0 { :terms } else { View.all[rng.below(5)] }, terms)
-  (scale, constant) = ([1, 1, -1, 2, 3][rng.below(5)], [0, 0, 0, 5][rng.below(4)])
-  generate(max(rng.below(5) - 2, 0), _ => rng.below(9))
-    + values[max(rng.below(6) - 2, 0)..].map(value => scale * value + constant)
+  scale = [1, 1, -1, 2, 3, prime][rng.below(6)]
+  constant = [0, 0, 0, 0, 0, 5, 5, prime][rng.below(8)]
+  integers(generate(max(rng.below(5) - 2, 0), _ => rng.below(9)))
+    + values[max(rng.below(6) - 2, 0)..].map(value => value.mul_int(scale).add_int(constant))
 }
 
-test "the index reports what the model does, over any history" (seed: u64) {
-  var rng = random.new(seed), model = Model {}
+// Returns the start of a sequence, sometimes with a typo, which a later version will correct.
+fn version(edit rng: random.Rng, whole: [Integer]) -> List<Integer> {
+  var values = copy whole.first_items(whole.size / 3 + rng.below(whole.size))
+  if rng.below(4) == 0 {
+    at = rng.below(values.size)
+    values[at] = values[at].add_int([1, 1, prime][rng.below(3)])
+  }
+
+  values
+}
+
+test "the index reports and remembers what the model does, over any history" (seed: u64) {
+  set_time_limit(120s)
+  var rng = random.new(seed), real = Index.empty(), model = Model {}
   source = original(edit rng)
-  var wholes = Map<Text, List<Int>>()
+  var wholes = Map<Text, List<Integer>>()
   for name in ["d", "a", "c", "b"] { wholes[name] = disguise(edit rng, source) }
 
-  for _ in 0..6 {
-    var batch = Map<Text, List<Int>>()
+  for _ in 0..8 {
+    var batch = Map<Text, List<Integer>>()
     for name in wholes.keys() {
       if rng.below(2) == 0 { continue }
-      size = wholes[name].size
-      match rng.below(10) {
-        0 => wholes[name] = disguise(edit rng, source)
-        1 | 2 => wholes[name][rng.below(size)] += 1
-        else => {}
-      }
-
-      batch[name] = copy wholes[name].first_items(size / 3 + rng.below(size))
+      if rng.below(10) == 0 { wholes[name] = disguise(edit rng, source) }
+      batch[name] = version(edit rng, wholes[name])
     }
 
-    model.submit(batch)
-    if rng.below(2) == 0 and rng.choice(model.index.matches.keys()) is some(pair) {
-      model.index.dismiss(pair)
-      model.dismissed.add(pair)
+    outcome = real.submit(Map.of(batch.keys(), name => (name, terms_of_integers(batch[name]))))
+    expect in_order(outcome) == in_order(model.submit(batch))
+    expect_same_state(real, model)
+
+    pairs = model.matches.keys() + model.dismissed.keys() + [("a", "b")]
+    pair = pairs[rng.below(pairs.size)]
+    if rng.below(3) == 0 {
+      expect refusal_of(() => real.dismiss(pair)) == model.dismiss(pair)
+    } else {
+      expect refusal_of(() => real.confirm(pair)) == model.confirm(pair)
     }
+
+    expect_same_state(real, model)
   }
 }

@@ -17,13 +17,15 @@ pub data Proposal { target: Text, source: Text, relation: Relation }
 
 // In each form, one view of the target is a multiple of one view of the source. The relation that's
 // reported is about the target's own terms and the `reported` view. The lowest rank is simplest.
-table Form      | target_view: View | source_view: View | reported: View | rank: Int {
-  multiple      | :terms            | :terms            | :terms         | 0
-  plus_constant | :differences      | :differences      | :terms         | 1
-  differences   | :terms            | :differences      | :differences   | 2
-  totals        | :terms            | :totals           | :totals        | 2
-  even_terms    | :terms            | :even_terms       | :even_terms    | 2
-  odd_terms     | :terms            | :odd_terms        | :odd_terms     | 2
+// A plain multiple may have its evidence in its differences alone, and is no less simple for that.
+table Form          | target_view: View | source_view: View | reported: View | rank: Int {
+  multiple          | :terms            | :terms            | :terms         | 0
+  multiple_by_steps | :differences      | :differences      | :terms         | 0
+  plus_constant     | :differences      | :differences      | :terms         | 1
+  differences       | :terms            | :differences      | :differences   | 2
+  totals            | :terms            | :totals           | :totals        | 2
+  even_terms        | :terms            | :even_terms       | :even_terms    | 2
+  odd_terms         | :terms            | :odd_terms        | :odd_terms     | 2
 }
 
 // A view of a sequence. Here a sequence is named by its position in the index, oldest first.
@@ -37,7 +39,7 @@ fn Lead.pair(self) -> (Size, Size) { (max(@target, @source), min(@target, @sourc
 // Orders the leads of each pair from best to worst: the simplest form, then one that explains the
 // newer sequence by the older, then the longest overlap, then the smallest shift.
 fn Lead.order(self) -> ((Size, Size), (Int, Bool, Int), (Int, Int, Int)) {
-  (@pair(), (@form.rank, @target < @source, -@length), (@shift.abs(), Int(@form), @shift))
+  (@pair(), (@form.rank, @target < @source, -@length), (@shift.abs(), Int(@form.reported), @shift))
 }
 
 // The sides whose opening stretch has each fingerprint.
@@ -64,15 +66,16 @@ fn is_multiple(all: [Sketch], probe: Side, start: Size, opening: Side) -> Bool {
   our_unit != 0 and their_unit != 0
 }
 
-fn lead_between(all: [Sketch], target: Side, source: Side, shift: Int) -> Lead? {
+fn leads_between(all: [Sketch], target: Side, source: Side, shift: Int) -> List<Lead> {
   // A form that reads the same both ways is always given for the newer sequence.
-  if target.view == source.view and target.sequence < source.sequence { return none }
+  if target.view == source.view and target.sequence < source.sequence { return [] }
 
-  form =
-    try Form.all.first_where(f => f.target_view == target.view and f.source_view == source.view)
-  span =
-    overlap(all[target.sequence].length(:terms), all[source.sequence].length(form.reported), shift)
-  Lead { target: target.sequence, source: source.sequence, form, shift, length: span.length() }
+  (ours, theirs) = (all[target.sequence], all[source.sequence])
+  Form.all.filter_map(form => {
+    if form.target_view != target.view or form.source_view != source.view { return none }
+    span = overlap(ours.length(:terms), theirs.length(form.reported), shift)
+    Lead { target: target.sequence, source: source.sequence, form, shift, length: span.length() }
+  })
 }
 
 // Returns the leads in which another sequence's opening lies somewhere in this one.
@@ -84,8 +87,8 @@ fn leads_within(all: [Sketch], sequence: Size, openings: Openings) -> List<Lead>
       sides = openings.get(print) else continue
       for opening in sides {
         if opening.sequence == sequence or not is_multiple(all, probe, start, opening) { continue }
-        if lead_between(all, probe, opening, -start) is some(lead) { leads.push(lead) }
-        if lead_between(all, opening, probe, start) is some(lead) { leads.push(lead) }
+        leads.append(leads_between(all, probe, opening, -start))
+        leads.append(leads_between(all, opening, probe, start))
       }
     }
   }
@@ -123,8 +126,9 @@ fn Lead.solve(self, profiles: Map<Side, Profile>) -> Relation? {
   common = Integer.from_sign_and_magnitude(their.negative, our.magnitude.gcd(their.magnitude))
   (multiplier, divisor) = (exact_quotient(our, common), exact_quotient(their, common))
   var constant = Integer.from_int(0)
-  if @form is :plus_constant {
+  if @form.target_view is :differences {
     constant = divisor.mul(target[n]).sub(multiplier.mul(source[n + @shift]))
+    if constant.is_zero() != (@form is :multiple_by_steps) { return none }
   }
 
   solved = Relation { view: @form.reported, shift: @shift, multiplier, constant, divisor }

@@ -60,6 +60,12 @@ test "a copy is found wherever the same copy plus a constant would be" {
     == new_is(relation_of(:terms, constant: constant))
 }
 
+test "a multiple that only passes on its differences is as simple as any other" {
+  // The new sequence begins with the old one's last 6 terms, and ends with its first 9.
+  (head, tail) = ([9, 3, 12, 10, 10, 12, 3, 9, 4], [21, 22, 24, 27, 35, 41])
+  expect search(head[..] + tail, tail[..] + [0] + head) == new_is(relation_of(:terms, shift: -7))
+}
+
 test "one wrong term anywhere in the overlap rules a match out" {
   var almost = copy primes
   almost[each(0..primes.size)] += 1000
