@@ -5,6 +5,9 @@
   added to a sequence's own terms, and not to its differences, totals or alternate terms.
 - **Do the disguises combine?** A relationship has any shift and any rational scale, and at most one
   of differences, running totals, alternate terms and an added constant.
+- **Which overlaps are "uninformative"?** Those that fail README.md's three tests. They discount a
+  sparse pattern such as "1 if n is a square, else 0" as runs of zeros, though an editor might want
+  it, and they let through a cycle of six different digits. Should either change?
 - **Which terms are "existing"?** All that the index holds when the correction arrives, even those
   that were added after the dismissal, or that lie outside the overlap.
 - **Is a shorter resubmission a correction?** Not if it agrees as far as it goes. The longer version

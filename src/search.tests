@@ -101,6 +101,24 @@ test "long runs of zeros aren't a match" {
   expect search(zeros + [1], zeros + [1]).is_empty()
 }
 
+type ShortCycle = List<i16> where 1 <= it.size <= 5
+
+test "a cycle of up to five terms isn't a match, whatever they are" (cycle: ShortCycle) {
+  repeated = generate(96, n => Int(cycle[n % cycle.size]))
+  constant = each(0, 1)
+  expect search(repeated, repeated.map(value => value + constant)).is_empty()
+}
+
+test "a cycle of six different nonzero values is a match, as one turn of it would be" {
+  sevenths = generate(each(6, 96), n => [1, 4, 2, 8, 5, 7][n % 6])
+  expect search(sevenths, sevenths) == new_is(relation_of(:terms))
+}
+
+test "ones that lie far apart among zeros aren't a match, however irregular the gaps" {
+  is_square = generate(10_000, n => Int(n.isqrt().pow(2) == n))
+  expect search(is_square, is_square.map(bit => 2 * bit)).is_empty()
+}
+
 test "a huge scale is found exactly" {
   scale = Integer.from_int(7).pow(3000)
   scaled = helpers.terms_from(primes.map(p => scale.mul_int(p).decimal()).join(" "))
