@@ -1,46 +1,104 @@
 // The terms of one sequence, and how a new version of them differs from an old one.
-import big { Integer }
+import big { Integer, Nat }
 import bytes { Bytes }
 import system
+import ./spelling
 
-// Terms are kept in decimal, each followed by a comma and with no plus sign or leading zero, so
-// equal terms have equal text. That's far smaller than a list of big integers, and most sequences
-// are never needed as exact numbers in a run.
+// Terms are kept as text. That's far smaller than a list of big integers, and most sequences are
+// never needed as exact numbers in a run.
 pub type Terms { text: Text }
+  // The text is the one spelling of some integers. This is also tested as an index is read.
+  claim spelling.check(@text)
 
 pub Terms is Bytes
 
-pub fn Terms.empty() -> Terms { Terms { text: "" } }
+// The integers that the terms stand for.
+pub spec fn Terms.values(self) -> [Int] { spelling.values_in(@text) }
+
+pub fn Terms.empty() -> Terms {
+  claim result.values().is_empty() by { spelling.reads_back([]) }
+
+  Terms { text: "" }
+}
+
+// Returns the stored spelling of an integer that's written in decimal.
+fn respelled(word: Str) -> Text? {
+  claim (result is none) == (parsed_int(word) is none)
+  claim if result is some(text) and parsed_int(word) is some(n) { text == signed_decimal(n) }
+
+  is_negative = word.starts_with("-")
+  digits = word.strip_prefix(if is_negative { "-" } else { "+" }) else word
+  if digits.is_empty() or not digits.bytes.all(byte => byte.is_digit()) { return none }
+
+  zeros = digits.skip(0, "0")
+  significant = digits[zeros..]
+  proof spelling.leading_zeros_add_nothing(digits, zeros)
+  proof one_decimal(significant)
+  if significant.is_empty() { "0" } else if is_negative { "-{significant}" } else { significant }
+}
 
 // Adds a term that's written in decimal, or returns false if `word` isn't an integer.
 pub fn Terms.push(edit self, word: Str) -> Bool {
-  is_negative = word.starts_with("-")
-  digits = word.strip_prefix(if is_negative { "-" } else { "+" }) else word
-  if digits.is_empty() or not digits.bytes.all(byte => byte.is_digit()) { return false }
-
-  significant = digits[digits.skip(0, "0")..]
-  if significant.is_empty() {
-    @text.add("0,")
+  claim result == (parsed_int(word) is not none)
+  claim if parsed_int(word) is some(n) {
+    @values() == (old self).values() + [n]
   } else {
-    @text.add("{if is_negative { "-" } else { "" }}{significant},")
+    self == old self
   }
 
+  term = respelled(word) else return false
+  spec n = parsed_int(word) else 0
+  proof spelling.appends(@text, n)
+  @text.add(term)
+  @text.push(',')
   true
 }
 
 pub fn Terms.count(self) -> Size { @text.bytes.count(byte => byte == ',') }
 
 // Returns each term in decimal.
-pub fn Terms.decimals(self) -> List<Str> { @text.split(',').filter(word => not word.is_empty()) }
+pub fn Terms.decimals(self) -> List<Str> {
+  claim result.size == @values().size
+  claim every k in 0..result.size { result[k] == signed_decimal(@values()[k]) }
+
+  proof spelling.is_the_only_spelling(@text)
+  proof spelling.reads_back(@values())
+  @text.split(',').filter(word => not word.is_empty())
+}
+
+fn integer_of(word: Str) -> Integer {
+  proved require parsed_int(word) is not none and not word.starts_with("+")
+  claim parsed_int(word) == result.value()
+
+  magnitude = Nat.parse_decimal(word.trim_prefix("-"), system.no_limit)
+    else panic("a stored term is an integer")
+  Integer.from_sign_and_magnitude(word.starts_with("-"), magnitude)
+}
 
 pub fn Terms.integers(self) -> List<Integer> {
-  @decimals().map(word => {
-    Integer.parse_decimal(word, system.no_limit) else panic("a stored term is an integer")
-  })
+  claim result.size == @values().size
+  claim every k in 0..result.size { result[k].value() == @values()[k] }
+
+  words = @decimals()
+  prove every k in 0..words.size {
+    parsed_int(words[k]) == @values()[k] and not words[k].starts_with("+")
+  } by {
+    int_reads_back(@values()[k], 0)
+  }
+
+  words.map(word => integer_of(word))
 }
 
 // Returns true if these are `other`'s terms, and perhaps more after them.
-pub fn Terms.begins_with(self, other: Terms) -> Bool { @text.starts_with(other.text) }
+pub fn Terms.begins_with(self, other: Terms) -> Bool {
+  claim result == other.values().is_prefix_of(@values()) by {
+    spelling.is_the_only_spelling(@text)
+    spelling.is_the_only_spelling(other.text)
+    spelling.prefixes_agree(other.values(), @values())
+  }
+
+  @text.starts_with(other.text)
+}
 
 // What a submission does to a sequence.
 pub type Change = added | extended | corrected | unchanged | shorter
@@ -48,15 +106,18 @@ pub type Change = added | extended | corrected | unchanged | shorter
 // A shorter version that agrees as far as it goes takes nothing away from the stored one.
 pub fn Change.replaces_terms(self) -> Bool { self is :added | :extended | :corrected }
 
-// The two versions differ somewhere that both reach. Since each term ends with a comma, that's in
-// a term that both have.
+// The two versions have different integers at a position that both reach.
 pub spec fn conflict(one: Terms, other: Terms) -> Bool {
-  shared = min(one.text.size, other.text.size)
-  one.text.bytes[..shared] != other.text.bytes[..shared]
+  (ours, theirs) = (one.values(), other.values())
+  any n in 0..min(ours.size, theirs.size) { ours[n] != theirs[n] }
 }
 
 pub fn classify(stored: Terms, submitted: Terms) -> Change {
   claim (result is :corrected) == conflict(stored, submitted)
+  claim if result is :extended { submitted.values().size > stored.values().size }
+  claim if result is :shorter { submitted.values().size < stored.values().size }
+  claim if result is :unchanged { submitted.values() == stored.values() }
+  claim result is not :added
 
   match (submitted.begins_with(stored), stored.begins_with(submitted)) {
     (true, true) => :unchanged

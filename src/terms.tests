@@ -19,6 +19,17 @@ test "what isn't an integer is refused" {
   expect made == Terms.empty()
 }
 
+// Reads saved terms whose text has been replaced by another of five bytes.
+fn read_as_saved(text: Str) -> Terms? {
+  bytes.try_decode<Terms>(bytes.encode(terms_of([1234])).replace("1234,", text))
+}
+
+test "saved terms are refused unless they're integers, in their one spelling" {
+  expect read_as_saved("0,-5,") == terms_of([0, -5])
+  expect read_as_saved(each("1,05,", "1,-0,", "+1,5,", "1,,5,", ",1,5,", "1,234", "1-23,", "1,ab,"))
+    is none
+}
+
 // These are chosen so that one's digits often begin another's.
 type Tricky = Int where it == 1 or it == 12 or it == -1
 
