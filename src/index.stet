@@ -10,7 +10,14 @@ import ./terms { Change, Terms }
 pub type Pair = (Text, Text)
 
 pub fn pair_of(one: Str, other: Str) -> Pair {
+  claim (result.0 == one and result.1 == other) or (result.0 == other and result.1 == one)
+
   if one <= other { (one, other) } else { (other, one) }
+}
+
+// A ruling finds its pair whichever name is given first.
+pub proof fn names_may_come_in_either_order(one: Str, other: Str) {
+  claim pair_of(one, other) == pair_of(other, one)
 }
 
 // A relationship that has been reported, and how it stands on the terms that the index has now.
@@ -22,12 +29,16 @@ pub data Match {
   is_confirmed: Bool = false,
 }
 
+pub fn Match.pair(self) -> Pair { pair_of(@target, @source) }
+
 pub type Index {
   pub readonly sequences: Map<Text, Terms>,  // oldest first
   pub readonly matches: Map<Pair, Match>,
   pub readonly dismissed: Set<Pair>,  // These have no match, and aren't searched.
 }
   claim every pair in @dismissed { not @matches.has(pair) }
+  // A match is filed under its own two names, so a ruling on them can't reach any other.
+  claim every pair, found in @matches { pair == found.pair() }
 
 pub Index is Bytes { is_saved = true }
 
@@ -77,24 +88,33 @@ spec fn corrects(batch: Batch, sequences: Map<Text, Terms>, name: Str) -> Bool {
     and terms.conflict(stored, submitted)
 }
 
-fn store(edit sequences: Map<Text, Terms>, batch: Batch) -> Map<Text, Change> {
-  claim every name: Text {
-    (result.get(name) == :corrected) == corrects(batch, old sequences, name)
-  }
+// What the batch does to the sequence with this name, going by the integers alone.
+spec fn change_to(name: Str, batch: Batch, sequences: Map<Text, Terms>) -> Change? {
+  submitted = batch.get(name) else return none
+  stored = sequences.get(name) else return :added
+  if terms.conflict(stored, submitted) { return :corrected }
 
+  growth = submitted.values().size - stored.values().size
+  if growth > 0 { :extended } else if growth < 0 { :shorter } else { :unchanged }
+}
+
+fn store(edit sequences: Map<Text, Terms>, batch: Batch) -> Map<Text, Change> {
+  claim every name: Text { result.get(name) == change_to(name, batch, old sequences) }
   claim every name: Text {
-    is_changed(result, name) or sequences.get(name) == (old sequences).get(name)
+    sequences.get(name)
+      == if is_changed(result, name) { batch.get(name) } else { (old sequences).get(name) }
   }
 
   var changes = Map<Text, Change>()
   for name, submitted in batch {
     invariant every other: Text {
-      if _rest.has(other) {
-        not changes.has(other) and sequences.get(other) == (old sequences).get(other)
-      } else {
-        (changes.get(other) == :corrected) == corrects(batch, old sequences, other)
-          and (is_changed(changes, other) or sequences.get(other) == (old sequences).get(other))
-      }
+      changes.get(other)
+        == if _rest.has(other) { none } else { change_to(other, batch, old sequences) }
+    }
+
+    invariant every other: Text {
+      sequences.get(other)
+        == if is_changed(changes, other) { batch.get(other) } else { (old sequences).get(other) }
     }
 
     change = if sequences.get(name) is some(stored) {
@@ -190,7 +210,7 @@ fn Index.discover(edit self, changed: Set<Text>) -> List<Match> {
   claim identical(@dismissed, old @dismissed) and identical(@sequences, old @sequences)
   claim if all_current(old @matches, @sequences) { all_current(@matches, @sequences) }
   claim every found in result { found.verdict.holds() and is_current(found, @sequences) }
-  claim every found in result { not @dismissed.has(pair_of(found.target, found.source)) }
+  claim every found in result { not @dismissed.has(found.pair()) }
 
   proposals = search.find(
     @sequences,
@@ -212,7 +232,28 @@ fn Index.discover(edit self, changed: Set<Text>) -> List<Match> {
   fresh
 }
 
+// The sequence begins with these terms.
+spec fn has_terms(sequences: Map<Text, Terms>, name: Str, wanted: Terms) -> Bool {
+  sequences.get(name) is some(stored) and wanted.values().is_prefix_of(stored.values())
+}
+
 pub fn Index.submit(edit self, batch: Batch) -> Outcome {
+  // A new, extended or corrected sequence has just the submitted terms. Any other is left alone.
+  claim every name: Text {
+    result.changes.get(name) == change_to(name, batch, old @sequences)
+  }
+
+  claim every name: Text {
+    @sequences.get(name)
+      == if is_changed(result.changes, name) { batch.get(name) } else { (old @sequences).get(name) }
+  }
+
+  // No submitted term is left out, and no stored term is lost except to a correction.
+  claim every name, submitted in batch { has_terms(@sequences, name, submitted) }
+  claim every name, stored in old @sequences {
+    has_terms(@sequences, name, stored) or corrects(batch, old @sequences, name)
+  }
+
   // What's reported, and what's remembered, is true of the terms that the index now has.
   claim every found in result.fresh { found.verdict.holds() and is_current(found, @sequences) }
   claim every found in result.retested.restored {
@@ -232,10 +273,6 @@ pub fn Index.submit(edit self, batch: Batch) -> Outcome {
     }
   }
 
-  claim every name: Text {
-    is_changed(result.changes, name) or @sequences.get(name) == (old @sequences).get(name)
-  }
-
   // A dismissal is lifted exactly when one of the pair's existing terms is corrected.
   claim every pair: Pair {
     @dismissed.has(pair)
@@ -244,7 +281,7 @@ pub fn Index.submit(edit self, batch: Batch) -> Outcome {
         and not corrects(batch, old @sequences, pair.1))
   }
 
-  claim every found in result.fresh { not @dismissed.has(pair_of(found.target, found.source)) }
+  claim every found in result.fresh { not @dismissed.has(found.pair()) }
 
   changes = store(edit @sequences, batch)
   (kept, retested) = retest(@matches, @sequences, changes)

@@ -98,7 +98,7 @@ pub fn of_submission(outcome: Outcome) -> Text {
     + section("Restored by a correction", retested.restored.map(found => entry(found)))
     + section(
       "Withdrawn, as a correction leaves too little evidence",
-      retested.withdrawn.map(found => pair_entry(index.pair_of(found.target, found.source))),
+      retested.withdrawn.map(found => pair_entry(found.pair())),
     )
     + section("Dismissals lifted by a correction", outcome.lifted.map(pair => pair_entry(pair)))
   summary(outcome.changes) + if news.is_empty() { "\nNothing to report.\n" } else { news }
