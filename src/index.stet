@@ -70,10 +70,35 @@ spec fn all_current(matches: Map<Pair, Match>, sequences: Map<Text, Terms>) -> B
   every _, found in matches { is_current(found, sequences) }
 }
 
-// If the match held before and doesn't hold on these sequences, it's among the `broken`.
-spec fn is_reported_if_broken(was: Match, sequences: Map<Text, Terms>, broken: [Match]) -> Bool {
-  now = Match { ..was, verdict: judge(sequences, was.target, was.source, was.relation) }
-  not was.verdict.holds() or now.verdict.holds() or broken.has(now)
+// It's the same relationship, with the same ruling.
+spec fn is_same_match(now: Match, was: Match) -> Bool {
+  now == Match { ..was, verdict: now.verdict }
+}
+
+// How a remembered match stands after these changes.
+fn updated(was: Match, sequences: Map<Text, Terms>, changes: Map<Text, Change>) -> Match {
+  claim is_same_match(result, was)
+  claim if is_affected(changes, was) { is_current(result, sequences) } else { result == was }
+
+  if not is_affected(changes, was) { return was }
+  Match { ..was, verdict: judge(sequences, was.target, was.source, was.relation) }
+}
+
+// If the match has broken, or has come to hold again, the report says so.
+spec fn is_reported(was: Match, now: Match, retested: Retested) -> Bool {
+  match (was.verdict.holds(), now.verdict.holds()) {
+    (true, false) => retested.broken.has(now)
+    (false, true) => retested.restored.has(now) or retested.withdrawn.has(now)
+    else => true
+  }
+}
+
+// The match is broken, and its place has gone to a fresh one that holds on more terms.
+spec fn is_replaced(known: Match, successor: Match?, fresh: [Match]) -> Bool {
+  not known.verdict.holds()
+    and successor is some(better)
+    and fresh.has(better)
+    and better.verdict.agreed.length() > known.verdict.agreed.length()
 }
 
 fn judge(sequences: Map<Text, Terms>, target: Str, source: Str, relation: Relation) -> Verdict {
@@ -142,42 +167,42 @@ fn has_correction(changes: Map<Text, Change>, pair: Pair) -> Bool {
   changes.get(pair.0) == :corrected or changes.get(pair.1) == :corrected
 }
 
+fn has_evidence(found: Match, sequences: Map<Text, Terms>) -> Bool {
+  evidence.supports(found.relation, sequences[found.target], sequences[found.source])
+}
+
 // Tests each match of a changed sequence again, and returns the matches that are still remembered.
 fn retest(
   matches: Map<Pair, Match>,
   sequences: Map<Text, Terms>,
   changes: Map<Text, Change>,
 ) -> (Map<Pair, Match>, Retested) {
-  claim every pair, _ in result.0 { matches.has(pair) }
-  claim every _, now in result.0 {
-    is_current(now, sequences)
-      or (not is_affected(changes, now) and any _, was in matches { was == now })
+  claim every pair, now in result.0 { matches.get(pair) is some(was) and is_same_match(now, was) }
+  claim every pair, now in result.0 {
+    matches.get(pair) is some(was) and now == updated(was, sequences, changes)
   }
 
+  claim every pair, was in matches {
+    result.0.has(pair)
+      or (has_correction(changes, pair)
+        and result.1.withdrawn.has(updated(was, sequences, changes)))
+  }
+
+  claim every _, was in matches { is_reported(was, updated(was, sequences, changes), result.1) }
   claim every now in result.1.broken { not now.verdict.holds() and is_current(now, sequences) }
-  claim every _, was in matches {
-    if is_affected(changes, was) { is_reported_if_broken(was, sequences, result.1.broken) }
-  }
-
+  claim every now in result.1.withdrawn { now.verdict.holds() }
   claim every now in result.1.restored { now.verdict.holds() and is_current(now, sequences) }
 
   var kept = Map<Pair, Match>(), retested = Retested {}
   for pair, was in matches {
-    if not is_affected(changes, was) {
-      kept[pair] = was
-      continue
-    }
-
-    now = Match { ..was, verdict: judge(sequences, was.target, was.source, was.relation) }
+    now = updated(was, sequences, changes)
     if not now.verdict.holds() {
       if now.verdict != was.verdict { retested.broken.push(now) }
-    } else if has_correction(changes, pair) {
-      if not evidence.supports(now.relation, sequences[now.target], sequences[now.source]) {
-        retested.withdrawn.push(now)
-        continue
-      }
-
-      if not was.verdict.holds() { retested.restored.push(now) }
+    } else if has_correction(changes, pair) and not has_evidence(now, sequences) {
+      retested.withdrawn.push(now)
+      continue
+    } else if not was.verdict.holds() {
+      retested.restored.push(now)
     }
 
     kept[pair] = now
@@ -210,7 +235,14 @@ fn Index.discover(edit self, changed: Set<Text>) -> List<Match> {
   claim identical(@dismissed, old @dismissed) and identical(@sequences, old @sequences)
   claim if all_current(old @matches, @sequences) { all_current(@matches, @sequences) }
   claim every found in result { found.verdict.holds() and is_current(found, @sequences) }
-  claim every found in result { not @dismissed.has(found.pair()) }
+  claim every found in result {
+    not found.is_confirmed and @matches.get(found.pair()) == found
+  }
+
+  claim every pair, now in @matches { (old @matches).get(pair) == now or result.has(now) }
+  claim every pair, was in old @matches {
+    @matches.get(pair) == was or is_replaced(was, @matches.get(pair), result)
+  }
 
   proposals = search.find(
     @sequences,
@@ -222,10 +254,13 @@ fn Index.discover(edit self, changed: Set<Text>) -> List<Match> {
     search.Proposal { target, source, relation } = proposal
     verdict = judge(@sequences, target, source, relation)
     if not verdict.holds() { panic("the search only proposes relationships that hold") }
-    if @dismissed.has(pair_of(target, source)) { panic("the search leaves out dismissed pairs") }
 
     found = Match { target, source, relation, verdict }
-    @matches[pair_of(target, source)] = found
+    if not @is_open_to(found.pair(), verdict.agreed.length()) {
+      panic("the search only proposes what's wanted, and once for each pair")
+    }
+
+    @matches[found.pair()] = found
     fresh.push(found)
   }
 
@@ -266,11 +301,30 @@ pub fn Index.submit(edit self, batch: Batch) -> Outcome {
 
   claim if all_current(old @matches, old @sequences) { all_current(@matches, @sequences) }
 
-  // No break goes unreported.
+  // No break goes unreported, and no repair either.
   claim every _, was in old @matches {
-    if is_affected(result.changes, was) {
-      is_reported_if_broken(was, @sequences, result.retested.broken)
-    }
+    is_reported(was, updated(was, @sequences, result.changes), result.retested)
+  }
+
+  // A match is kept, with its confirmation, unless the report says that it's withdrawn after a
+  // correction, or it's broken and the report has a better one.
+  claim every pair, was in old @matches {
+    now = updated(was, @sequences, result.changes)
+    @matches.get(pair) == now
+      or (has_correction(result.changes, pair) and result.retested.withdrawn.has(now))
+      or is_replaced(now, @matches.get(pair), result.fresh)
+  }
+
+  claim every found in result.retested.withdrawn { found.verdict.holds() }
+
+  // Each fresh candidate is remembered, and awaits a ruling. No other match or confirmation
+  // appears.
+  claim every found in result.fresh {
+    not found.is_confirmed and @matches.get(found.pair()) == found
+  }
+
+  claim every pair, now in @matches {
+    result.fresh.has(now) or ((old @matches).get(pair) is some(was) and is_same_match(now, was))
   }
 
   // A dismissal is lifted exactly when one of the pair's existing terms is corrected.
@@ -285,6 +339,12 @@ pub fn Index.submit(edit self, batch: Batch) -> Outcome {
 
   changes = store(edit @sequences, batch)
   (kept, retested) = retest(@matches, @sequences, changes)
+  prove every pair, was in @matches {
+    now = updated(was, @sequences, changes)
+    kept.get(pair) == now or (has_correction(changes, pair) and retested.withdrawn.has(now))
+  }
+
+  prove if all_current(@matches, old @sequences) { all_current(kept, @sequences) }
   @matches = kept
   lifted = lift_dismissals(edit @dismissed, changes)
   changed = Set.of(changes.filter((_, change) => change.replaces_terms()).keys())
@@ -297,6 +357,14 @@ pub type Refusal = no_match(Pair) | dismissed(Pair) | broken(Pair)
 pub fn Index.confirm(edit self, pair: Pair) {
   claim identical(@dismissed, old @dismissed) and identical(@sequences, old @sequences)
   claim if all_current(old @matches, @sequences) { all_current(@matches, @sequences) }
+  claim succeeds == ((old @matches).get(pair) is some(was) and was.verdict.holds())
+  claim if succeeds {
+    @matches.get(pair) == Match { ..(old @matches)[pair], is_confirmed: true }
+  }
+
+  claim every other: Pair {
+    (succeeds and other == pair) or @matches.get(other) == (old @matches).get(other)
+  }
 
   if @dismissed.has(pair) { fail Refusal.dismissed(pair) }
   edit known = @matches.get(pair) else fail Refusal.no_match(pair)
@@ -311,6 +379,10 @@ pub fn Index.dismiss(edit self, pair: Pair) {
   claim succeeds == ((old @matches).has(pair) or (old @dismissed).has(pair))
   claim every other: Pair {
     @dismissed.has(other) == ((old @dismissed).has(other) or (succeeds and other == pair))
+  }
+
+  claim every other: Pair {
+    other == pair or @matches.get(other) == (old @matches).get(other)
   }
 
   if not @matches.has(pair) and not @dismissed.has(pair) { fail Refusal.no_match(pair) }
