@@ -39,6 +39,21 @@ pub type Index {
   claim every pair in @dismissed { not @matches.has(pair) }
   // A match is filed under its own two names, so a ruling on them can't reach any other.
   claim every pair, found in @matches { pair == found.pair() }
+  // Any command, even one that's added later, keeps every sequence, keeps the verdicts true, and
+  // keeps a dismissal unless it gives an existing term of the pair another value.
+  claim every method {
+    every name, _ in old @sequences { @sequences.has(name) }
+  }
+  claim every method {
+    if all_current(old @matches, old @sequences) { all_current(@matches, @sequences) }
+  }
+  claim every method {
+    every pair in old @dismissed {
+      @dismissed.has(pair)
+        or corrects(@sequences, old @sequences, pair.0)
+        or corrects(@sequences, old @sequences, pair.1)
+    }
+  }
 
 pub Index is Bytes { is_saved = true }
 
@@ -289,7 +304,7 @@ pub fn Index.submit(edit self, batch: Batch) -> Outcome {
     has_terms(@sequences, name, stored) or corrects(batch, old @sequences, name)
   }
 
-  // What's reported, and what's remembered, is true of the terms that the index now has.
+  // What's reported is true of the terms that the index now has.
   claim every found in result.fresh { found.verdict.holds() and is_current(found, @sequences) }
   claim every found in result.retested.restored {
     found.verdict.holds() and is_current(found, @sequences)
@@ -298,8 +313,6 @@ pub fn Index.submit(edit self, batch: Batch) -> Outcome {
   claim every found in result.retested.broken {
     not found.verdict.holds() and is_current(found, @sequences)
   }
-
-  claim if all_current(old @matches, old @sequences) { all_current(@matches, @sequences) }
 
   // No break goes unreported, and no repair either.
   claim every _, was in old @matches {
@@ -356,7 +369,6 @@ pub type Refusal = no_match(Pair) | dismissed(Pair) | broken(Pair)
 // A confirmed match is still retested, since it was only ever known to hold on the terms so far.
 pub fn Index.confirm(edit self, pair: Pair) {
   claim identical(@dismissed, old @dismissed) and identical(@sequences, old @sequences)
-  claim if all_current(old @matches, @sequences) { all_current(@matches, @sequences) }
   claim succeeds == ((old @matches).get(pair) is some(was) and was.verdict.holds())
   claim if succeeds {
     @matches.get(pair) == Match { ..(old @matches)[pair], is_confirmed: true }
@@ -375,7 +387,6 @@ pub fn Index.confirm(edit self, pair: Pair) {
 // Only a pair that has been reported can be dismissed, so that a mistyped name is noticed.
 pub fn Index.dismiss(edit self, pair: Pair) {
   claim identical(@sequences, old @sequences)
-  claim if all_current(old @matches, @sequences) { all_current(@matches, @sequences) }
   claim succeeds == ((old @matches).has(pair) or (old @dismissed).has(pair))
   claim every other: Pair {
     @dismissed.has(other) == ((old @dismissed).has(other) or (succeeds and other == pair))

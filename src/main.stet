@@ -7,6 +7,10 @@ import ./index_file
 import ./report
 import ./submission
 
+// The only way that a file changes is by a locked, all-or-nothing update of the index.
+claim never uses files except [files.read, io.update]
+claim never uses io.update except [index_file.update]
+
 // Finds integer sequences that are old ones in disguise.
 data Options {
   index: cli.File?,  // where the sequences and rulings are kept (default: lookalikes.index)
@@ -22,6 +26,9 @@ type Command =
 Options is cli.Cli { index as "-i --index FILE", command as "COMMAND" }
 
 fn submit(index_path: Path, file: Path?) -> Text {
+  // The index isn't touched until the whole input has been accepted.
+  claim before io.update(_) { submission.parse returned _ }
+
   batch = submission.parse(io.reader_or_stdin(file).read_all())
   index_file.update(index_path, (edit known) => report.of_submission(known.submit(batch)))
 }

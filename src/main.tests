@@ -8,6 +8,7 @@ const files: List<(Text, Text)> = [
   ("old", "fib ,0,1,1,2,3,5,8,13,21,34,55,89,\nodd: 1 3 5 7 9 11 13 15\n"),
   ("new", "twice: 2, 4, 6, 10, 16, 26, 42, 68\nsquares: 0 1 4 9 16 25 36 49\n"),
   ("longer", "twice: 2, 4, 6, 10, 16, 26, 42, 68, 110, 177\n"),
+  ("corrected", "twice: 3, 6, 9, 15, 24, 39\n"),
 ]
 
 // Runs a test's commands on a machine whose index has the sequences of the file `old`.
@@ -163,9 +164,39 @@ test "a damaged index is refused, and left as it is" (position: u8, is_cut: Bool
   })
 }
 
+// This was saved before an index's terms and pairs were tested as it's read.
+const first_release: [u8] = embed "golden/first-release.bin"
+
+test "an index that the first release saved still reads" with scenarios {
+  with_tool(() => {
+    write_file("lookalikes.index", first_release)
+    expect run_command("list") == prints("""
+      The index has 5 sequences.
+
+      Candidates awaiting a ruling (1):
+        copy(n) = -(squares(n + 1) - squares(n))
+          holds on all 6 overlapping terms, n = 0 to 5
+
+      Confirmed matches (1):
+        squares(n) = -(odd(0) + ... + odd(n - 1))
+          holds on all 7 overlapping terms, n = 1 to 7
+
+      Broken matches (1):
+        twice(n) = 2 * fib(n + 2)
+          first disagrees at twice(8) = 111, where the formula gives 110 (was confirmed)
+
+      Dismissed pairs (1):
+        copy and odd
+      """)
+  })
+}
+
 table Concurrent | arguments: Str {
   submit_new     | "submit new"
   submit_longer  | "submit longer"
+  correct        | "submit corrected"
+  confirm        | "confirm twice fib"
+  dismiss        | "dismiss twice fib"
 }
 
 test "two commands at once act as if one ran after the other" (
@@ -182,7 +213,10 @@ test "whatever fails, the index is the old one or the new one" with scenarios {
   with_tool(() => {
     check_all_or_nothing("submit new")
     expect run_command("submit new").exit_code == 0
+    check_all_or_nothing("confirm twice fib")
     check_all_or_nothing("dismiss twice fib")
+    expect run_command("dismiss twice fib").exit_code == 0
+    check_all_or_nothing("submit corrected")
   })
 }
 

@@ -16,6 +16,7 @@ if hasattr(sys, "set_int_max_str_digits"):
     sys.set_int_max_str_digits(0)
 
 COUNT = 380_000
+SEARCH_PRIME = 4_287_027_819_990_757_679
 rng = random.Random(1)
 sequences = {}
 
@@ -148,6 +149,8 @@ extremes = {
     "A8": [n % 10 for n in range(3, 20_000)],
     "A9": [3**n for n in range(2000)],
     "A10": [2 * 3**n for n in range(1500)],
+    "A11": [n**3 + n % 7 for n in range(10_000)],
+    "A12": [SEARCH_PRIME**2 * (n**3 + n % 7) + 1 for n in range(5, 10_000)],
 }
-expected = {frozenset([f"A{n}", f"A{n + 1}"]) for n in (1, 3, 7, 9)}
+expected = {frozenset([f"A{n}", f"A{n + 1}"]) for n in (1, 3, 7, 9, 11)}
 assert submit("long sequences and huge terms", extremes) == (expected, set())
