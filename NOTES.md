@@ -22,6 +22,7 @@
 4. A lookalike with an informative overlap isn't missed, in whichever order the two arrive.
 5. I'm not shown matches that rest on runs of zeros or the like.
 6. No sequence or ruling is lost to a crash, a bad input file or another editor's run.
+7. No submission drops a remembered match, or my confirmation of it, without telling me.
 
 ## Other rules that a user would notice
 - A pair has one match at a time, the simplest: a plain multiple, then an added constant, then the
