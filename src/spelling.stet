@@ -49,19 +49,14 @@ pub fn check(text: [u8]) -> Bool {
   claim never panics
   claim result == is_spelling(text)
 
-  if text.size < 2 {
-    prove if text.size == 1 { not fits_at(text, 0) or text[0] != ',' }
-    return text.is_empty()
-  }
+  if text.size < 2 { return text.is_empty() }
 
   var all_fit = may_follow(',', ',', text[0]) & may_follow(',', text[0], text[1])
-  prove all_fit == u8(fits_at(text, 0) and fits_at(text, 1))
   for at in 2..text.size {
     invariant all_fit <= 1
     invariant (all_fit == 1) == every k in 0..at { fits_at(text, k) }
 
     fits = may_follow(text[at - 2], text[at - 1], text[at])
-    prove fits == u8(fits_at(text, at))
     all_fit &= fits
   }
 
@@ -72,32 +67,17 @@ pub fn check(text: [u8]) -> Bool {
 proof fn spelling_grows(text: [u8], n: Int) {
   require is_spelling(text)
   claim is_spelling(text + signed_decimal(n) + [','])
-
-  word = signed_decimal(n) + [',']
-  whole = text + signed_decimal(n) + [',']
-  prove every at in 0..word.size { fits_at(word, at) }
-  prove every at in 0..whole.size { fits_at(whole, at) } by {
-    prove if at < text.size { fits_at(text, at) } else { fits_at(word, at - text.size) }
-  }
 }
 
 proof fn spelled_with_one_more(values: [Int], n: Int) {
   claim spelled(values + [n]) == spelled(values) + signed_decimal(n) + [',']
 
-  if not values.is_empty() {
-    prove (values + [n])[1..] == values[1..] + [n]
-    spelled_with_one_more(values[1..], n)
-  }
+  if not values.is_empty() { spelled_with_one_more(values[1..], n) }
 }
 
 proof fn first_word_reads_back(n: Int, rest: [u8]) {
   claim words_in(signed_decimal(n) + [','] + rest) == [signed_decimal(n)] + words_in(rest)
   claim values_in(signed_decimal(n) + [','] + rest) == [n] + values_in(rest)
-
-  prove not signed_decimal(n).has(',')
-
-  parts_join(signed_decimal(n), ',', rest)
-  int_reads_back(n, 0)
 }
 
 // Integers read back from their spelling.
@@ -108,8 +88,6 @@ pub proof fn reads_back(values: [Int]) {
   if values.first() is some(first) {
     first_word_reads_back(first, spelled(values[1..]))
     reads_back(values[1..])
-  } else {
-    parts_one([], ',')
   }
 }
 
@@ -119,16 +97,7 @@ proof fn first_word_is_decimal(text: [u8], end: Int) {
   claim text[..end] == signed_decimal(parsed_int(text[..end]) else 0)
 
   start = Int(text[0] == '-')
-  prove fits_at(text, 0) and fits_at(text, end)
-  prove start < end
-  prove fits_at(text, start) and fits_at(text, start + 1)
-  prove every at in start..end { '0' <= text[at] <= '9' } by { prove fits_at(text, at) }
   one_decimal(text[start..end])
-  magnitude = value_of_digits(text[start..end], 10)
-  n = if start == 1 { -magnitude } else { magnitude }
-  prove text[start..end] == decimal(magnitude)
-  prove text[..end] == signed_decimal(n)
-  int_reads_back(n, 0)
 }
 
 // Text that passes the check is the one spelling of the integers that it's read as.
@@ -140,14 +109,9 @@ pub proof fn is_the_only_spelling(text: [u8]) {
   if text.find_where(byte => byte == ',') is some(end) {
     (first, rest) = (parsed_int(text[..end]) else 0, text[end + 1..])
     first_word_is_decimal(text, end)
-    prove text == signed_decimal(first) + [','] + rest
     first_word_reads_back(first, rest)
     prove every at in 0..rest.size { fits_at(rest, at) } by { prove fits_at(text, end + 1 + at) }
     is_the_only_spelling(rest)
-    prove values_in(text)[1..] == values_in(rest)
-  } else {
-    prove text.is_empty()
-    reads_back([])
   }
 }
 
@@ -158,14 +122,12 @@ pub proof fn prefixes_agree(short: [Int], long: [Int]) {
 
   if short.first() is some(ours) and long.first() is some(theirs) {
     prefixes_agree(short[1..], long[1..])
-    distinct_ints_print_differently(ours, theirs)
     first_words_agree(
       signed_decimal(ours),
       spelled(short[1..]),
       signed_decimal(theirs),
       spelled(long[1..]),
     )
-    prove short.is_prefix_of(long) == (ours == theirs and short[1..].is_prefix_of(long[1..]))
   }
 }
 
@@ -173,13 +135,6 @@ proof fn first_words_agree(word: [u8], rest: [u8], other_word: [u8], other_rest:
   require not word.has(','), not other_word.has(',')
   claim (word + [','] + rest).is_prefix_of(other_word + [','] + other_rest)
     == (word == other_word and rest.is_prefix_of(other_rest))
-
-  (short, long) = (word + [','] + rest, other_word + [','] + other_rest)
-  if short.is_prefix_of(long) {
-    more = long[short.size..]
-    prove long == word + [','] + (rest + more)
-    joined_parts_match(word, rest + more, ',', other_word, other_rest)
-  }
 }
 
 // Adding an integer's word to a spelling adds that integer, and changes no other.
@@ -202,6 +157,5 @@ pub proof fn leading_zeros_add_nothing(digits: [u8], zeros: Int) {
   if not digits.is_empty() {
     last = digits.size - 1
     leading_zeros_add_nothing(digits[..last], min(zeros, last))
-    prove if zeros <= last { digits[..last][zeros..] == digits[zeros..][..last - zeros] }
   }
 }

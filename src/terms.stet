@@ -16,7 +16,7 @@ pub Terms is Bytes
 pub spec fn Terms.values(self) -> [Int] { spelling.values_in(@text) }
 
 pub fn Terms.empty() -> Terms {
-  claim result.values().is_empty() by { spelling.reads_back([]) }
+  claim result.values().is_empty()
 
   Terms { text: "" }
 }
@@ -79,21 +79,15 @@ pub fn Terms.integers(self) -> List<Integer> {
   claim result.size == @values().size
   claim every k in 0..result.size { result[k].value() == @values()[k] }
 
-  words = @decimals()
-  prove every k in 0..words.size {
-    parsed_int(words[k]) == @values()[k] and not words[k].starts_with("+")
-  } by {
-    int_reads_back(@values()[k], 0)
-  }
-
-  words.map(word => integer_of(word))
+  @decimals().map(word => integer_of(word))
 }
 
 // Returns true if these are `other`'s terms, and perhaps more after them.
 pub fn Terms.begins_with(self, other: Terms) -> Bool {
   claim result == other.values().is_prefix_of(@values()) by {
-    spelling.is_the_only_spelling(@text)
+    // Each text is the spelling of its values, and spellings compare as their values do.
     spelling.is_the_only_spelling(other.text)
+    spelling.is_the_only_spelling(@text)
     spelling.prefixes_agree(other.values(), @values())
   }
 
