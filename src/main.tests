@@ -74,6 +74,27 @@ test "a match is broken by new terms, restored by a correction and withdrawn by 
   })
 }
 
+test "a confirmed match that broke earlier isn't replaced without a word" with scenarios {
+  with_tool(() => {
+    turn = "1 4 2 8 5 7"
+    start = "{turn} {turn}"
+    expect run_command("submit -", input: "a {start}\nb {start}\n").exit_code == 0
+    expect run_command("confirm a b").exit_code == 0
+    expect run_command("submit -", input: "a {start} 9\nb {start} 1\n").exit_code == 0
+    expect run_command("submit -", input: "b {start} {turn} 9\n") == prints("""
+      Read 1 sequence: 1 extended.
+
+      Fresh candidates (1):
+        b(n) = a(n - 6)
+          holds on all 13 overlapping terms, n = 6 to 18
+
+      Replaced by a fresh candidate (1):
+        b(n) = a(n)
+          first disagrees at b(12) = 1, where the formula gives 9 (was confirmed)
+      """)
+  })
+}
+
 test "corrections and shorter versions are pointed out" with scenarios {
   with_tool(() => {
     expect run_command("submit -", input: "fib 0 1 1\nodd 1 3 6") == prints("""
