@@ -65,6 +65,7 @@ pub data Outcome {
   retested: Retested,
   lifted: List<Pair>,  // These were dismissed, until a correction to one of the two.
   fresh: List<Match>,
+  replaced: List<Match> = [],  // These are broken, and each has lost its place to a fresh one.
 }
 
 // The remembered matches that no longer stand as they did.
@@ -317,6 +318,12 @@ pub fn Index.submit(edit self, batch: Batch) -> Outcome {
   // No break goes unreported, and no repair either.
   claim every _, was in old @matches {
     is_reported(was, updated(was, @sequences, result.changes), result.retested)
+  }
+
+  // Whatever the reason, a match or its confirmation is only dropped if the report names it.
+  claim every pair, was in old @matches {
+    now = updated(was, @sequences, result.changes)
+    @matches.get(pair) == now or result.retested.withdrawn.has(now) or result.replaced.has(now)
   }
 
   // A match is kept, with its confirmation, unless the report says that it's withdrawn after a

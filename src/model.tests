@@ -6,6 +6,7 @@ import random
 import ./helpers { generate, integers, is_varied, terms_of_integers }
 import ./index { Index, Match, Outcome, Pair, Refusal, Retested }
 import ./relation { Disagreement, Relation, Span, Verdict }
+import ./report
 import ./residue
 import ./terms { Change }
 import ./view { View }
@@ -224,6 +225,18 @@ fn expect_same_state(real: Index, model: Model) {
   expect real.dismissed == model.dismissed
 }
 
+// Every match that's no longer remembered is in the printed report, by its formula or its pair.
+fn expect_losses_told(before: Index, after: Index, printed: Str) {
+  for pair, was in before.matches {
+    if after.matches.get(pair) is some(now) and now == (Match { ..was, verdict: now.verdict }) {
+      continue
+    }
+
+    expect printed.contains("  {report.formula(was.target, was.source, was.relation)}\n")
+      or printed.contains("  {pair.0} and {pair.1}\n")
+  }
+}
+
 fn original(edit rng: random.Rng) -> List<Integer> {
   integers(match rng.below(7) {
     0 => generate(60, _ => rng.below(2))
@@ -273,7 +286,9 @@ test "the index reports and remembers what the model does, over any history" (se
       batch[name] = version(edit rng, wholes[name])
     }
 
+    before = real
     outcome = real.submit(Map.of(batch.keys(), name => (name, terms_of_integers(batch[name]))))
+    expect_losses_told(before, real, report.of_submission(outcome))
     expect in_order(outcome) == in_order(model.submit(batch))
     expect_same_state(real, model)
 
