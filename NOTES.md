@@ -31,7 +31,7 @@
   odd ones, and then to a negative shift.
 - A candidate is reported once, and so is a break, unless a correction changes the disagreement.
 - A broken pair is offered again only by a relationship that holds on more terms than the broken one
-  did. That replaces the broken match, and needs a new ruling.
+  did. That needs a new ruling, and the report names the broken match that it replaces.
 - A correction that makes a broken match hold restores it, with its confirmation if it had one.
 - A correction that leaves a match too little evidence withdraws it, even if it was confirmed.
 - A correction replaces all of a sequence's terms, even if it has fewer.

@@ -65,7 +65,7 @@ pub data Outcome {
   retested: Retested,
   lifted: List<Pair>,  // These were dismissed, until a correction to one of the two.
   fresh: List<Match>,
-  replaced: List<Match> = [],  // These are broken, and each has lost its place to a fresh one.
+  replaced: List<Match>,  // These are broken, and each has lost its place to a fresh one.
 }
 
 // The remembered matches that no longer stand as they did.
@@ -283,6 +283,15 @@ fn Index.discover(edit self, changed: Set<Text>) -> List<Match> {
   fresh
 }
 
+// Returns the known matches whose pairs have a fresh one.
+fn replaced_by(fresh: [Match], known: Map<Pair, Match>) -> List<Match> {
+  claim every found in fresh {
+    if known.get(found.pair()) is some(was) { result.has(was) }
+  }
+
+  fresh.filter_map(found => known.get(found.pair()))
+}
+
 // The sequence begins with these terms.
 spec fn has_terms(sequences: Map<Text, Terms>, name: Str, wanted: Terms) -> Bool {
   sequences.get(name) is some(stored) and wanted.values().is_prefix_of(stored.values())
@@ -368,7 +377,8 @@ pub fn Index.submit(edit self, batch: Batch) -> Outcome {
   @matches = kept
   lifted = lift_dismissals(edit @dismissed, changes)
   changed = Set.of(changes.filter((_, change) => change.replaces_terms()).keys())
-  Outcome { changes, retested, lifted, fresh: @discover(changed) }
+  fresh = @discover(changed)
+  Outcome { changes, retested, lifted, fresh, replaced: replaced_by(fresh, kept) }
 }
 
 pub type Refusal = no_match(Pair) | dismissed(Pair) | broken(Pair)

@@ -156,22 +156,30 @@ fn Model.retest(edit self, pair: Pair, is_corrected: Bool, edit retested: Retest
   }
 }
 
-fn Model.offer(edit self, pair: Pair, newer: Str, older: Str) -> Match? {
-  if @dismissed.has(pair) { return none }
+fn Model.offer(edit self, pair: Pair, newer: Str, older: Str, edit outcome: Outcome) {
+  if @dismissed.has(pair) { return }
 
   var to_beat = 0
   if @matches.get(pair) is some(known) {
-    if known.verdict.disagreement is none { return none }
+    if known.verdict.disagreement is none { return }
     to_beat = known.verdict.agreed.end - known.verdict.agreed.start
   }
 
-  found = try @best_match(newer, older, to_beat)
+  found = @best_match(newer, older, to_beat) else return
+  if @matches.get(pair) is some(known) { outcome.replaced.push(known) }
   @matches[pair] = found
-  found
+  outcome.fresh.push(found)
 }
 
 fn Model.submit(edit self, batch: Map<Text, List<Integer>>) -> Outcome {
-  var outcome = Outcome { changes: Map(), retested: Retested {}, lifted: [], fresh: [] }
+  var outcome = Outcome {
+    changes: Map(),
+    retested: Retested {},
+    lifted: [],
+    fresh: [],
+    replaced: [],
+  }
+
   for name, submitted in batch { outcome.changes[name] = @store(name, submitted) }
 
   names = @sequences.keys()
@@ -183,7 +191,7 @@ fn Model.submit(edit self, batch: Map<Text, List<Integer>>) -> Outcome {
       pair: Pair = if newer < older { (newer, older) } else { (older, newer) }
       if changes.has(:corrected) and @dismissed.swap_remove(pair) { outcome.lifted.push(pair) }
       @retest(pair, changes.has(:corrected), edit outcome.retested)
-      if @offer(pair, newer, older) is some(found) { outcome.fresh.push(found) }
+      @offer(pair, newer, older, edit outcome)
     }
   }
 
@@ -209,6 +217,7 @@ fn in_order(take outcome: Outcome) -> Outcome {
   outcome.retested.broken.sort_by(found => "{found.target} {found.source}")
   outcome.retested.restored.sort_by(found => "{found.target} {found.source}")
   outcome.retested.withdrawn.sort_by(found => "{found.target} {found.source}")
+  outcome.replaced.sort_by(found => "{found.target} {found.source}")
   outcome.lifted.sort()
   outcome
 }

@@ -95,6 +95,7 @@ pub fn of_submission(outcome: Outcome) -> Text {
   retested = outcome.retested
   news = section("Fresh candidates", outcome.fresh.map(found => entry(found)))
     + section("Broken matches", retested.broken.map(found => entry(found)))
+    + section("Replaced by a fresh candidate", outcome.replaced.map(found => entry(found)))
     + section("Restored by a correction", retested.restored.map(found => entry(found)))
     + section(
       "Withdrawn, as a correction leaves too little evidence",
