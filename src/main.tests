@@ -174,6 +174,19 @@ test "bad input changes nothing" with scenarios {
   })
 }
 
+test "input that stops in the middle of a term isn't taken for a correction" with scenarios {
+  with_tool(() => {
+    expect run_command("submit new").exit_code == 0
+    expect run_command("dismiss fib twice").exit_code == 0
+    expect run_command("submit -", input: "odd 1 3 5\nfib ,0,1,1,2,3,5,8,1") == refuses(
+      1,
+      "line 2: it would change fib, but has no line ending, so it may have been cut short",
+    )
+    expect run_command("submit old")
+      == prints("Read 2 sequences: 2 unchanged.\n\nNothing to report.")
+  })
+}
+
 test "a damaged index is refused, and left as it is" (position: u8, is_cut: Bool) with scenarios {
   with_tool(() => {
     var damaged = read_file_bytes("lookalikes.index") else panic("the index was saved")
