@@ -187,6 +187,22 @@ test "input that stops in the middle of a term isn't taken for a correction" wit
   })
 }
 
+test "wherever a stored sequence's line is cut, the index stays as it was" with scenarios {
+  // Whole, these would leave it unchanged, extend it and correct it.
+  line = each("twice ,2,4,6,10,16,26,", "twice: 2, 4, 6, 10, 16, 26, 42", "twice 2 -4 6 10 16 26")
+  with_tool(() => {
+    expect run_command("submit -", input: "twice 2 4 6 10 16 26\n").exit_code == 0
+    expect run_command("{each("confirm", "dismiss")} fib twice").exit_code == 0
+    before = read_file_bytes("lookalikes.index")
+    for end in 0..line.size {
+      _ = run_command("submit -", input: line[..end])
+      expect read_file_bytes("lookalikes.index") == before
+    }
+
+    expect run_command("submit -", input: line + each("\n", "\r\n", "\n# The end")).exit_code == 0
+  })
+}
+
 test "a damaged index is refused, and left as it is" (position: u8, is_cut: Bool) with scenarios {
   with_tool(() => {
     var damaged = read_file_bytes("lookalikes.index") else panic("the index was saved")
