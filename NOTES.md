@@ -12,6 +12,9 @@
   that were added after the dismissal, or that lie outside the overlap.
 - **Is a shorter resubmission a correction?** Not if it agrees as far as it goes. The longer version
   is kept and the report says so. So a last term can be corrected, but not simply taken away.
+- **May the last line lack its newline?** Only if it doesn't change a stored sequence, since it can't
+  be told from a line that was cut short. So a file from an editor that leaves the newline out is
+  sometimes refused, and a new sequence that was cut is stored as it came. Should it always be refused?
 - **Can an editor take a dismissal back?** No, since the spec gives a correction as the only way.
 
 ## Rules that must always hold

@@ -26,11 +26,14 @@ type Command =
 Options is cli.Cli { index as "-i --index FILE", command as "COMMAND" }
 
 fn submit(index_path: Path, file: Path?) -> Text {
-  // The index isn't touched until the whole input has been accepted.
+  // The index isn't touched until the whole input has been parsed.
   claim before io.update(_) { submission.parse returned _ }
 
-  batch = submission.parse(io.reader_or_stdin(file).read_all())
-  index_file.update(index_path, (edit known) => report.of_submission(known.submit(batch)))
+  submitted = submission.parse(io.reader_or_stdin(file).read_all())
+  index_file.update(index_path, (edit known) => {
+    submitted.refuse_cut_change(known.sequences)
+    report.of_submission(known.submit(submitted.batch))
+  })
 }
 
 fn run(options: Options) -> Text {

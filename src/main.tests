@@ -58,7 +58,7 @@ test "a match is broken by new terms, restored by a correction and withdrawn by 
         twice(n) = 2 * fib(n + 2)
           first disagrees at twice(9) = 177, where the formula gives 178
       """)
-    expect run_command("submit -", input: "twice 2 4 6 10 16 26 42 68 110 178") == prints("""
+    expect run_command("submit -", input: "twice 2 4 6 10 16 26 42 68 110 178\n") == prints("""
       Read 1 sequence: 1 corrected.
         twice is corrected, so its new terms replace all the old ones.
 
@@ -66,7 +66,7 @@ test "a match is broken by new terms, restored by a correction and withdrawn by 
         twice(n) = 2 * fib(n + 2)
           holds on all 10 overlapping terms, n = 0 to 9
       """)
-    expect run_command("submit -", input: "fib 1 0 1 2").stdout.ends_with("""
+    expect run_command("submit -", input: "fib 1 0 1 2\n").stdout.ends_with("""
       Withdrawn, as a correction leaves too little evidence (1):
         fib and twice
 
@@ -97,7 +97,7 @@ test "a confirmed match that broke earlier isn't replaced without a word" with s
 
 test "corrections and shorter versions are pointed out" with scenarios {
   with_tool(() => {
-    expect run_command("submit -", input: "fib 0 1 1\nodd 1 3 6") == prints("""
+    expect run_command("submit -", input: "fib 0 1 1\nodd 1 3 6\n") == prints("""
       Read 2 sequences: 1 corrected, 1 shorter.
         fib has more terms in the index, which are kept.
         odd is corrected, so its new terms replace all the old ones.
@@ -137,7 +137,7 @@ test "rulings are remembered and listed" with scenarios {
         half and twice
         odd and squares
       """)
-    expect run_command("submit -", input: "squares 1 2").stdout
+    expect run_command("submit -", input: "squares 1 2\n").stdout
       .ends_with("Dismissals lifted by a correction (1):\n  odd and squares\n")
   })
 }

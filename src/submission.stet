@@ -7,7 +7,18 @@ import ./terms { Terms }
 // The sequences of one run, by name, in the order that they were written.
 pub type Batch = Map<Text, Terms>
 
-pub type Problem = not_utf8 | bad_name | no_terms | bad_term(position: Int) | repeated_name(Text)
+pub data Submission { batch: Batch, unended: UnendedLine? }
+
+// The input stops on this sequence's line, with no line ending.
+pub data UnendedLine { line_number: Int, name: Text }
+
+pub type Problem =
+  | not_utf8
+  | bad_name
+  | no_terms
+  | bad_term(position: Int)
+  | repeated_name(Text)
+  | maybe_cut(name: Text)
 
 pub data BadLine { line_number: Int, problem: Problem }
 
@@ -18,6 +29,9 @@ pub fn BadLine.message(self) -> Text {
     :no_terms => "the sequence has no terms"
     :bad_term(position) => "term {position}, counting from 0, isn't an integer"
     :repeated_name(name) => "{name} is on an earlier line too"
+    :maybe_cut(name) => {
+      "it would change {name}, but has no line ending, so it may have been cut short"
+    }
   }
 
   "line {@line_number}: {reason}"
@@ -58,14 +72,27 @@ fn add_line(edit batch: Batch, line: [u8]) {
 const byte_order_mark = "\u{feff}"
 
 // Blank lines, and those that begin with #, are skipped.
-pub fn parse(input: [u8]) -> Batch {
-  var batch = Batch(), line_number = 0
+pub fn parse(input: [u8]) -> Submission {
+  var batch = Batch(), line_number = 0, last_sequence_line: Int? = none
   for whole_line in (input.strip_prefix(byte_order_mark) else input).split('\n') {
     line_number += 1
     line = whole_line.trim()
     if line.is_empty() or line.starts_with("#") { continue }
     add_line(edit batch, line) catch problem { fail BadLine { line_number, problem } }
+    last_sequence_line = line_number
   }
 
-  batch
+  if last_sequence_line != line_number { return Submission { batch, unended: none } }
+  unended = UnendedLine { line_number, name: batch.key_at(batch.size - 1) }
+  Submission { batch, unended }
+}
+
+// Input that's cut short looks finished, and its last term, 1 for 13, would pass for a correction.
+// So a line that has no ending may add a sequence, but may not change a stored one.
+pub fn Submission.refuse_cut_change(self, sequences: Map<Text, Terms>) {
+  line = @unended else return
+  stored = sequences.get(line.name) else return
+  if terms.classify(stored, @batch[line.name]).replaces_terms() {
+    fail BadLine { line_number: line.line_number, problem: :maybe_cut(line.name) }
+  }
 }

@@ -2,11 +2,11 @@ import ./helpers { terms_of }
 
 test "each way to write a sequence" {
   line = each("A1 ,0,-1,2,", "A1: 0, -1, 2", "A1 0 -1 2", "A1,0,-1,2", " A1 :\t0 -1 +2 \r")
-  expect parse(line) == Map.of_pairs([("A1", terms_of([0, -1, 2]))])
+  expect parse(line).batch == Map.of_pairs([("A1", terms_of([0, -1, 2]))])
 }
 
 test "comments, blank lines and a byte-order mark are skipped" {
-  expect parse("\u{feff}# A header\r\n\r\nb 1\n  # More\na 2\n").keys() == ["b", "a"]
+  expect parse("\u{feff}# A header\r\n\r\nb 1\n  # More\na 2\n").batch.keys() == ["b", "a"]
 }
 
 fn complaint(input: [u8]) -> Text {
@@ -27,6 +27,6 @@ test "a mistake is reported with its line" {
 test "damaged input is read or refused, without a panic" (position: u8, byte: u8) {
   var input = copy "# c\nA1 ,0,-1,22,\nb: 3 4\n".bytes
   input[Int(position) % input.size] = byte
-  batch = parse(input) catch _ { return }
-  for _, parsed in batch { expect parsed.integers().size == parsed.count() > 0 }
+  submitted = parse(input) catch _ { return }
+  for _, parsed in submitted.batch { expect parsed.integers().size == parsed.count() > 0 }
 }
