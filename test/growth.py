@@ -1,0 +1,49 @@
+#!/usr/bin/env python3
+"""Checks that input with little to report costs about as much as unrelated sequences of its size."""
+import os
+import random
+import re
+import subprocess
+
+# Work that grows with the square of these inputs costs far more than this.
+MOST_TIMES_SLOWER = 20
+
+rng = random.Random(1)
+
+
+def noise(count):
+    return [rng.getrandbits(20) for _ in range(count)]
+
+
+def submit(sequences):
+    """Returns the CPU seconds that each term takes to import, and the number of candidates."""
+    text = "".join(f"A{n} {' '.join(map(str, terms))}\n" for n, terms in enumerate(sequences))
+    before = os.times().children_user
+    report = subprocess.check_output([os.environ["PROGRAM"], "submit", "-"], input=text, text=True)
+    seconds = os.times().children_user - before
+    os.remove("lookalikes.index")
+    return seconds / sum(map(len, sequences)), len(re.findall("holds on all", report))
+
+
+def crowd(count, make):
+    return [make() for _ in range(count)]
+
+
+def cycle(length):
+    return [n % 10 for n in range(length)]
+
+
+SHAPES = [
+    ("a crowd that begins alike", crowd(8000, lambda: [*range(1, 13), *noise(24)]), 0),
+    ("two long cycles", [cycle(150_000), cycle(150_000)[3:]], 1),
+]
+
+usual, _ = submit(crowd(20_000, lambda: noise(36)))
+too_slow = []
+for label, sequences, expected_candidates in SHAPES:
+    cost, candidates = submit(sequences)
+    print(f"{label}: {cost / usual:.1f} times the usual cost")
+    assert candidates == expected_candidates, (label, candidates)
+    if cost > MOST_TIMES_SLOWER * usual:
+        too_slow.append(label)
+assert not too_slow, too_slow
