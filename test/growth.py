@@ -33,9 +33,19 @@ def cycle(length):
     return [n % 10 for n in range(length)]
 
 
+SHARED = noise(40)
 SHAPES = [
     ("a crowd that begins alike", crowd(8000, lambda: [*range(1, 13), *noise(24)]), 0),
     ("two long cycles", [cycle(150_000), cycle(150_000)[3:]], 1),
+    ("two cycles that end differently", [cycle(150_000) + [last] for last in (11, 12)], 0),
+    ("a crowd of many lengths", crowd(8000, lambda: [*range(1, 9), *noise(rng.randint(3, 60))]), 0),
+    ("a crowd that parts at its last terms", crowd(5000, lambda: SHARED + noise(2)), 0),
+    (
+        "a crowd whose ends begin another",
+        crowd(2000, lambda: noise(60) + SHARED[:7]) + crowd(2000, lambda: SHARED[:7] + noise(60)),
+        0,
+    ),
+    ("long runs of zeros", crowd(10, lambda: [0] * 30_000 + noise(10)), 0),
 ]
 
 usual, _ = submit(crowd(20_000, lambda: noise(36)))
