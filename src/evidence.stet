@@ -91,6 +91,20 @@ pub fn varied_stretch_ends(values: [u64]) -> List<Size> {
   ends
 }
 
+// Most sequences are varied within this many values. This only affects speed.
+const usual_opening = 10
+
+// Returns the first of `varied_stretch_ends(values)`.
+pub fn first_varied_end(values: [u64]) -> Size? {
+  varied_stretch_ends(values.first_items(usual_opening)).first()
+    else varied_stretch_ends(values).first()
+}
+
+// Among many sequences, the last few terms of one are often the first few of another.
+pub fn is_tip(overlap_length: Size, side_length: Size) -> Bool {
+  overlap_length < long_overlap and 3 * overlap_length < side_length
+}
+
 // Returns, for each start, where the longest geometric progression ends.
 fn geometric_stretch_ends(values: [Integer]) -> List<Size> {
   var ends = List<Size>()
@@ -123,11 +137,7 @@ pub fn Profile.of(terms: Terms, view: View) -> Profile {
 pub fn is_informative(ours: Profile, theirs: Profile, shift: Int) -> Bool {
   (our_length, their_length) = (ours.values.size, theirs.values.size)
   span = overlap(our_length, their_length, shift)
-
-  // Among many sequences, the last few terms of one are often the first few of another.
-  if span.length() < long_overlap and 3 * span.length() < min(our_length, their_length) {
-    return false
-  }
+  if is_tip(span.length(), min(our_length, their_length)) { return false }
 
   varied_end = ours.varied_ends.get(span.start) else return false
   if varied_end > span.end { return false }

@@ -1,9 +1,13 @@
+import ./evidence
 import ./helpers { generate, terms_of, thue_morse }
 import ./sketch { Sketch }
 
+// Returns the fingerprint of the shortest varied stretch at each start.
 fn prints_of(values: [Int]) -> List<u64> {
   made = Sketch.of(terms_of(values))
-  fingerprints(made.stand_ins(:terms), made.keys(:terms))
+  prints = Fingerprints.of(made.stand_ins(:terms))
+  ends = evidence.varied_stretch_ends(made.keys(:terms))
+  List.filled_by(ends.size, start => prints.between(start, ends[start]))
 }
 
 test "scale and position don't change a fingerprint" (prefix: List<i8>, scale: i16) {

@@ -1,14 +1,9 @@
-// Finds the pairs of sequences that are related, without comparing every pair.
-//
-// An overlap always begins at the start of one of its two sides, and an informative one begins with
-// a varied stretch. So it's enough to put each view's opening stretch in a table, and to look up
-// the stretch at every position of every view.
+// Finds the pairs of sequences that are related, and chooses each pair's relationship.
 import big { Integer }
 import parallel
 import ./evidence { Profile }
-import ./fingerprint { fingerprints }
+import ./fits { Fit, Side }
 import ./relation { Relation, overlap }
-import ./residue { times }
 import ./sketch { Sketch }
 import ./terms { Terms }
 import ./view { View }
@@ -28,10 +23,7 @@ table Form          | target_view: View | source_view: View | reported: View | r
   odd_terms         | :terms            | :odd_terms        | :odd_terms     | 2
 }
 
-// A view of a sequence. Here a sequence is named by its position in the index, oldest first.
-data Side { sequence: Size, view: View }
-
-// A relationship that holds modulo the prime, on `length` terms of the target.
+// A relationship that holds on `length` terms of the target, going by their fingerprints.
 data Lead { target: Size, source: Size, form: Form, shift: Int, length: Size }
 
 fn Lead.pair(self) -> (Size, Size) { (max(@target, @source), min(@target, @source)) }
@@ -40,30 +32,6 @@ fn Lead.pair(self) -> (Size, Size) { (max(@target, @source), min(@target, @sourc
 // newer sequence by the older, then the longest overlap, then the smallest shift.
 fn Lead.order(self) -> ((Size, Size), (Int, Bool, Int), (Int, Int, Int)) {
   (@pair(), (@form.rank, @target < @source, -@length), (@shift.abs(), Int(@form.reported), @shift))
-}
-
-// The sides whose opening stretch has each fingerprint.
-type Openings = Map<u64, List<Side>>
-
-fn opening_prints(sketched: Sketch) -> List<(View, u64)> {
-  View.all.filter_map(
-    view => fingerprint.opening(sketched.stand_ins(view), sketched.keys(view))
-      .map(print => (view, print))
-  )
-}
-
-// Returns true if `probe`, from `start` on, is a multiple of `opening` as far as both go. They're
-// known to have a nonzero value there, since their fingerprints matched.
-fn is_multiple(all: [Sketch], probe: Side, start: Size, opening: Side) -> Bool {
-  (ours, theirs) = (all[probe.sequence], all[opening.sequence])
-  var our_unit: residue.Residue = 0, their_unit: residue.Residue = 0
-  for k in 0..min(ours.length(probe.view) - start, theirs.length(opening.view)) {
-    (our, their) = (ours.stand_in(probe.view, start + k), theirs.stand_in(opening.view, k))
-    if our_unit == 0 and their_unit == 0 { (our_unit, their_unit) = (our, their) }
-    if times(our, their_unit) != times(their, our_unit) { return false }
-  }
-
-  our_unit != 0 and their_unit != 0
 }
 
 fn leads_between(all: [Sketch], target: Side, source: Side, shift: Int) -> List<Lead> {
@@ -78,22 +46,9 @@ fn leads_between(all: [Sketch], target: Side, source: Side, shift: Int) -> List<
   })
 }
 
-// Returns the leads in which another sequence's opening lies somewhere in this one.
-fn leads_within(all: [Sketch], sequence: Size, openings: Openings) -> List<Lead> {
-  var leads = List<Lead>()
-  for view in View.all {
-    probe = Side { sequence, view }
-    for start, print in fingerprints(all[sequence].stand_ins(view), all[sequence].keys(view)) {
-      sides = openings.get(print) else continue
-      for opening in sides {
-        if opening.sequence == sequence or not is_multiple(all, probe, start, opening) { continue }
-        leads.append(leads_between(all, probe, opening, -start))
-        leads.append(leads_between(all, opening, probe, start))
-      }
-    }
-  }
-
-  leads
+fn leads_of(all: [Sketch], fit: Fit) -> List<Lead> {
+  leads_between(all, fit.probe, fit.opener, -fit.start)
+    + leads_between(all, fit.opener, fit.probe, fit.start)
 }
 
 fn exact_quotient(n: Integer, divisor: Integer) -> Integer {
@@ -171,25 +126,9 @@ pub fn find(
   if changed.is_empty() { return [] }
 
   all = parallel.filled_by(sequences.size, at => Sketch.of(sequences.value_at(at)))
-  var every_opening = Openings(), changed_openings = Openings()
-  for sequence, prints in parallel.map(all, sketched => opening_prints(sketched)) {
-    is_changed = changed.has(sequences.key_at(sequence))
-    for (view, print) in prints {
-      every_opening.get_or_insert(print, []).push(Side { sequence, view })
-      if is_changed {
-        changed_openings.get_or_insert(print, []).push(Side { sequence, view })
-      }
-    }
-  }
-
-  found_within = parallel.filled_by(sequences.size, sequence => {
-    var leads = if changed.has(sequences.key_at(sequence)) {
-      leads_within(all, sequence, every_opening)
-    } else {
-      leads_within(all, sequence, changed_openings)
-    }
-
-    leads.retain(lead => {
+  is_changed = List.filled_by(sequences.size, at => changed.has(sequences.key_at(at)))
+  var found = fits.judge_all(all, is_changed, (sequence, some_fits) => {
+    leads = some_fits.flat_map(fit => leads_of(all, fit)).filter(lead => {
       is_wanted(sequences.key_at(lead.target), sequences.key_at(lead.source), lead.length)
     })
 
@@ -197,8 +136,6 @@ pub fn find(
   })
 
   // A pair may have been found from both of its sides.
-  var found = List<(Lead, Relation)>()
-  for some_found in take found_within { found.append(some_found) }
   found.sort_by(((lead, _)) => lead.order())
   found.dedup_by(((lead, _)) => lead.pair())
   found.map(((lead, relation)) => Proposal {

@@ -1,6 +1,7 @@
 import ./helpers {
   generate, integers, primes, relation_of, terms_of, terms_of_integers, thue_morse,
 }
+import ./residue
 
 // Searches as if `new` had just joined `old`.
 fn search_terms(older: Terms, newer: Terms) -> List<Proposal> {

@@ -1,0 +1,176 @@
+// Finds where a view of one sequence fits a view of another, without comparing every pair.
+//
+// An overlap always begins at the start of one of its two sides, and an informative one begins with
+// a varied stretch. So it's enough to put each view's opening stretch in a table, and to look up
+// the stretch at every position of every view.
+//
+// Thousands of views may open alike, so those aren't compared one by one either. An overlap also
+// ends where one of its sides does. If that's the side that opens it, it's looked up by the
+// fingerprint of that whole side, and otherwise by the fingerprint of the other side's tail.
+import parallel
+import ./evidence
+import ./fingerprint { Fingerprints }
+import ./sketch { Sketch }
+import ./view { View }
+
+// A view of a sequence. Here a sequence is named by its position in the index, oldest first.
+pub data Side { sequence: Size, view: View }
+
+// Going by their fingerprints, `probe` from `start` on is a multiple of `opener`, as far as both
+// go.
+pub data Fit { probe: Side, start: Size, opener: Side }
+
+// `print` is the fingerprint of the side's opening stretch, and `whole` that of all its values.
+data Opening { side: Side, length: Size, print: u64, whole: u64 }
+
+fn openings_of(sketched: Sketch, sequence: Size) -> List<Opening> {
+  View.all.filter_map(view => {
+    end = try evidence.first_varied_end(sketched.keys(view))
+    (prints, length) = (Fingerprints.of(sketched.stand_ins(view)), sketched.length(view))
+    Opening {
+      side: Side { sequence, view },
+      length,
+      print: prints.between(0, end),
+      whole: prints.between(0, length),
+    }
+  })
+}
+
+type Openings {
+  sorted: List<Opening>,
+  ranges: Map<u64, (Size, Size)>,  // where those with each print are
+}
+
+fn Openings.of(take openings: List<Opening>) -> Openings {
+  openings.sort_by(opening => (opening.print, opening.length, opening.whole))
+  var ranges = Map<u64, (Size, Size)>()
+  for at, opening in openings { ranges.get_or_insert(opening.print, (at, at)).1 = at + 1 }
+  Openings { sorted: openings, ranges }
+}
+
+// Returns the openings that have this print, in order of `length` and then `whole`.
+fn Openings.alike(self, print: u64) -> [Opening] {
+  (start, end) = @ranges.get(print) else (0, 0)
+  @sorted[start..end]
+}
+
+// Returns the sides, of some that open alike, whose values all fit in the probe from `start` on.
+fn fitting_whole(alike: [Opening], probe: Fingerprints, start: Size, room: Size) -> List<Side> {
+  var sides = List<Side>(), rest = alike
+  while rest.first() is some(shortest) and shortest.length <= room {
+    (length, whole) = (shortest.length, probe.between(start, start + shortest.length))
+    as_long = rest[..rest.partition_point(opening => opening.length == length)]
+    for opening in as_long[as_long.partition_point(other => other.whole < whole)..] {
+      if opening.whole != whole { break }
+      sides.push(opening.side)
+    }
+
+    rest = rest[as_long.size..]
+  }
+
+  sides
+}
+
+// A side's values from `start` to its end, which begin as some side does. `print` is the
+// fingerprint of their opening stretch, and `whole` that of them all.
+data Tail { side: Side, start: Size, print: u64, whole: u64, is_tip: Bool }
+
+// Returns the fits in which all of another sequence's view lies in one of this one's, and the tails
+// where a view might run off the end.
+fn scan(sketched: Sketch, sequence: Size, openings: Openings) -> (List<Fit>, List<Tail>) {
+  var found = List<Fit>(), tails = List<Tail>()
+  for view in View.all {
+    (probe, length) = (Side { sequence, view }, sketched.length(view))
+    prints = Fingerprints.of(sketched.stand_ins(view))
+    for start, end in evidence.varied_stretch_ends(sketched.keys(view)) {
+      print = prints.between(start, end)
+      alike = openings.alike(print)
+      if alike.all(opening => opening.side.sequence == sequence) { continue }
+
+      for opener in fitting_whole(alike, prints, start, length - start) {
+        if opener.sequence != sequence { found.push(Fit { probe, start, opener }) }
+      }
+
+      // A tail from 0 is the whole view, which the other sequence's scan looks for.
+      if start == 0 { continue }
+      is_tip = evidence.is_tip(length - start, length)
+      tails.push(Tail { side: probe, start, print, whole: prints.between(start, length), is_tip })
+    }
+  }
+
+  (found, tails)
+}
+
+// By their `whole` and `is_tip`.
+type Tails = Map<(u64, Bool), List<Tail>>
+
+// Returns the fits in which a view of this sequence begins with another's tail, and goes on past
+// it. Those that are only a tip of both sides are left out.
+fn continuing(sketched: Sketch, sequence: Size, tails: Tails) -> List<Fit> {
+  var found = List<Fit>()
+  for view in View.all {
+    (opener, length) = (Side { sequence, view }, sketched.length(view))
+    prints = Fingerprints.of(sketched.stand_ins(view))
+    for end in 1..length {
+      for is_their_tip in [false, true] {
+        if is_their_tip and evidence.is_tip(end, length) { continue }
+        alike = tails.get((prints.between(0, end), is_their_tip)) else continue
+        for tail in alike {
+          if tail.side.sequence == sequence { continue }
+          found.push(Fit { probe: tail.side, start: tail.start, opener })
+        }
+      }
+    }
+  }
+
+  found
+}
+
+// Finds every fit that includes a changed sequence and might be informative. They're passed to
+// `judge` in groups, each with a sequence that's in all of its fits. Returns all that it returned.
+pub fn judge_all<T: Owned>(
+  all: [Sketch],
+  is_changed: [Bool],
+  judge: pure fn(Size, [Fit]) -> List<T>,
+) -> List<T> {
+  every_opening = Openings.of(joined(parallel.filled_by(all.size, at => openings_of(all[at], at))))
+  changed_openings =
+    Openings.of(every_opening.sorted.filter(opening => is_changed[opening.side.sequence]))
+  scans = parallel.filled_by(all.size, at => {
+    (found, tails) = if is_changed[at] {
+      scan(all[at], at, every_opening)
+    } else {
+      scan(all[at], at, changed_openings)
+    }
+
+    (judge(at, found), tails)
+  })
+
+  var judged = List<T>(), tails = Tails(), tail_prints = Set<u64>()
+  for (some_judged, some_tails) in take scans {
+    judged.append(some_judged)
+    for tail in some_tails {
+      tails.get_or_insert((tail.whole, tail.is_tip), []).push(tail)
+      tail_prints.add(tail.print)
+    }
+  }
+
+  var opens_like_a_tail = List.filled(all.size, false)
+  for print in tail_prints {
+    for opening in every_opening.alike(print) { opens_like_a_tail[opening.side.sequence] = true }
+  }
+
+  judged.append(joined(parallel.filled_by(all.size, at => {
+    if not opens_like_a_tail[at] { return List<T>() }
+    found = continuing(all[at], at, tails)
+    judge(at, found.filter(fit => is_changed[at] or is_changed[fit.probe.sequence]))
+  })))
+
+  judged
+}
+
+fn joined<T>(take lists: List<List<T>>) -> List<T> {
+  var items = List<T>()
+  for list in take lists { items.append(list) }
+  items
+}
