@@ -58,3 +58,8 @@ test "large terms don't need exact views just because small ones repeat" {
   powers = List.filled_by(40, n => Integer.from_int(n).pow(n * n))
   expect Sketch.of(terms_of_integers([Integer.from_int(0)] + powers)).exact_views.is_empty()
 }
+
+test "one huge term doesn't have all the running totals after it worked out" {
+  terms = [Integer.from_int(7).pow(1000)] + helpers.integers([1, 2, 1, 1, 0, 3, -3, 1])
+  expect Sketch.of(terms_of_integers(terms)).exact_views.size < View.all.size
+}
