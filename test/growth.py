@@ -6,13 +6,17 @@ import re
 import subprocess
 
 # Work that grows with the square of these inputs costs far more than this.
-MOST_TIMES_SLOWER = 20
+MOST_TIMES_SLOWER = 10
 
 rng = random.Random(1)
 
 
 def noise(count):
     return [rng.getrandbits(20) for _ in range(count)]
+
+
+def small(count, low, high):
+    return [rng.randint(low, high) for _ in range(count)]
 
 
 def submit(sequences):
@@ -33,6 +37,7 @@ def cycle(length):
     return [n % 10 for n in range(length)]
 
 
+HUGE = "7" * 30_000
 SHARED = noise(40)
 SHAPES = [
     ("a crowd that begins alike", crowd(8000, lambda: [*range(1, 13), *noise(24)]), 0),
@@ -46,6 +51,9 @@ SHAPES = [
         0,
     ),
     ("long runs of zeros", crowd(10, lambda: [0] * 30_000 + noise(10)), 0),
+    ("a huge term, and then small ones", [[HUGE] + small(100_000, 1, 9)], 0),
+    ("a huge term, and then totals that repeat", [[HUGE] + small(100_000, -9, 9)], 0),
+    ("two copies with huge terms here and there", [(small(20_000, 0, 9) + [HUGE]) * 3] * 2, 1),
 ]
 
 usual, _ = submit(crowd(20_000, lambda: noise(36)))
