@@ -116,20 +116,18 @@ pub fn Residues.values(self, view: View) -> List<Residue> {
   List.filled_by(@length(view), k => @value(view, k))
 }
 
-// Returns true only if, in every view, different values have different residues, and only 0 has the
+// Returns true only if the view's different values have different residues, and only 0 has the
 // residue 0. Values that are made from the small terms are too close together to share a residue.
 // Any other has to have one to itself.
-pub fn Residues.tell_values_apart(self) -> Bool {
+pub fn Residues.tell_values_apart(self, view: View) -> Bool {
   if @small_count == @length(:terms) { return true }
 
   var seen = Set<Residue>()
-  for view in View.all {
-    seen.clear()
-    seen.add(0)
-    for k in 0..@length(view) {
-      is_new = seen.add(@value(view, k))
-      if not is_new and k >= view.length(@small_count) { return false }
-    }
+  seen.reserve(@length(view) + 1)
+  seen.add(0)
+  for k in 0..@length(view) {
+    is_new = seen.add(@value(view, k))
+    if not is_new and k >= view.length(@small_count) { return false }
   }
 
   true

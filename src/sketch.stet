@@ -11,11 +11,11 @@ import ./residue { Residue, Residues }
 import ./terms { Terms }
 import ./view { View }
 
-data ExactView { stand_ins: List<Residue>, keys: List<u64> }
+data ExactView { view: View, stand_ins: List<Residue>, keys: List<u64> }
 
 pub type Sketch {
   residues: Residues,
-  exact_views: List<ExactView>,  // one for each view, or else none, if the residues will do
+  exact_views: List<ExactView>,  // those for which the residues won't do
 }
 
 // Returns the residue of what's left once the prime is divided out. As with plain residues, a
@@ -33,14 +33,37 @@ fn stand_in(value: Integer) -> Residue {
   }
 }
 
+// Returns true only if running totals that share a residue are equal, counting the empty total. It
+// doesn't work them out, since after one huge term they're all huge. It puts them in groups whose
+// totals are too close together to share a residue, unless they're equal.
+fn tell_totals_apart(residues: Residues, terms: [Integer]) -> Bool {
+  reach = Int(residue.prime / 2)
+  var group_of = Map<Residue, Int>(), group = 0, from_groups_first = 0
+  group_of[0] = group
+  for k, term in terms {
+    if term.add_int(from_groups_first).to_int() is some(distance) and -reach <= distance <= reach {
+      from_groups_first = distance
+    } else {
+      (group, from_groups_first) = (group + 1, 0)
+    }
+
+    if group_of.get_or_insert(residues.value(:totals, k), group) != group { return false }
+  }
+
+  true
+}
+
 pub fn Sketch.of(terms: Terms) -> Sketch {
   residues = Residues.of(terms)
-  if residues.tell_values_apart() { return Sketch { residues, exact_views: [] } }
+  doubtful = View.all.filter(view => not residues.tell_values_apart(view))
+  if doubtful.is_empty() { return Sketch { residues, exact_views: [] } }
 
   integers = terms.integers()
-  exact_views = View.all.map(view => {
+  exact_views = doubtful.filter_map(view => {
+    if view is :totals and tell_totals_apart(residues, integers) { return none }
     values = view.values(integers)
-    ExactView { stand_ins: values.map(value => stand_in(value)), keys: evidence.keys_of(values) }
+    stand_ins = values.map(value => stand_in(value))
+    ExactView { view, stand_ins, keys: evidence.keys_of(values) }
   })
 
   Sketch { residues, exact_views }
@@ -48,17 +71,16 @@ pub fn Sketch.of(terms: Terms) -> Sketch {
 
 pub fn Sketch.length(self, view: View) -> Size { @residues.length(view) }
 
-pub fn Sketch.stand_in(self, view: View, k: Int) -> Residue {
-  exact = @exact_views.get(Int(view)) else return @residues.value(view, k)
-  exact.stand_ins[k]
+fn Sketch.exact(self, view: View) -> read ExactView? {
+  @exact_views.first_where(exact => exact.view == view)
 }
 
 pub fn Sketch.stand_ins(self, view: View) -> List<Residue> {
-  exact = @exact_views.get(Int(view)) else return @residues.values(view)
+  exact = @exact(view) else return @residues.values(view)
   exact.stand_ins
 }
 
 pub fn Sketch.keys(self, view: View) -> List<u64> {
-  if @exact_views.get(Int(view)) is some(exact) { return exact.keys }
+  if @exact(view) is some(exact) { return exact.keys }
   List<u64>.filled_by(@length(view), k => @residues.value(view, k))
 }

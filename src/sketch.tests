@@ -22,7 +22,6 @@ fn expect_values_told_apart(terms: [Integer]) {
     (values, keys, stand_ins) = (view.values(terms), made.keys(view), made.stand_ins(view))
     expect keys.size == stand_ins.size == made.length(view) == values.size
     for k, value in values {
-      expect made.stand_in(view, k) == stand_ins[k]
       expect (keys[k] == 0) == value.is_zero() and (stand_ins[k] == 0) == value.is_zero()
       expect keys.find(keys[k]) == values.find(value)
     }
@@ -61,5 +60,12 @@ test "large terms don't need exact views just because small ones repeat" {
 
 test "one huge term doesn't have all the running totals after it worked out" {
   terms = [Integer.from_int(7).pow(1000)] + helpers.integers([1, 2, 1, 1, 0, 3, -3, 1])
-  expect Sketch.of(terms_of_integers(terms)).exact_views.size < View.all.size
+  expect Sketch.of(terms_of_integers(terms)).exact(:totals) is none
+  expect_values_told_apart(terms)
+}
+
+test "after a huge term, totals that differ by the prime are told apart" {
+  half = Int(residue.prime / 2)
+  steps = each<List<Int>>([half, half + 1], [-half, half, half, 1], [half + 1, -half, -half - 1])
+  expect_values_told_apart([Integer.from_int(7).pow(100)] + helpers.integers(steps))
 }
