@@ -29,7 +29,11 @@ pub data Match {
   is_confirmed: Bool = false,
 }
 
-pub fn Match.pair(self) -> Pair { pair_of(@target, @source) }
+pub fn Match.pair(self) -> Pair {
+  claim result == (@target, @source) or result == (@source, @target)
+
+  pair_of(@target, @source)
+}
 
 pub type Index {
   pub readonly sequences: Map<Text, Terms>,  // oldest first
@@ -232,6 +236,10 @@ fn lift_dismissals(edit dismissed: Set<Pair>, changes: Map<Text, Change>) -> Lis
     dismissed.has(pair) == ((old dismissed).has(pair) and not has_correction(changes, pair))
   }
 
+  claim every pair: Pair {
+    result.has(pair) == ((old dismissed).has(pair) and not dismissed.has(pair))
+  }
+
   lifted = dismissed.keys().filter(pair => has_correction(changes, pair))
   dismissed.retain(pair => not has_correction(changes, pair))
   lifted
@@ -362,6 +370,11 @@ pub fn Index.submit(edit self, batch: Batch) -> Outcome {
       == ((old @dismissed).has(pair)
         and not corrects(batch, old @sequences, pair.0)
         and not corrects(batch, old @sequences, pair.1))
+  }
+
+  // The report names just the dismissals that were lifted.
+  claim every pair: Pair {
+    result.lifted.has(pair) == ((old @dismissed).has(pair) and not @dismissed.has(pair))
   }
 
   claim every found in result.fresh { not @dismissed.has(found.pair()) }

@@ -97,3 +97,18 @@ pub spec fn is_true_verdict(
       }
     }
 }
+
+// The index's claims say `holds` and `length`, as its code does. This ties both to the terms.
+pub proof fn a_verdict_means_what_it_says(
+  verdict: Verdict,
+  relation: Relation,
+  target: [Integer],
+  source: [Integer],
+) {
+  require is_true_verdict(verdict, relation, target, source)
+  claim verdict.holds() == every n in 0..target.size {
+    if overlaps(relation, target, source, n) { agrees(relation, target, source, n) }
+  }
+
+  claim verdict.agreed.start + verdict.agreed.length() == verdict.agreed.end
+}
