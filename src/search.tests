@@ -115,6 +115,22 @@ test "a cycle of six different nonzero values is a match, as one turn of it woul
   expect search(sevenths, sevenths) == new_is(relation_of(:terms))
 }
 
+test "a constant's running totals are a match, since they're varied" {
+  expect search(generate(60, _ => 7), generate(8, n => n + 50))
+    == new_is(relation_of(:totals, shift: 49, divisor: 7))
+}
+
+test "a cycle of four with one irregular term is a match" {
+  flawed = generate(40, n => if n == 20 { 3 } else { n % 4 + 1 })
+  expect search(flawed, flawed) == new_is(relation_of(:terms))
+}
+
+test "leading zeros count toward the length of a pattern of bits" {
+  bits = generate(19, _ => 0) + [1, 0, 1, 0, 1, 0, 1, 0, 0, 1, 0, 1, 0]
+  expect search(bits, bits) == new_is(relation_of(:terms))
+  expect search(bits[1..], bits[1..]).is_empty()
+}
+
 test "ones that lie far apart among zeros aren't a match, however irregular the gaps" {
   is_square = generate(10_000, n => Int(n.isqrt().pow(2) == n))
   expect search(is_square, is_square.map(bit => 2 * bit)).is_empty()
