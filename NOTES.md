@@ -11,7 +11,7 @@
   after 19 zeros, and 50, 51, ..., 57 as the running totals of a constant. Should any of these change?
 - **Should a broken match hide a shorter one that holds?** It does, so that a Fibonacci lookalike
   doesn't come straight back. But a pair whose copy broke after 30 terms isn't offered a different
-  overlap of 20, which it would be had all its terms arrived at once.
+  overlap of 20, which it would be had all its terms arrived at once. That falls short of rule 4.
 - **Should a correction with fewer terms drop the rest?** It does, since they may be wrong too. The
   alternative is to keep the stored terms past its end.
 - **Should resubmitting an unchanged sequence search it again?** It doesn't. So a pair that an older
@@ -30,8 +30,7 @@
 2. When new terms break a remembered match I'm told, and the term that's named is the first that
    disagrees.
 3. A pair that I dismissed never comes back unless an existing term of one of the two is corrected.
-4. A lookalike with an informative overlap isn't missed, in whichever order the two arrive, unless
-   the pair is dismissed or its remembered match stands in the way.
+4. A lookalike with an informative overlap isn't missed, in whichever order the two arrive.
 5. I'm not shown matches that rest on runs of zeros or the like.
 6. No sequence or ruling is lost to a crash, a bad input file or another editor's run.
 7. No submission drops a remembered match, or my confirmation of it, without telling me.

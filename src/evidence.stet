@@ -8,7 +8,7 @@ import ./view { View }
 const values_needed = 6
 
 // A sequence of few values, such as one of 0s and 1s, shows its variety in blocks of terms. More
-// blocks are needed than one irregular term could give to a cycle of up to three terms.
+// blocks are needed than one irregular term could give to two that alternate.
 const block_length = 8
 const blocks_needed = 12
 
