@@ -17,6 +17,10 @@ const blocks_needed = 12
 const long_pattern = 32
 const pattern_values = 3
 
+// A sparse pattern shows its variety in the distances between its successive nonzero terms.
+const distances_needed = 6
+const long_sparse_pattern = 32
+
 // An overlap this long needn't be a large share of either sequence.
 const long_overlap = 16
 
@@ -66,13 +70,25 @@ fn block_keys(values: [u64]) -> List<u64> {
   numbered(blocks, run)
 }
 
+// Returns each nonzero value's distance to the next one. Every other position has 0.
+fn distance_keys(values: [u64]) -> List<u64> {
+  var distances = List<u64>.filled(values.size, 0), previous: Size? = none
+  for at, value in values {
+    if value == 0 { continue }
+    if previous is some(from) { distances[from] = u64(at - from) }
+    previous = at
+  }
+
+  distances
+}
+
 // Returns, for each start, where the shortest varied stretch ends. Starts that have no such stretch
 // come last, and are left out. It only matters which values are equal and which are 0, so they're
 // given by their keys.
 pub fn varied_stretch_ends(values: [u64]) -> List<Size> {
   var ends = ends_with_enough(values, values_needed)
 
-  // Usually the values suffice within fewer terms than the blocks would take.
+  // Usually the values suffice within fewer terms than the blocks or the distances would take.
   shortest_pattern = blocks_needed + block_length - 1
   pattern_starts = values.size - shortest_pattern + 1
   if ends.size >= pattern_starts
@@ -85,10 +101,24 @@ pub fn varied_stretch_ends(values: [u64]) -> List<Size> {
     long_end = start + long_pattern
     end = max(blocks_end + block_length - 1, min(several_ends.get(start) else long_end, long_end))
     if end > values.size { break }
-    if start < ends.size { ends[start] = min(ends[start], end) } else { ends.push(end) }
+    keep_earliest(edit ends, start, end)
+  }
+
+  distances = distance_keys(values)
+  for start, distances_end in ends_with_enough(distances, distances_needed) {
+    // A distance only counts if the term at its far end is in the stretch too.
+    last = distances_end - 1
+    end = max(last + Int(distances[last]) + 1, start + long_sparse_pattern)
+    if end > values.size { break }
+    keep_earliest(edit ends, start, end)
   }
 
   ends
+}
+
+// `ends` already has an end for every start before this one.
+fn keep_earliest(edit ends: List<Size>, start: Size, end: Size) {
+  if start < ends.size { ends[start] = min(ends[start], end) } else { ends.push(end) }
 }
 
 // Most sequences are varied within this many values. This only affects speed.

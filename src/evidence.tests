@@ -1,5 +1,5 @@
 import random
-import ./helpers { generate, integers, is_varied, terms_of, thue_morse }
+import ./helpers { generate, integers, is_square, is_varied, ones_at, terms_of, thue_morse }
 import ./residue
 
 fn counts(ours: [Int], theirs: [Int], shift: Int = 0) -> Bool {
@@ -30,6 +30,23 @@ test "a pattern of bits needs 32 terms" {
   expect counts_as_a_copy(bits) and not counts_as_a_copy(bits[..31])
 }
 
+test "a sparse pattern needs six different distances, and 32 terms" {
+  triangular = [0, 1, 3, 6, 10, 15, 21]
+  expect counts_as_a_copy(ones_at(32, triangular)) and not counts_as_a_copy(ones_at(31, triangular))
+  expect counts_as_a_copy(is_square(37)) and not counts_as_a_copy(is_square(36))
+  expect not counts_as_a_copy(ones_at(200, [0, 10, 30, 60, 100, 150, 160, 180]))
+}
+
+test "zeros before the first nonzero term, or after the last, give no distance" {
+  expect not counts_as_a_copy(ones_at(300, [70, 80, 100, 130, 170, 220]))
+}
+
+test "only distances inside the overlap count" {
+  squares = is_square(48)
+  expect counts(squares, squares[..37]) and not counts(squares, squares[..36])
+  expect not counts(squares, squares[1..], -1)
+}
+
 test "an overlap needs a third of the shorter sequence, or 16 terms" {
   expect counts(generate(30, n => n + 21), generate(30, n => n + 1), 20)
   expect not counts(generate(30, n => n + 22), generate(30, n => n + 1), 21)
@@ -53,19 +70,36 @@ test "values that are only equal, or only geometric, modulo the search's prime a
   expect counts(powers + [4096 + prime, 1], powers + [4096 + prime])
 }
 
-test "the shortest varied stretches are those that trying every end finds" (seed: u64) {
-  var rng = random.new(seed)
-  kinds = 2 + rng.below(7)
-  values = integers(generate(rng.below(70), _ => rng.below(kinds) - 1))
-  var expected = List<Size>()
+fn ends_by_trying(values: [Integer]) -> List<Size> {
+  var ends = List<Size>()
   for start in 0..values.size {
     for end in start..=values.size {
       if is_varied(values[start..end]) {
-        expected.push(end)
+        ends.push(end)
         break
       }
     }
   }
 
-  expect varied_stretch_ends(keys_of(values)) == expected
+  ends
+}
+
+test "the shortest varied stretches are those that trying every end finds" (seed: u64) {
+  var rng = random.new(seed)
+  kinds = 2 + rng.below(7)
+  values = integers(generate(rng.below(70), _ => rng.below(kinds) - 1))
+  expect varied_stretch_ends(keys_of(values)) == ends_by_trying(values)
+}
+
+test "the shortest varied stretches of a sparse pattern are those that trying every end finds" (
+  seed: u64,
+) {
+  var rng = random.new(seed), values = generate(rng.below(12), _ => 0)
+  (kinds, longest_gap) = (1 + rng.below(7), 6 + rng.below(8))
+  for _ in 0..rng.below(16) {
+    values.push(1 + rng.below(kinds))
+    values.grow_by(rng.below(longest_gap), 0)
+  }
+
+  expect varied_stretch_ends(keys_of(integers(values))) == ends_by_trying(integers(values))
 }

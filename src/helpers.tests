@@ -41,6 +41,12 @@ pub fn generate(count: Size, term: fn(Int) -> Int) -> List<Int> { List.filled_by
 
 pub fn thue_morse(count: Size) -> List<Int> { generate(count, n => Int(u64(n).count_ones()) % 2) }
 
+pub fn ones_at(count: Size, positions: [Int]) -> List<Int> {
+  generate(count, n => Int(positions.has(n)))
+}
+
+pub fn is_square(count: Size) -> List<Int> { generate(count, n => Int(n.isqrt().pow(2) == n)) }
+
 // README.md's rule of variety, on exact values.
 pub fn is_varied(values: [Integer]) -> Bool {
   var blocks = Set<List<Integer>>()
@@ -49,7 +55,11 @@ pub fn is_varied(values: [Integer]) -> Bool {
   }
 
   kinds = Set.of(values.filter(value => not value.is_zero())).size
-  kinds >= 6 or (blocks.size >= 12 and (kinds >= 3 or values.size >= 32))
+  nonzero = generate(values.size, n => n).filter(n => not values[n].is_zero())
+  distances = Set.of(generate(max(nonzero.size - 1, 0), k => nonzero[k + 1] - nonzero[k]))
+  kinds >= 6
+    or (blocks.size >= 12 and (kinds >= 3 or values.size >= 32))
+    or (values.size >= 32 and distances.size >= 6)
 }
 
 pub const primes: List<Int> = [

@@ -1,4 +1,4 @@
-import ./helpers { generate, primes, relation_of, terms_of }
+import ./helpers { generate, is_square, primes, relation_of, terms_of }
 
 fn Index.put(edit self, name: Str, values: [Int]) -> ignorable Outcome {
   @submit(Map.of_pairs([(name, terms_of(values))]))
@@ -71,6 +71,16 @@ test "a match is withdrawn if a correction leaves too little of it" {
   index.put("c", [0] + primes[..10])
   expect index.put("c", [1, 2, 3]).retested.withdrawn.size == 2
   expect index.matches.keys() == [("a", "b")]
+}
+
+test "a correction withdraws a sparse match just if it leaves too few distances" {
+  var index = Index.empty()
+  index.put("a", is_square(50))
+  index.put("b", [7] + is_square(50))
+  index.confirm(("a", "b"))
+  expect index.put("b", [8] + is_square(37)).retested == Retested {}
+  expect index.matches[("a", "b")].is_confirmed
+  expect index.put("b", [9] + is_square(36)).retested.withdrawn.size == 1
 }
 
 test "a broken pair comes back by a relationship that holds on more terms" {

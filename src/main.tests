@@ -3,6 +3,7 @@ import server/scenarios {
   CommandResult, check_all_or_nothing, check_concurrent, read_file_bytes, run_command,
   start_command, write_file,
 }
+import ./helpers { generate, is_square, ones_at }
 
 const files: List<(Text, Text)> = [
   ("old", "fib ,0,1,1,2,3,5,8,13,21,34,55,89,\nodd: 1 3 5 7 9 11 13 15\n"),
@@ -44,6 +45,66 @@ test "fresh candidates are reported once" with scenarios {
       """)
     expect run_command("submit new")
       == prints("Read 2 sequences: 2 unchanged.\n\nNothing to report.")
+  })
+}
+
+fn line_of(name: Str, values: [Int]) -> Text {
+  "{name} ,{values.map(value => "{value},").join("")}\n"
+}
+
+fn submit_lines(lines: [Text]) -> CommandResult { run_command("submit -", input: lines.join("")) }
+
+// What's printed when a submission's only news is one candidate that holds from the first term.
+fn offers(summary: Str, formula: Str, count: Int) -> CommandResult {
+  prints("""
+    {summary}
+
+    Fresh candidates (1):
+      {formula}
+        holds on all {count} overlapping terms, n = 0 to {count - 1}
+    """)
+}
+
+test "the squares' pattern is matched with its double, once" with scenarios {
+  with_tool(() => {
+    (squares, double) = (line_of("squares", is_square(50)), is_square(50).map(bit => 2 * bit))
+    expect submit_lines([squares, line_of("double", double)])
+      == offers("Read 2 sequences: 2 added.", "double(n) = 2 * squares(n)", 50)
+    expect submit_lines([squares, line_of("double", double[..40])]) == prints("""
+      Read 2 sequences: 1 unchanged, 1 shorter.
+        double has more terms in the index, which are kept.
+
+      Nothing to report.
+      """)
+  })
+}
+
+test "the squares' pattern is matched with its complement" with scenarios {
+  with_tool(() => {
+    nonsquares = is_square(50).map(bit => 1 - bit)
+    expect submit_lines([line_of("squares", is_square(50)), line_of("nonsquares", nonsquares)])
+      == offers("Read 2 sequences: 2 added.", "nonsquares(n) = -squares(n) + 1", 50)
+  })
+}
+
+test "a sparse copy is matched once it has its 32nd term, and its sixth distance" with scenarios {
+  (name, other, pattern, enough) = each<(Text, Text, List<Int>, Size)>(
+    ("a", "b", ones_at(32, [0, 1, 3, 6, 10, 15, 21]), 32),
+    ("powers", "copy", ones_at(70, [0, 1, 3, 7, 15, 31, 63]), 64),
+  )
+  with_tool(() => {
+    expect submit_lines([line_of(name, pattern), line_of(other, pattern[..enough - 1])])
+      == prints("Read 2 sequences: 2 added.\n\nNothing to report.")
+    expect submit_lines([line_of(other, pattern[..enough])])
+      == offers("Read 1 sequence: 1 extended.", "{other}(n) = {name}(n)", enough)
+  })
+}
+
+test "evenly spaced ones aren't matched with their multiple" with scenarios {
+  with_tool(() => {
+    ninths = generate(99, n => Int(n % 9 == 0))
+    expect submit_lines([line_of("ninths", ninths), line_of("thrice", ninths.map(bit => 3 * bit))])
+      == prints("Read 2 sequences: 2 added.\n\nNothing to report.")
   })
 }
 

@@ -258,6 +258,18 @@ fn original(edit rng: random.Rng) -> List<Integer> {
   })
 }
 
+// Some versions of this will have enough different distances, and some won't.
+fn sparse_original(edit rng: random.Rng) -> List<Integer> {
+  var values = List<Int>()
+  kinds = 1 + rng.below(2)
+  while values.size < 70 {
+    values.push(1 + rng.below(kinds))
+    values.grow_by(rng.below(11), 0)
+  }
+
+  integers(values)
+}
+
 // The search works modulo this, so it's the scale, constant or typo that's likeliest to fool it.
 const prime = Int(residue.prime)
 
@@ -280,10 +292,9 @@ fn version(edit rng: random.Rng, whole: [Integer]) -> List<Integer> {
   values
 }
 
-test "the index reports and remembers what the model does, over any history" (seed: u64) {
-  set_time_limit(120s)
-  var rng = random.new(seed), real = Index.empty(), model = Model {}
-  source = original(edit rng)
+// Runs a random history of four disguises of `source`.
+fn expect_history_as_modeled(edit rng: random.Rng, source: [Integer]) {
+  var real = Index.empty(), model = Model {}
   var wholes = Map<Text, List<Integer>>()
   for name in ["d", "a", "c", "b"] { wholes[name] = disguise(edit rng, source) }
 
@@ -311,4 +322,18 @@ test "the index reports and remembers what the model does, over any history" (se
 
     expect_same_state(real, model)
   }
+}
+
+test "the index reports and remembers what the model does, over any history" (seed: u64) {
+  set_time_limit(120s)
+  var rng = random.new(seed)
+  source = original(edit rng)
+  expect_history_as_modeled(edit rng, source)
+}
+
+test "the index does what the model does with sparse patterns too" (seed: u64) {
+  set_time_limit(120s)
+  var rng = random.new(seed)
+  source = sparse_original(edit rng)
+  expect_history_as_modeled(edit rng, source)
 }

@@ -1,5 +1,5 @@
 import ./helpers {
-  generate, integers, primes, relation_of, terms_of, terms_of_integers, thue_morse,
+  generate, integers, is_square, primes, relation_of, terms_of, terms_of_integers, thue_morse,
 }
 import ./residue
 
@@ -131,9 +131,45 @@ test "leading zeros count toward the length of a pattern of bits" {
   expect search(bits[1..], bits[1..]).is_empty()
 }
 
-test "ones that lie far apart among zeros aren't a match, however irregular the gaps" {
-  is_square = generate(10_000, n => Int(n.isqrt().pow(2) == n))
-  expect search(is_square, is_square.map(bit => 2 * bit)).is_empty()
+test "ones that lie far apart among zeros are a match, if the gaps are irregular" {
+  squares = is_square(10_000)
+  expect search(squares, squares.map(bit => 2 * bit)) == new_is(relation_of(:terms, multiplier: 2))
+}
+
+test "a sparse pattern is found with a shift or an added constant, whichever came first" {
+  (squares, constant) = (is_square(105), each(0, 1))
+  other = squares[2..].map(bit => constant - bit)
+  expect search(squares, other)
+    == new_is(relation_of(:terms, shift: 2, multiplier: -1, constant: constant))
+  expect search(other, squares)
+    == new_is(relation_of(:terms, shift: -2, multiplier: -1, constant: constant))
+}
+
+test "a sparse pattern is found in each view of another sequence, whichever came first" {
+  squares = is_square(105)
+  among_ones = squares.flat_map(bit => [bit, 1])
+  (view, source) = each<(View, List<Int>)>(
+    (:differences, [7] + generate(105, n => n.isqrt() + 8)),
+    (:totals, [1] + generate(104, n => squares[n + 1] - squares[n])),
+    (:even_terms, among_ones),
+    (:odd_terms, [1] + among_ones),
+  )
+  expect search(source, squares) == new_is(relation_of(view))
+
+  // Differences and totals undo each other, and the newer sequence is given by the older if it can.
+  expect search(squares, source)
+    == if view is :totals {
+      new_is(relation_of(:differences, shift: -1))
+    } else {
+      [Proposal { target: "old", source: "new", relation: relation_of(view) }]
+    }
+}
+
+test "evenly spaced ones among zeros aren't a match, however many there are" {
+  (spacing, margin) = (each(1..=12), generate(each(0, 40), _ => 0))
+  spaced = margin + generate(300, n => Int(n % spacing == 0)) + margin
+  constant = each(0, 1)
+  expect search(spaced, spaced.map(bit => 3 * bit + constant)).is_empty()
 }
 
 test "a huge scale is found exactly" {
