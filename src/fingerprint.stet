@@ -6,11 +6,12 @@ import ./residue { Residue, minus, plus, times }
 const base: Residue = 2_718_281_828_459_045_235
 
 // Gives the fingerprint of any stretch of some values in a few steps. It's a polynomial hash of the
-// stretch, divided by the part that its first nonzero value contributes, which cancels both the
-// scale and the position.
+// stretch, divided by the part that its first nonzero value would contribute at the stretch's
+// start. That cancels both the scale and the position, but not the zeros that come before that
+// value.
 pub type Fingerprints {
   sums: List<Residue>,      // of the parts before each position
-  inverses: List<Residue>,  // of the first nonzero part from each position on
+  inverses: List<Residue>,  // of the divisor for a stretch that starts at each position
 }
 
 // Takes a view's stand-ins from a Sketch.
@@ -25,7 +26,7 @@ pub fn Fingerprints.of(values: [Residue]) -> Fingerprints {
 
   var inverses = residue.inverses(parts)
   for at in reverse 1..inverses.size {
-    if inverses[at - 1] == 0 { inverses[at - 1] = inverses[at] }
+    if inverses[at - 1] == 0 { inverses[at - 1] = times(inverses[at], base) }
   }
 
   Fingerprints { sums, inverses }

@@ -22,3 +22,9 @@ test "stretches that aren't multiples of each other have different fingerprints"
   expect Set.of(prints_of(generate(1005, n => n + 1))).size == 1000
   expect prints_of([0, 1, 2, 3, 4, 5, 6])[0] != prints_of([1, 2, 3, 4, 5, 6])[0]
 }
+
+test "the same values have different fingerprints if they lie elsewhere among their zeros" {
+  made = Sketch.of(terms_of([0, 0, 0, 1, 0, 2, 0, 0, 0]))
+  prints = Fingerprints.of(made.stand_ins(:terms))
+  expect Set.of(List.filled_by(4, start => prints.between(start, start + 6))).size == 4
+}

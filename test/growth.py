@@ -37,6 +37,16 @@ def cycle(length):
     return [n % 10 for n in range(length)]
 
 
+def sparse(gaps):
+    """Returns a 1 and then zeros for each gap."""
+    return [int(n == 0) for gap in gaps for n in range(gap)]
+
+
+def padded(before, after):
+    return [0] * before + sparse(range(1, 7)) + [1] + [0] * after
+
+
+SQUARES = sparse(range(1, 1000, 2))
 HUGE = "7" * 30_000
 SHARED = noise(40)
 SHAPES = [
@@ -51,6 +61,19 @@ SHAPES = [
         0,
     ),
     ("long runs of zeros", crowd(10, lambda: [0] * 30_000 + noise(10)), 0),
+    ("two long sparse patterns", [SQUARES, SQUARES[3:]], 1),
+    (
+        "a sparse crowd that begins alike",
+        crowd(3000, lambda: SQUARES[:49] + sparse(small(12, 9, 40))),
+        0,
+    ),
+    (
+        "two crowds that share a sparse pattern, but not the zeros around it",
+        crowd(700, lambda: noise(60) + padded(5, 20))
+        + crowd(700, lambda: padded(15, 10) + noise(60))
+        + [padded(5, 5) + noise(60)],
+        0,
+    ),
     ("a huge term, and then small ones", [[HUGE] + small(100_000, 1, 9)], 0),
     ("a huge term, and then totals that repeat", [[HUGE] + small(100_000, -9, 9)], 0),
     ("two copies with huge terms here and there", [(small(20_000, 0, 9) + [HUGE]) * 3] * 2, 1),
