@@ -126,21 +126,22 @@ fn continuing(sketched: Sketch, sequence: Size, tails: Tails) -> List<Fit> {
   found
 }
 
-// Finds every fit that includes a changed sequence and might be informative. They're passed to
-// `judge` in groups, each with a sequence that's in all of its fits. Returns all that it returned.
+// Finds every fit that includes a sequence that `is_named`, and might be informative. They're
+// passed to `judge` in groups, each with a sequence that's in all of its fits. Returns all that it
+// returned.
 pub fn judge_all<T: Owned>(
   all: [Sketch],
-  is_changed: [Bool],
+  is_named: [Bool],
   judge: pure fn(Size, [Fit]) -> List<T>,
 ) -> List<T> {
   every_opening = Openings.of(joined(parallel.filled_by(all.size, at => openings_of(all[at], at))))
-  changed_openings =
-    Openings.of(every_opening.sorted.filter(opening => is_changed[opening.side.sequence]))
+  named_openings =
+    Openings.of(every_opening.sorted.filter(opening => is_named[opening.side.sequence]))
   scans = parallel.filled_by(all.size, at => {
-    (found, tails) = if is_changed[at] {
+    (found, tails) = if is_named[at] {
       scan(all[at], at, every_opening)
     } else {
-      scan(all[at], at, changed_openings)
+      scan(all[at], at, named_openings)
     }
 
     (judge(at, found), tails)
@@ -163,7 +164,7 @@ pub fn judge_all<T: Owned>(
   judged.append(joined(parallel.filled_by(all.size, at => {
     if not opens_like_a_tail[at] { return List<T>() }
     found = continuing(all[at], at, tails)
-    judge(at, found.filter(fit => is_changed[at] or is_changed[fit.probe.sequence]))
+    judge(at, found.filter(fit => is_named[at] or is_named[fit.probe.sequence]))
   })))
 
   judged

@@ -254,8 +254,8 @@ fn Index.is_open_to(self, pair: Pair, overlap_length: Size) -> Bool {
   not known.verdict.holds() and overlap_length > known.verdict.agreed.length()
 }
 
-// Searches for matches of the changed sequences, and remembers and returns them.
-fn Index.discover(edit self, changed: Set<Text>) -> List<Match> {
+// Searches for matches of the named sequences, and remembers and returns them.
+fn Index.discover(edit self, named: Set<Text>) -> List<Match> {
   claim identical(@dismissed, old @dismissed) and identical(@sequences, old @sequences)
   claim if all_current(old @matches, @sequences) { all_current(@matches, @sequences) }
   claim every found in result { found.verdict.holds() and is_current(found, @sequences) }
@@ -268,11 +268,8 @@ fn Index.discover(edit self, changed: Set<Text>) -> List<Match> {
     @matches.get(pair) == was or is_replaced(was, @matches.get(pair), result)
   }
 
-  proposals = search.find(
-    @sequences,
-    changed,
-    (one, other, length) => @is_open_to(pair_of(one, other), length),
-  )
+  proposals =
+    search.find(@sequences, named, (one, other, length) => @is_open_to(pair_of(one, other), length))
   var fresh = List<Match>()
   for proposal in proposals {
     search.Proposal { target, source, relation } = proposal
@@ -389,8 +386,9 @@ pub fn Index.submit(edit self, batch: Batch) -> Outcome {
   prove if all_current(@matches, old @sequences) { all_current(kept, @sequences) }
   @matches = kept
   lifted = lift_dismissals(edit @dismissed, changes)
-  changed = Set.of(changes.filter((_, change) => change.replaces_terms()).keys())
-  fresh = @discover(changed)
+
+  // Even a sequence that hasn't changed is searched, since an older release may have missed a pair.
+  fresh = @discover(Set.of(batch.keys()))
   Outcome { changes, retested, lifted, fresh, replaced: replaced_by(fresh, kept) }
 }
 

@@ -134,3 +134,18 @@ test "a confirmation lasts through a break and its repair, but not into another 
   expect index.put("b", primes).retested.restored.map(m => m.is_confirmed) == [true]
   expect index.put("b", primes.map(p => -p)).fresh.map(m => m.is_confirmed) == [false]
 }
+
+// Leaves a pair as a release that had missed its match would have.
+pub fn overlook(edit index: Index, pair: Pair) { index.matches.retain((other, _) => other != pair) }
+
+test "resubmitting stored terms leaves a pair that has a match or a dismissal as it is" {
+  var index = matched()
+  if each(false, true) { index.confirm(("a", "b")) }
+  if each(false, true) { index.put("b", primes[..10] + [0]) }
+  if each(false, true) { index.dismiss(("a", "b")) }
+
+  before = index
+  outcome = index.put(each("a", "b"), primes[..each(1, 10)])
+  expect outcome.fresh.is_empty() and outcome.lifted.is_empty() and outcome.retested == Retested {}
+  expect index == before
+}

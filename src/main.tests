@@ -302,6 +302,34 @@ test "an index that the first release saved still reads" with scenarios {
   })
 }
 
+// This has the squares' pattern twice, and was saved by a release that didn't match the two.
+const before_sparse_patterns: [u8] = embed "golden/before-sparse-patterns.bin"
+
+test "resubmitting either sequence finds a pair that an older release missed, once" with scenarios {
+  name = each("squares", "copy")
+  (count, summary) = each<(Size, Text)>(
+    (50, "Read 1 sequence: 1 unchanged."),
+    (3, "Read 1 sequence: 1 shorter.\n  {name} has more terms in the index, which are kept."),
+  )
+  with_tool(() => {
+    write_file("lookalikes.index", before_sparse_patterns)
+    expect run_command("submit old") == prints("Read 2 sequences: 2 added.\n\nNothing to report.")
+    line = line_of(name, is_square(count))
+    expect submit_lines([line]) == offers(summary, "copy(n) = squares(n)", 50)
+    expect submit_lines([line]) == prints("{summary}\n\nNothing to report.")
+    expect run_command("dismiss copy squares") == prints("Dismissed copy and squares.")
+    expect submit_lines([line]) == prints("{summary}\n\nNothing to report.")
+  })
+}
+
+test "two resubmissions at once act as if one ran after the other" with scenarios {
+  with_tool(() => {
+    write_file("lookalikes.index", before_sparse_patterns)
+    for name in ["squares", "copy"] { write_file(name, line_of(name, is_square(50))) }
+    check_concurrent("submit squares", "submit copy")
+  })
+}
+
 table Concurrent | arguments: Str {
   submit_new     | "submit new"
   submit_longer  | "submit longer"

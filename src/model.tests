@@ -4,7 +4,7 @@
 import big { Integer }
 import random
 import ./helpers { generate, integers, is_varied, terms_of_integers }
-import ./index { Index, Match, Outcome, Pair, Refusal, Retested }
+import ./index { Index, Match, Outcome, Pair, Refusal, Retested, overlook }
 import ./relation { Disagreement, Relation, Span, Verdict }
 import ./report
 import ./residue
@@ -186,7 +186,7 @@ fn Model.submit(edit self, batch: Map<Text, List<Integer>>) -> Outcome {
   for age, newer in names {
     for older in names[..age] {
       changes = [newer, older].filter_map(name => outcome.changes.get(name))
-      if changes.all(change => change is :unchanged | :shorter) { continue }
+      if changes.is_empty() { continue }
 
       pair: Pair = if newer < older { (newer, older) } else { (older, newer) }
       if changes.has(:corrected) and @dismissed.swap_remove(pair) { outcome.lifted.push(pair) }
@@ -321,6 +321,13 @@ fn expect_history_as_modeled(edit rng: random.Rng, source: [Integer]) {
     }
 
     expect_same_state(real, model)
+
+    // An index from an older release may lack a match, until one of the pair is submitted again.
+    if rng.below(3) == 0 {
+      missed = pairs[rng.below(pairs.size)]
+      overlook(edit real, missed)
+      model.matches.swap_remove(missed)
+    }
   }
 }
 

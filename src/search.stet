@@ -116,18 +116,18 @@ fn best_of_each_pair(
   best
 }
 
-// Returns the simplest relationship of each related pair that includes a `changed` sequence.
+// Returns the simplest relationship of each related pair that includes a `named` sequence.
 // `is_wanted` is given two names and the length of an overlap, and may rule that overlap out.
 pub fn find(
   sequences: Map<Text, Terms>,
-  changed: Set<Text>,
+  named: Set<Text>,
   is_wanted: pure fn(Str, Str, Size) -> Bool,
 ) -> List<Proposal> {
-  if changed.is_empty() { return [] }
+  if named.is_empty() { return [] }
 
   all = parallel.filled_by(sequences.size, at => Sketch.of(sequences.value_at(at)))
-  is_changed = List.filled_by(sequences.size, at => changed.has(sequences.key_at(at)))
-  var found = fits.judge_all(all, is_changed, (sequence, some_fits) => {
+  is_named = List.filled_by(sequences.size, at => named.has(sequences.key_at(at)))
+  var found = fits.judge_all(all, is_named, (sequence, some_fits) => {
     leads = some_fits.flat_map(fit => leads_of(all, fit)).filter(lead => {
       is_wanted(sequences.key_at(lead.target), sequences.key_at(lead.source), lead.length)
     })

@@ -179,7 +179,7 @@ test "a huge scale is found exactly" {
     == new_is(Relation { ..relation_of(:terms), multiplier: scale })
 }
 
-test "only pairs with a changed sequence are searched" {
+test "only pairs with a named sequence are searched" {
   sequences: Map<Text, Terms> =
     Map.of_pairs([("a", terms_of(primes)), ("b", terms_of(primes)), ("c", terms_of(primes))])
   expect find(sequences, Set.of(["a"]), (_, _, _) => true).map(found => found.target + found.source)

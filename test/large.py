@@ -132,6 +132,7 @@ longer = {name: sequences[name] + ordinary()[30:] for pair in planted for name i
 assert submit("800 extensions", longer) == (set(), planted)
 
 run("dismiss", "dismiss", *min(map(sorted, planted)))
+assert submit("everything again", sequences) == (set(), set())
 assert len(check(run("list", "list"))[1]) == len(planted) - 1
 
 os.remove("lookalikes.index")
