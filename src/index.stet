@@ -113,12 +113,14 @@ spec fn is_reported(was: Match, now: Match, retested: Retested) -> Bool {
   }
 }
 
+// The known match is broken, and the other holds on more terms than it did.
+spec fn outdoes(better: Match, known: Match) -> Bool {
+  not known.verdict.holds() and better.verdict.agreed.length() > known.verdict.agreed.length()
+}
+
 // The match is broken, and its place has gone to a fresh one that holds on more terms.
 spec fn is_replaced(known: Match, successor: Match?, fresh: [Match]) -> Bool {
-  not known.verdict.holds()
-    and successor is some(better)
-    and fresh.has(better)
-    and better.verdict.agreed.length() > known.verdict.agreed.length()
+  successor is some(better) and fresh.has(better) and outdoes(better, known)
 }
 
 fn judge(sequences: Map<Text, Terms>, target: Str, source: Str, relation: Relation) -> Verdict {
@@ -150,6 +152,8 @@ fn store(edit sequences: Map<Text, Terms>, batch: Batch) -> Map<Text, Change> {
       == if is_changed(result, name) { batch.get(name) } else { (old sequences).get(name) }
   }
 
+  claim if is_resubmission(batch, old sequences) { changes_nothing(result) }
+
   var changes = Map<Text, Change>()
   for name, submitted in batch {
     invariant every other: Text {
@@ -177,6 +181,10 @@ fn store(edit sequences: Map<Text, Terms>, batch: Batch) -> Map<Text, Change> {
 
 fn is_changed(changes: Map<Text, Change>, name: Str) -> Bool {
   changes.get(name) is some(change) and change.replaces_terms()
+}
+
+spec fn changes_nothing(changes: Map<Text, Change>) -> Bool {
+  every _, change in changes { change is :unchanged | :shorter }
 }
 
 fn is_affected(changes: Map<Text, Change>, found: Match) -> Bool {
@@ -212,6 +220,7 @@ fn retest(
   claim every now in result.1.broken { not now.verdict.holds() and is_current(now, sequences) }
   claim every now in result.1.withdrawn { now.verdict.holds() }
   claim every now in result.1.restored { now.verdict.holds() and is_current(now, sequences) }
+  claim if changes_nothing(changes) { result.1 == Retested {} }
 
   var kept = Map<Pair, Match>(), retested = Retested {}
   for pair, was in matches {
@@ -240,6 +249,8 @@ fn lift_dismissals(edit dismissed: Set<Pair>, changes: Map<Text, Change>) -> Lis
     result.has(pair) == ((old dismissed).has(pair) and not dismissed.has(pair))
   }
 
+  claim if changes_nothing(changes) { result.is_empty() }
+
   lifted = dismissed.keys().filter(pair => has_correction(changes, pair))
   dismissed.retain(pair => not has_correction(changes, pair))
   lifted
@@ -266,6 +277,10 @@ fn Index.discover(edit self, named: Set<Text>) -> List<Match> {
   claim every pair, now in @matches { (old @matches).get(pair) == now or result.has(now) }
   claim every pair, was in old @matches {
     @matches.get(pair) == was or is_replaced(was, @matches.get(pair), result)
+  }
+
+  claim every found in result {
+    if (old @matches).get(found.pair()) is some(was) { outdoes(found, was) }
   }
 
   proposals =
@@ -300,6 +315,10 @@ fn replaced_by(fresh: [Match], known: Map<Pair, Match>) -> List<Match> {
 // The sequence begins with these terms.
 spec fn has_terms(sequences: Map<Text, Terms>, name: Str, wanted: Terms) -> Bool {
   sequences.get(name) is some(stored) and wanted.values().is_prefix_of(stored.values())
+}
+
+spec fn is_resubmission(batch: Batch, sequences: Map<Text, Terms>) -> Bool {
+  every name, submitted in batch { has_terms(sequences, name, submitted) }
 }
 
 pub fn Index.submit(edit self, batch: Batch) -> Outcome {
@@ -375,6 +394,20 @@ pub fn Index.submit(edit self, batch: Batch) -> Outcome {
   }
 
   claim every found in result.fresh { not @dismissed.has(found.pair()) }
+
+  // Resubmitting terms that the index already has reports no break, and lifts no dismissal. Its
+  // only news is a candidate for a pair that had no match, or a broken one that held on fewer
+  // terms.
+  claim if is_resubmission(batch, old @sequences) {
+    result.retested == Retested {} and result.lifted.is_empty()
+  }
+
+  claim if is_resubmission(batch, old @sequences) {
+    every found in result.fresh {
+      not (old @dismissed).has(found.pair())
+        and if (old @matches).get(found.pair()) is some(was) { outdoes(found, was) }
+    }
+  }
 
   changes = store(edit @sequences, batch)
   (kept, retested) = retest(@matches, @sequences, changes)
