@@ -22,11 +22,9 @@
    lifts a dismissal.
 
 ## Other rules that a user would notice
-- An overlap is also varied if it has 32 terms, and the distances between its successive nonzero
-  terms take 6 different values. Neighbors are at distance 1. Only terms inside the overlap count, so
-  zeros before its first nonzero term or after its last give no distance.
-- Every sequence that a submission names is searched, by its stored terms if it's unchanged or
-  shorter. That's how a pair that an older release missed is found.
+- In a sparse pattern, neighbors are at distance 1. Only terms inside the overlap count, and zeros
+  before its first nonzero term or after its last give no distance.
+- A sequence that's resubmitted shorter is searched by all of its stored terms.
 - Disguises don't combine. A relationship has any shift and scale, and at most one of differences,
   running totals, alternate terms and an added constant.
 - A cycle of six different values, a flawed cycle, 13 bits after 19 zeros, and a constant's running
