@@ -1,9 +1,14 @@
 # Notes
 
 ## Open questions about the spec
-- **Should a sparse pattern plus a constant pass on the pattern's own distances?** It doesn't, since
-  an added constant is judged by the differences, which can have one distance fewer. So "1 if n is a
-  power of 2, else 0" is matched with its copy at 64 terms, but with 1 minus itself only at 128.
+- **Should a match that's broken in front keep other relationships out?** A broken match counts as
+  having held on the terms before its first disagreement, as it does after a correction. If a term
+  that's added in front disagrees, that's few or none. So a pair that resembles itself, as two copies
+  of the Fibonacci numbers do, can come straight back in a form that starts after that term.
+- **Should a stretch that agrees both ways be a renumbering?** It is, since agreeing from the first
+  terms is tried first. So if a sequence begins `1, 2` and has `1, 2` again at n = 50, sending just
+  those two with `@50` renumbers the whole of it. The summary says so, and sending it again with the
+  old offset undoes that.
 
 ## Rules that must always hold
 1. A relationship that's reported as holding holds exactly on every overlapping term, however large.
@@ -20,8 +25,25 @@
 7. No submission drops a remembered match, or my confirmation of it, without telling me.
 8. Resubmitting the terms that the index already has never repeats a candidate or a break, and never
    lifts a dismissal.
+9. Every printed formula, read in each sequence's own numbering, holds exactly on the range given, or
+   first fails at the term named.
+10. Renumbering alone never breaks a match, repeats a candidate or a break, or loses a ruling.
+11. Adding terms at either end never loses a stored term or lifts a dismissal.
 
 ## Other rules that a user would notice
+- A sequence's offset is the n of its first term: an integer of at most 15 digits, perhaps negative.
+  A line gives it as in `A000040@1`. Giving none means the stored offset, or 0 for a new sequence.
+- Reports use the current numbering. The search and its ties go by positions from the first term.
+- A different offset for a stored sequence means the first of these that applies:
+  1. The versions agree from their first terms: it takes the new offset, and the longer one's terms.
+  2. They have no n in common: it's refused like a bad line.
+  3. They agree at every n that both have: the terms of both are kept.
+  4. It's a correction. Only this lifts dismissals, or withdraws or restores matches.
+- After 1 or 4 a match pairs the same positions, and is reworded. After 3 it stays word for word, and
+  is retested on the wider overlap. The summary says whenever a stored offset changes.
+- `bfiles` takes b-files as one submission. `b000045.txt` is for A000045, and any other `NAME.txt` for
+  NAME. Each line has n and a term, and each n after the first is one more.
+- A sparse pattern plus a constant is judged by its differences, which can have one distance fewer.
 - In a sparse pattern, neighbors are at distance 1. Only terms inside the overlap count, and zeros
   before its first nonzero term or after its last give no distance.
 - A sequence that's resubmitted shorter is searched by all of its stored terms.
@@ -33,7 +55,8 @@
   rest. Among equals, the newer sequence is given in terms of the older, and then the longest overlap.
   A tie goes to the smallest shift, then to README.md's order of disguises, with even terms before
   odd ones, and then to a negative shift.
-- A candidate is reported once, and so is a break, unless a correction changes the disagreement.
+- A candidate is reported once. A break isn't reported again while the same term disagrees first with
+  the same values, whatever its number.
 - A broken pair is offered again only by a relationship that holds on more terms than the broken one
   did. That needs a new ruling, and the report names the broken match that it replaces.
 - A correction gives another value to any term that the index holds, even one that was added after a
@@ -45,8 +68,8 @@
 - Only a pair with a remembered match can be ruled on. A broken match can be dismissed, but not
   confirmed. An editor can't take a dismissal back.
 - A name begins with a letter, and has ASCII letters, digits, `_`, `-` and `.`. Case matters.
-- One bad line, or a name that's given twice, refuses the whole file.
-- A last line with no newline is refused only if it would change a stored sequence. So a new
-  sequence that was cut short is stored as it came.
+- One bad line, a b-file without terms, or a name that's given twice refuses the whole submission.
+- A file's last line with no newline is refused only if it would change a stored sequence's terms or
+  offset. So a new sequence that was cut short is stored as it came.
 - The index is saved before the report is printed. If a report is lost, `list` has its fresh and
   broken matches, but not what it withdrew, replaced or lifted.
