@@ -3,6 +3,7 @@ import bytes { Bytes }
 import ./evidence
 import ./relation { Relation, Verdict, is_true_verdict }
 import ./search
+import ./sequence { Sequence }
 import ./submission { Batch }
 import ./terms { Change, Terms }
 
@@ -36,7 +37,7 @@ pub fn Match.pair(self) -> Pair {
 }
 
 pub type Index {
-  pub readonly sequences: Map<Text, Terms>,  // oldest first
+  pub readonly sequences: Map<Text, Sequence>,  // oldest first
   pub readonly matches: Map<Pair, Match>,
   pub readonly dismissed: Set<Pair>,  // These have no match, and aren't searched.
 }
@@ -54,8 +55,8 @@ pub type Index {
   claim every method {
     every pair in old @dismissed {
       @dismissed.has(pair)
-        or corrects(@sequences, old @sequences, pair.0)
-        or corrects(@sequences, old @sequences, pair.1)
+        or was_corrected(old @sequences, @sequences, pair.0)
+        or was_corrected(old @sequences, @sequences, pair.1)
     }
   }
 
@@ -80,13 +81,18 @@ pub data Retested {
 }
 
 // The match's verdict is true of these sequences.
-spec fn is_current(found: Match, sequences: Map<Text, Terms>) -> Bool {
+spec fn is_current(found: Match, sequences: Map<Text, Sequence>) -> Bool {
   sequences.get(found.target) is some(target)
     and sequences.get(found.source) is some(source)
-    and is_true_verdict(found.verdict, found.relation, target.integers(), source.integers())
+    and is_true_verdict(
+      found.verdict,
+      found.relation,
+      target.terms.integers(),
+      source.terms.integers(),
+    )
 }
 
-spec fn all_current(matches: Map<Pair, Match>, sequences: Map<Text, Terms>) -> Bool {
+spec fn all_current(matches: Map<Pair, Match>, sequences: Map<Text, Sequence>) -> Bool {
   every _, found in matches { is_current(found, sequences) }
 }
 
@@ -96,7 +102,7 @@ spec fn is_same_match(now: Match, was: Match) -> Bool {
 }
 
 // How a remembered match stands after these changes.
-fn updated(was: Match, sequences: Map<Text, Terms>, changes: Map<Text, Change>) -> Match {
+fn updated(was: Match, sequences: Map<Text, Sequence>, changes: Map<Text, Change>) -> Match {
   claim is_same_match(result, was)
   claim if is_affected(changes, was) { is_current(result, sequences) } else { result == was }
 
@@ -123,33 +129,39 @@ spec fn is_replaced(known: Match, successor: Match?, fresh: [Match]) -> Bool {
   successor is some(better) and fresh.has(better) and outdoes(better, known)
 }
 
-fn judge(sequences: Map<Text, Terms>, target: Str, source: Str, relation: Relation) -> Verdict {
+fn judge(sequences: Map<Text, Sequence>, target: Str, source: Str, relation: Relation) -> Verdict {
   claim is_current(Match { target, source, relation, verdict: result }, sequences)
 
-  relation.check(sequences[target].integers(), sequences[source].integers())
+  relation.check(sequences[target].terms.integers(), sequences[source].terms.integers())
 }
 
-spec fn corrects(batch: Batch, sequences: Map<Text, Terms>, name: Str) -> Bool {
+spec fn was_corrected(before: Map<Text, Sequence>, after: Map<Text, Sequence>, name: Str) -> Bool {
+  before.get(name) is some(was)
+    and after.get(name) is some(now)
+    and terms.conflict(was.terms, now.terms)
+}
+
+spec fn corrects(batch: Batch, sequences: Map<Text, Sequence>, name: Str) -> Bool {
   batch.get(name) is some(submitted)
     and sequences.get(name) is some(stored)
-    and terms.conflict(stored, submitted)
+    and terms.conflict(stored.terms, submitted)
 }
 
 // What the batch does to the sequence with this name, going by the integers alone.
-spec fn change_to(name: Str, batch: Batch, sequences: Map<Text, Terms>) -> Change? {
+spec fn change_to(name: Str, batch: Batch, sequences: Map<Text, Sequence>) -> Change? {
   submitted = batch.get(name) else return none
   stored = sequences.get(name) else return :added
-  if terms.conflict(stored, submitted) { return :corrected }
+  if terms.conflict(stored.terms, submitted) { return :corrected }
 
-  growth = submitted.values().size - stored.values().size
+  growth = submitted.values().size - stored.terms.values().size
   if growth > 0 { :extended } else if growth < 0 { :shorter } else { :unchanged }
 }
 
-fn store(edit sequences: Map<Text, Terms>, batch: Batch) -> Map<Text, Change> {
+fn store(edit sequences: Map<Text, Sequence>, batch: Batch) -> Map<Text, Change> {
   claim every name: Text { result.get(name) == change_to(name, batch, old sequences) }
   claim every name: Text {
-    sequences.get(name)
-      == if is_changed(result, name) { batch.get(name) } else { (old sequences).get(name) }
+    sequences.get(name)?.terms
+      == if is_changed(result, name) { batch.get(name) } else { (old sequences).get(name)?.terms }
   }
 
   claim if is_resubmission(batch, old sequences) { changes_nothing(result) }
@@ -162,17 +174,21 @@ fn store(edit sequences: Map<Text, Terms>, batch: Batch) -> Map<Text, Change> {
     }
 
     invariant every other: Text {
-      sequences.get(other)
-        == if is_changed(changes, other) { batch.get(other) } else { (old sequences).get(other) }
+      sequences.get(other)?.terms
+        == if is_changed(changes, other) {
+          batch.get(other)
+        } else {
+          (old sequences).get(other)?.terms
+        }
     }
 
     change = if sequences.get(name) is some(stored) {
-      terms.classify(stored, submitted)
+      terms.classify(stored.terms, submitted)
     } else {
       :added
     }
 
-    if change.replaces_terms() { sequences[name] = submitted }
+    if change.replaces_terms() { sequences[name] = Sequence { offset: 0, terms: submitted } }
     changes[name] = change
   }
 
@@ -195,14 +211,14 @@ fn has_correction(changes: Map<Text, Change>, pair: Pair) -> Bool {
   changes.get(pair.0) == :corrected or changes.get(pair.1) == :corrected
 }
 
-fn has_evidence(found: Match, sequences: Map<Text, Terms>) -> Bool {
-  evidence.supports(found.relation, sequences[found.target], sequences[found.source])
+fn has_evidence(found: Match, sequences: Map<Text, Sequence>) -> Bool {
+  evidence.supports(found.relation, sequences[found.target].terms, sequences[found.source].terms)
 }
 
 // Tests each match of a changed sequence again, and returns the matches that are still remembered.
 fn retest(
   matches: Map<Pair, Match>,
-  sequences: Map<Text, Terms>,
+  sequences: Map<Text, Sequence>,
   changes: Map<Text, Change>,
 ) -> (Map<Pair, Match>, Retested) {
   claim every pair, now in result.0 { matches.get(pair) is some(was) and is_same_match(now, was) }
@@ -313,11 +329,11 @@ fn replaced_by(fresh: [Match], known: Map<Pair, Match>) -> List<Match> {
 }
 
 // The sequence begins with these terms.
-spec fn has_terms(sequences: Map<Text, Terms>, name: Str, wanted: Terms) -> Bool {
-  sequences.get(name) is some(stored) and wanted.values().is_prefix_of(stored.values())
+spec fn has_terms(sequences: Map<Text, Sequence>, name: Str, wanted: Terms) -> Bool {
+  sequences.get(name) is some(stored) and wanted.values().is_prefix_of(stored.terms.values())
 }
 
-spec fn is_resubmission(batch: Batch, sequences: Map<Text, Terms>) -> Bool {
+spec fn is_resubmission(batch: Batch, sequences: Map<Text, Sequence>) -> Bool {
   every name, submitted in batch { has_terms(sequences, name, submitted) }
 }
 
@@ -328,14 +344,18 @@ pub fn Index.submit(edit self, batch: Batch) -> Outcome {
   }
 
   claim every name: Text {
-    @sequences.get(name)
-      == if is_changed(result.changes, name) { batch.get(name) } else { (old @sequences).get(name) }
+    @sequences.get(name)?.terms
+      == if is_changed(result.changes, name) {
+        batch.get(name)
+      } else {
+        (old @sequences).get(name)?.terms
+      }
   }
 
   // No submitted term is left out, and no stored term is lost except to a correction.
   claim every name, submitted in batch { has_terms(@sequences, name, submitted) }
   claim every name, stored in old @sequences {
-    has_terms(@sequences, name, stored) or corrects(batch, old @sequences, name)
+    has_terms(@sequences, name, stored.terms) or corrects(batch, old @sequences, name)
   }
 
   // What's reported is true of the terms that the index now has.

@@ -1,4 +1,4 @@
-import ./helpers { generate, is_square, primes, relation_of, terms_of }
+import ./helpers { generate, is_square, primes, relation_of, sequence_of, terms_of }
 
 fn Index.put(edit self, name: Str, values: [Int]) -> ignorable Outcome {
   @submit(Map.of_pairs([(name, terms_of(values))]))
@@ -25,9 +25,9 @@ test "a shorter version takes no terms away, unless it corrects one" {
   var index = Index.empty()
   index.put("a", [1, 2, 3])
   expect index.put("a", [1, 2]).changes["a"] == :shorter
-  expect index.sequences["a"] == terms_of([1, 2, 3])
+  expect index.sequences["a"] == sequence_of([1, 2, 3])
   expect index.put("a", [1, 5]).changes["a"] == :corrected
-  expect index.sequences["a"] == terms_of([1, 5])
+  expect index.sequences["a"] == sequence_of([1, 5])
 }
 
 // In this index, b is the first ten terms of a.

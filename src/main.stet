@@ -32,7 +32,8 @@ fn submit(index_path: Path, file: Path?) -> Text {
   submitted = submission.parse(io.reader_or_stdin(file).read_all())
   index_file.update(index_path, (edit known) => {
     submitted.refuse_cut_change(known.sequences)
-    report.of_submission(known.submit(submitted.batch))
+    outcome = known.submit(submitted.batch)
+    report.of_submission(outcome, known.sequences)
   })
 }
 

@@ -229,7 +229,7 @@ fn refusal_of(rule: fn() fails Refusal) -> Refusal? {
 
 fn expect_same_state(real: Index, model: Model) {
   expect real.sequences.keys() == model.sequences.keys()
-  for name, values in model.sequences { expect real.sequences[name].integers() == values }
+  for name, values in model.sequences { expect real.sequences[name].terms.integers() == values }
   expect real.matches == model.matches
   expect real.dismissed == model.dismissed
 }
@@ -241,7 +241,7 @@ fn expect_losses_told(before: Index, after: Index, printed: Str) {
       continue
     }
 
-    expect printed.contains("  {report.formula(was.target, was.source, was.relation)}\n")
+    expect printed.contains("  {report.formula(was.target, 0, was.source, 0, was.relation)}\n")
       or printed.contains("  {pair.0} and {pair.1}\n")
   }
 }
@@ -308,7 +308,7 @@ fn expect_history_as_modeled(edit rng: random.Rng, source: [Integer]) {
 
     before = real
     outcome = real.submit(Map.of(batch.keys(), name => (name, terms_of_integers(batch[name]))))
-    expect_losses_told(before, real, report.of_submission(outcome))
+    expect_losses_told(before, real, report.of_submission(outcome, real.sequences))
     expect in_order(outcome) == in_order(model.submit(batch))
     expect_same_state(real, model)
 

@@ -2,6 +2,7 @@
 import big { Integer }
 import ./index { Index, Match, Outcome, Pair, Refusal }
 import ./relation { Relation }
+import ./sequence { Offset, Sequence }
 import ./terms { Change }
 import ./view { View }
 
@@ -10,22 +11,30 @@ fn added(n: Integer) -> Text {
   if n.is_zero() { "" } else { " {if n.negative { "-" } else { "+" }} {n.magnitude}" }
 }
 
-fn term(name: Str, variable: Str, offset: Int) -> Text {
-  "{name}({variable}{added(Integer.from_int(offset))})"
+fn term(name: Str, variable: Str, plus: Int) -> Text {
+  "{name}({variable}{added(Integer.from_int(plus))})"
 }
 
-fn view_expression(view: View, name: Str, shift: Int) -> Text {
+// Writes the view's value at position `n + shift`, of terms that are numbered from `first`.
+fn view_expression(view: View, name: Str, first: Int, shift: Int) -> Text {
   match view {
-    :terms => term(name, "n", shift)
-    :differences => "{term(name, "n", shift + 1)} - {term(name, "n", shift)}"
-    :totals => "{name}(0) + ... + {term(name, "n", shift)}"
-    :even_terms => term(name, "2n", 2 * shift)
-    :odd_terms => term(name, "2n", 2 * shift + 1)
+    :terms => term(name, "n", first + shift)
+    :differences => "{term(name, "n", first + shift + 1)} - {term(name, "n", first + shift)}"
+    :totals => "{name}({first}) + ... + {term(name, "n", first + shift)}"
+    :even_terms => term(name, "2n", first + 2 * shift)
+    :odd_terms => term(name, "2n", first + 2 * shift + 1)
   }
 }
 
-pub fn formula(target: Str, source: Str, relation: Relation) -> Text {
-  var text = view_expression(relation.view, source, relation.shift)
+// A relation pairs positions from the first terms. Its formula uses each sequence's own numbering.
+pub fn formula(
+  target: Str,
+  target_offset: Offset,
+  source: Str,
+  source_offset: Offset,
+  relation: Relation,
+) -> Text {
+  var text = view_expression(relation.view, source, source_offset, relation.shift - target_offset)
   is_scaled = relation.multiplier.to_int() != 1
   is_divided = relation.divisor.to_int() != 1
   if relation.view is :differences | :totals and (is_scaled or is_divided) { text = "({text})" }
@@ -48,20 +57,23 @@ fn quotient(numerator: Integer, divisor: Integer) -> Text {
   if division.remainder.is_zero() { "{division.quotient}" } else { "{numerator}/{divisor}" }
 }
 
-fn standing(found: Match) -> Text {
+fn standing(found: Match, offset: Offset) -> Text {
   agreed = found.verdict.agreed
   if found.verdict.disagreement is some(first) {
     predicted = quotient(first.predicted, found.relation.divisor)
-    "first disagrees at {found.target}({first.position}) = {first.actual}, "
+    "first disagrees at {found.target}({offset + first.position}) = {first.actual}, "
       + "where the formula gives {predicted}"
   } else {
-    "holds on all {agreed.length()} overlapping terms, n = {agreed.start} to {agreed.end - 1}"
+    "holds on all {agreed.length()} overlapping terms, "
+      + "n = {offset + agreed.start} to {offset + agreed.end - 1}"
   }
 }
 
-fn entry(found: Match) -> Text {
+fn entry(found: Match, sequences: Map<Text, Sequence>) -> Text {
+  (offset, source_offset) = (sequences[found.target].offset, sequences[found.source].offset)
+  worded = formula(found.target, offset, found.source, source_offset, found.relation)
   ruling = if found.is_confirmed and not found.verdict.holds() { " (was confirmed)" } else { "" }
-  "  {formula(found.target, found.source, found.relation)}\n    {standing(found)}{ruling}\n"
+  "  {worded}\n    {standing(found, offset)}{ruling}\n"
 }
 
 fn names(pair: Pair) -> Text { "{pair.0} and {pair.1}" }
@@ -91,12 +103,15 @@ fn summary(changes: Map<Text, Change>) -> Text {
   text
 }
 
-pub fn of_submission(outcome: Outcome) -> Text {
+pub fn of_submission(outcome: Outcome, sequences: Map<Text, Sequence>) -> Text {
   retested = outcome.retested
-  news = section("Fresh candidates", outcome.fresh.map(found => entry(found)))
-    + section("Broken matches", retested.broken.map(found => entry(found)))
-    + section("Replaced by a fresh candidate", outcome.replaced.map(found => entry(found)))
-    + section("Restored by a correction", retested.restored.map(found => entry(found)))
+  news = section("Fresh candidates", outcome.fresh.map(found => entry(found, sequences)))
+    + section("Broken matches", retested.broken.map(found => entry(found, sequences)))
+    + section(
+      "Replaced by a fresh candidate",
+      outcome.replaced.map(found => entry(found, sequences)),
+    )
+    + section("Restored by a correction", retested.restored.map(found => entry(found, sequences)))
     + section(
       "Withdrawn, as a correction leaves too little evidence",
       retested.withdrawn.map(found => pair_entry(found.pair())),
@@ -109,11 +124,11 @@ pub fn of_index(known: Index) -> Text {
   var candidates = List<Text>(), confirmed = List<Text>(), broken = List<Text>()
   for _, found in known.matches {
     if not found.verdict.holds() {
-      broken.push(entry(found))
+      broken.push(entry(found, known.sequences))
     } else if found.is_confirmed {
-      confirmed.push(entry(found))
+      confirmed.push(entry(found, known.sequences))
     } else {
-      candidates.push(entry(found))
+      candidates.push(entry(found, known.sequences))
     }
   }
 

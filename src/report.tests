@@ -1,6 +1,8 @@
 import ./helpers { relation_of }
 
-fn shown(relation: Relation) -> Text { formula("B", "A", relation) }
+fn shown(relation: Relation, b_offset: Offset = 0, a_offset: Offset = 0) -> Text {
+  formula("B", b_offset, "A", a_offset, relation)
+}
 
 test "a formula for each view" {
   expect shown(relation_of(:terms)) == "B(n) = A(n)"
@@ -9,6 +11,16 @@ test "a formula for each view" {
   expect shown(relation_of(:totals, shift: 1)) == "B(n) = A(0) + ... + A(n + 1)"
   expect shown(relation_of(:even_terms, shift: 2)) == "B(n) = A(2n + 4)"
   expect shown(relation_of(:odd_terms, shift: -1)) == "B(n) = A(2n - 1)"
+}
+
+test "a formula is in each sequence's own numbering" {
+  expect shown(relation_of(:terms), -1, 1) == "B(n) = A(n + 2)"
+  expect shown(relation_of(:differences), 3, 1) == "B(n) = A(n - 1) - A(n - 2)"
+  expect shown(relation_of(:totals, shift: -1), 0, 1) == "B(n) = A(1) + ... + A(n)"
+  expect shown(relation_of(:totals), 0, -2) == "B(n) = A(-2) + ... + A(n - 2)"
+  expect shown(relation_of(:even_terms), 1, 1) == "B(n) = A(2n - 1)"
+  expect shown(relation_of(:odd_terms), -999_999_999_999_999, 999_999_999_999_999)
+    == "B(n) = A(2n + 2999999999999998)"
 }
 
 test "parentheses go where they're needed" {

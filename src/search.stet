@@ -4,8 +4,8 @@ import parallel
 import ./evidence { Profile }
 import ./fits { Fit, Side }
 import ./relation { Relation, overlap }
+import ./sequence { Sequence }
 import ./sketch { Sketch }
-import ./terms { Terms }
 import ./view { View }
 
 pub data Proposal { target: Text, source: Text, relation: Relation }
@@ -93,7 +93,7 @@ fn Lead.solve(self, profiles: Map<Side, Profile>) -> Relation? {
 // Keeps the best lead of each pair that turns out to be a relationship. `sequence` is in every
 // pair.
 fn best_of_each_pair(
-  sequences: Map<Text, Terms>,
+  sequences: Map<Text, Sequence>,
   sequence: Size,
   take leads: List<Lead>,
 ) -> List<(Lead, Relation)> {
@@ -104,7 +104,7 @@ fn best_of_each_pair(
     for lead in leads_of_pair {
       for side in lead.sides() {
         if profiles.has(side) { continue }
-        profiles[side] = Profile.of(sequences.value_at(side.sequence), side.view)
+        profiles[side] = Profile.of(sequences.value_at(side.sequence).terms, side.view)
       }
 
       solved = lead.solve(profiles) else continue
@@ -119,13 +119,13 @@ fn best_of_each_pair(
 // Returns the simplest relationship of each related pair that includes a `named` sequence.
 // `is_wanted` is given two names and the length of an overlap, and may rule that overlap out.
 pub fn find(
-  sequences: Map<Text, Terms>,
+  sequences: Map<Text, Sequence>,
   named: Set<Text>,
   is_wanted: pure fn(Str, Str, Size) -> Bool,
 ) -> List<Proposal> {
   if named.is_empty() { return [] }
 
-  all = parallel.filled_by(sequences.size, at => Sketch.of(sequences.value_at(at)))
+  all = parallel.filled_by(sequences.size, at => Sketch.of(sequences.value_at(at).terms))
   is_named = List.filled_by(sequences.size, at => named.has(sequences.key_at(at)))
   var found = fits.judge_all(all, is_named, (sequence, some_fits) => {
     leads = some_fits.flat_map(fit => leads_of(all, fit)).filter(lead => {

@@ -1,11 +1,17 @@
 import ./helpers {
-  generate, integers, is_square, primes, relation_of, terms_of, terms_of_integers, thue_morse,
+  generate, integers, is_square, primes, relation_of, sequence_of, terms_of, terms_of_integers,
+  thue_morse,
 }
 import ./residue
+import ./terms { Terms }
 
 // Searches as if `new` had just joined `old`.
 fn search_terms(older: Terms, newer: Terms) -> List<Proposal> {
-  find(Map.of_pairs([("old", older), ("new", newer)]), Set.of(["new"]), (_, _, _) => true)
+  sequences: Map<Text, Sequence> = Map.of_pairs([
+    ("old", Sequence { offset: 0, terms: older }),
+    ("new", Sequence { offset: 0, terms: newer }),
+  ])
+  find(sequences, Set.of(["new"]), (_, _, _) => true)
 }
 
 fn search(older: [Int], newer: [Int]) -> List<Proposal> {
@@ -180,8 +186,7 @@ test "a huge scale is found exactly" {
 }
 
 test "only pairs with a named sequence are searched" {
-  sequences: Map<Text, Terms> =
-    Map.of_pairs([("a", terms_of(primes)), ("b", terms_of(primes)), ("c", terms_of(primes))])
+  sequences: Map<Text, Sequence> = Map.of(["a", "b", "c"], name => (name, sequence_of(primes)))
   expect find(sequences, Set.of(["a"]), (_, _, _) => true).map(found => found.target + found.source)
     == ["ba", "ca"]
 }

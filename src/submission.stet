@@ -2,6 +2,7 @@
 //
 //     A000045 ,0,1,1,2,3,5,8,
 //     lucas: 2, 1, 3, 4, 7
+import ./sequence { Sequence }
 import ./terms { Terms }
 
 // The sequences of one run, by name, in the order that they were written.
@@ -89,10 +90,10 @@ pub fn parse(input: [u8]) -> Submission {
 
 // Input that's cut short looks finished, and its last term, 1 for 13, would pass for a correction.
 // So a line that has no ending may add a sequence, but may not change a stored one.
-pub fn Submission.refuse_cut_change(self, sequences: Map<Text, Terms>) {
+pub fn Submission.refuse_cut_change(self, sequences: Map<Text, Sequence>) {
   line = @unended else return
   stored = sequences.get(line.name) else return
-  if terms.classify(stored, @batch[line.name]).replaces_terms() {
+  if terms.classify(stored.terms, @batch[line.name]).replaces_terms() {
     fail BadLine { line_number: line.line_number, problem: :maybe_cut(line.name) }
   }
 }
