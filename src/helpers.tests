@@ -1,7 +1,7 @@
 // Helpers for the tests of several modules.
 import big { Integer }
 import ./relation { Relation }
-import ./sequence { Offset, Sequence }
+import ./sequence { Offset, Sequence, Version }
 import ./terms { Terms }
 import ./view { View }
 
@@ -18,6 +18,10 @@ pub fn terms_of(values: [Int]) -> Terms { terms_from(spaced(values)) }
 
 pub fn sequence_of(values: [Int], offset: Offset = 0) -> Sequence {
   Sequence { offset, terms: terms_of(values) }
+}
+
+pub fn version_of(values: [Int], offset: Offset? = none) -> Version {
+  Version { offset, terms: terms_of(values) }
 }
 
 pub fn integers(values: [Int]) -> List<Integer> { values.map(value => Integer.from_int(value)) }

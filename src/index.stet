@@ -3,9 +3,9 @@ import bytes { Bytes }
 import ./evidence
 import ./relation { Relation, Verdict, is_true_verdict }
 import ./search
-import ./sequence { Sequence }
+import ./sequence { Revision, Sequence }
 import ./submission { Batch }
-import ./terms { Change, Terms }
+import ./terms { Terms }
 
 // Two names in order, so that it's the same pair whichever is named first.
 pub type Pair = (Text, Text)
@@ -64,9 +64,12 @@ pub Index is Bytes { is_saved = true }
 
 pub fn Index.empty() -> Index { Index { sequences: Map(), matches: Map(), dismissed: Set() } }
 
+// What a submission did to each sequence that it named.
+pub type Changes = Map<Text, Revision>
+
 // What a submission did, for the report.
 pub data Outcome {
-  changes: Map<Text, Change>,
+  changes: Changes,
   retested: Retested,
   lifted: List<Pair>,  // These were dismissed, until a correction to one of the two.
   fresh: List<Match>,
@@ -102,7 +105,7 @@ spec fn is_same_match(now: Match, was: Match) -> Bool {
 }
 
 // How a remembered match stands after these changes.
-fn updated(was: Match, sequences: Map<Text, Sequence>, changes: Map<Text, Change>) -> Match {
+fn updated(was: Match, sequences: Map<Text, Sequence>, changes: Changes) -> Match {
   claim is_same_match(result, was)
   claim if is_affected(changes, was) { is_current(result, sequences) } else { result == was }
 
@@ -144,29 +147,31 @@ spec fn was_corrected(before: Map<Text, Sequence>, after: Map<Text, Sequence>, n
 spec fn corrects(batch: Batch, sequences: Map<Text, Sequence>, name: Str) -> Bool {
   batch.get(name) is some(submitted)
     and sequences.get(name) is some(stored)
-    and terms.conflict(stored.terms, submitted)
+    and terms.conflict(stored.terms, submitted.terms)
 }
 
 // What the batch does to the sequence with this name, going by the integers alone.
-spec fn change_to(name: Str, batch: Batch, sequences: Map<Text, Sequence>) -> Change? {
+spec fn change_to(name: Str, batch: Batch, sequences: Map<Text, Sequence>) -> Revision? {
   submitted = batch.get(name) else return none
-  stored = sequences.get(name) else return :added
-  if terms.conflict(stored.terms, submitted) { return :corrected }
-
-  growth = submitted.values().size - stored.terms.values().size
-  if growth > 0 { :extended } else if growth < 0 { :shorter } else { :unchanged }
+  stored = sequences.get(name) else return Revision { change: :added }
+  sequence.expected_revision(stored, submitted)
 }
 
-fn store(edit sequences: Map<Text, Sequence>, batch: Batch) -> Map<Text, Change> {
+// `now` is what the batch makes of the sequence with this name.
+spec fn is_stored(now: Sequence?, name: Str, batch: Batch, before: Map<Text, Sequence>) -> Bool {
+  submitted = batch.get(name) else return now == before.get(name)
+  revised = now else return false
+  stored = before.get(name)
+    else return revised.offset == (submitted.offset else 0) and revised.terms == submitted.terms
+  sequence.is_revised(revised, stored, submitted)
+}
+
+fn store(edit sequences: Map<Text, Sequence>, batch: Batch) -> Changes {
   claim every name: Text { result.get(name) == change_to(name, batch, old sequences) }
-  claim every name: Text {
-    sequences.get(name)?.terms
-      == if is_changed(result, name) { batch.get(name) } else { (old sequences).get(name)?.terms }
-  }
+  claim every name: Text { is_stored(sequences.get(name), name, batch, old sequences) }
+  claim if is_resubmission(batch, old sequences) { changes_no_terms(result) }
 
-  claim if is_resubmission(batch, old sequences) { changes_nothing(result) }
-
-  var changes = Map<Text, Change>()
+  var changes = Changes()
   for name, submitted in batch {
     invariant every other: Text {
       changes.get(other)
@@ -174,41 +179,38 @@ fn store(edit sequences: Map<Text, Sequence>, batch: Batch) -> Map<Text, Change>
     }
 
     invariant every other: Text {
-      sequences.get(other)?.terms
-        == if is_changed(changes, other) {
-          batch.get(other)
-        } else {
-          (old sequences).get(other)?.terms
-        }
+      if _rest.has(other) {
+        sequences.get(other) == (old sequences).get(other)
+      } else {
+        is_stored(sequences.get(other), other, batch, old sequences)
+      }
     }
 
-    change = if sequences.get(name) is some(stored) {
-      terms.classify(stored.terms, submitted)
+    if edit sequences.get(name) is some(stored) {
+      changes[name] = stored.revise(submitted)
     } else {
-      :added
+      sequences[name] = Sequence.of(submitted)
+      changes[name] = Revision { change: :added }
     }
-
-    if change.replaces_terms() { sequences[name] = Sequence { offset: 0, terms: submitted } }
-    changes[name] = change
   }
 
   changes
 }
 
-fn is_changed(changes: Map<Text, Change>, name: Str) -> Bool {
-  changes.get(name) is some(change) and change.replaces_terms()
+fn is_changed(changes: Changes, name: Str) -> Bool {
+  changes.get(name) is some(revision) and revision.change.replaces_terms()
 }
 
-spec fn changes_nothing(changes: Map<Text, Change>) -> Bool {
-  every _, change in changes { change is :unchanged | :shorter }
+spec fn changes_no_terms(changes: Changes) -> Bool {
+  every _, revision in changes { revision.change is :unchanged | :shorter | :renumbered }
 }
 
-fn is_affected(changes: Map<Text, Change>, found: Match) -> Bool {
+fn is_affected(changes: Changes, found: Match) -> Bool {
   is_changed(changes, found.target) or is_changed(changes, found.source)
 }
 
-fn has_correction(changes: Map<Text, Change>, pair: Pair) -> Bool {
-  changes.get(pair.0) == :corrected or changes.get(pair.1) == :corrected
+fn has_correction(changes: Changes, pair: Pair) -> Bool {
+  changes.get(pair.0)?.change == :corrected or changes.get(pair.1)?.change == :corrected
 }
 
 fn has_evidence(found: Match, sequences: Map<Text, Sequence>) -> Bool {
@@ -219,7 +221,7 @@ fn has_evidence(found: Match, sequences: Map<Text, Sequence>) -> Bool {
 fn retest(
   matches: Map<Pair, Match>,
   sequences: Map<Text, Sequence>,
-  changes: Map<Text, Change>,
+  changes: Changes,
 ) -> (Map<Pair, Match>, Retested) {
   claim every pair, now in result.0 { matches.get(pair) is some(was) and is_same_match(now, was) }
   claim every pair, now in result.0 {
@@ -236,7 +238,7 @@ fn retest(
   claim every now in result.1.broken { not now.verdict.holds() and is_current(now, sequences) }
   claim every now in result.1.withdrawn { now.verdict.holds() }
   claim every now in result.1.restored { now.verdict.holds() and is_current(now, sequences) }
-  claim if changes_nothing(changes) { result.1 == Retested {} }
+  claim if changes_no_terms(changes) { result.1 == Retested {} }
 
   var kept = Map<Pair, Match>(), retested = Retested {}
   for pair, was in matches {
@@ -256,7 +258,7 @@ fn retest(
   (kept, retested)
 }
 
-fn lift_dismissals(edit dismissed: Set<Pair>, changes: Map<Text, Change>) -> List<Pair> {
+fn lift_dismissals(edit dismissed: Set<Pair>, changes: Changes) -> List<Pair> {
   claim every pair: Pair {
     dismissed.has(pair) == ((old dismissed).has(pair) and not has_correction(changes, pair))
   }
@@ -265,7 +267,7 @@ fn lift_dismissals(edit dismissed: Set<Pair>, changes: Map<Text, Change>) -> Lis
     result.has(pair) == ((old dismissed).has(pair) and not dismissed.has(pair))
   }
 
-  claim if changes_nothing(changes) { result.is_empty() }
+  claim if changes_no_terms(changes) { result.is_empty() }
 
   lifted = dismissed.keys().filter(pair => has_correction(changes, pair))
   dismissed.retain(pair => not has_correction(changes, pair))
@@ -334,26 +336,19 @@ spec fn has_terms(sequences: Map<Text, Sequence>, name: Str, wanted: Terms) -> B
 }
 
 spec fn is_resubmission(batch: Batch, sequences: Map<Text, Sequence>) -> Bool {
-  every name, submitted in batch { has_terms(sequences, name, submitted) }
+  every name, submitted in batch { has_terms(sequences, name, submitted.terms) }
 }
 
 pub fn Index.submit(edit self, batch: Batch) -> Outcome {
-  // A new, extended or corrected sequence has just the submitted terms. Any other is left alone.
+  // Each named sequence is added or revised as README.md says. Any other is left alone.
   claim every name: Text {
     result.changes.get(name) == change_to(name, batch, old @sequences)
   }
 
-  claim every name: Text {
-    @sequences.get(name)?.terms
-      == if is_changed(result.changes, name) {
-        batch.get(name)
-      } else {
-        (old @sequences).get(name)?.terms
-      }
-  }
+  claim every name: Text { is_stored(@sequences.get(name), name, batch, old @sequences) }
 
   // No submitted term is left out, and no stored term is lost except to a correction.
-  claim every name, submitted in batch { has_terms(@sequences, name, submitted) }
+  claim every name, submitted in batch { has_terms(@sequences, name, submitted.terms) }
   claim every name, stored in old @sequences {
     has_terms(@sequences, name, stored.terms) or corrects(batch, old @sequences, name)
   }

@@ -1,7 +1,8 @@
-import ./helpers { generate, is_square, primes, relation_of, sequence_of, terms_of }
+import ./helpers { generate, is_square, primes, relation_of, sequence_of, version_of }
+import ./sequence { Offset }
 
-fn Index.put(edit self, name: Str, values: [Int]) -> ignorable Outcome {
-  @submit(Map.of_pairs([(name, terms_of(values))]))
+fn Index.put(edit self, name: Str, values: [Int], offset: Offset? = none) -> ignorable Outcome {
+  @submit(Map.of_pairs([(name, version_of(values, offset))]))
 }
 
 test "a match is fresh once, and is then remembered" {
@@ -24,9 +25,9 @@ test "more terms can bring a match to light" {
 test "a shorter version takes no terms away, unless it corrects one" {
   var index = Index.empty()
   index.put("a", [1, 2, 3])
-  expect index.put("a", [1, 2]).changes["a"] == :shorter
+  expect index.put("a", [1, 2]).changes["a"].change == :shorter
   expect index.sequences["a"] == sequence_of([1, 2, 3])
-  expect index.put("a", [1, 5]).changes["a"] == :corrected
+  expect index.put("a", [1, 5]).changes["a"].change == :corrected
   expect index.sequences["a"] == sequence_of([1, 5])
 }
 
@@ -148,4 +149,17 @@ test "resubmitting stored terms leaves a pair that has a match or a dismissal as
   outcome = index.put(each("a", "b"), primes[..each(1, 10)])
   expect outcome.fresh.is_empty() and outcome.lifted.is_empty() and outcome.retested == Retested {}
   expect index == before
+}
+
+test "renumbering leaves a pair's match, break or ruling as it is" {
+  var index = matched()
+  if each(false, true) { index.confirm(("a", "b")) }
+  if each(false, true) { index.put("b", primes[..10] + [0]) }
+  if each(false, true) { index.dismiss(("a", "b")) }
+
+  (before, name, offset) = (index, each("a", "b"), each(-3, 1, 500))
+  outcome = index.put(name, primes[..each(1, 10)], offset)
+  expect outcome.fresh.is_empty() and outcome.lifted.is_empty() and outcome.retested == Retested {}
+  expect index.matches == before.matches and index.dismissed == before.dismissed
+  expect index.sequences[name] == Sequence { offset, terms: before.sequences[name].terms }
 }

@@ -168,6 +168,33 @@ test "corrections and shorter versions are pointed out" with scenarios {
   })
 }
 
+test "a new offset is pointed out, and rewords the sequence's matches" with scenarios {
+  with_tool(() => {
+    expect run_command("submit new").exit_code == 0
+    expect run_command("submit longer").exit_code == 0
+    expect run_command("submit -", input: "odd@1 1 3\ntwice@-2 2 4 6 10 16 26 42 68 110 177\n")
+      == prints("""
+        Read 2 sequences: 1 shorter, 1 renumbered.
+          odd has more terms in the index, which are kept.
+          odd now begins at n = 1, not 0.
+          twice now begins at n = -2, not 0.
+
+        Nothing to report.
+        """)
+    expect run_command("list") == prints("""
+      The index has 4 sequences.
+
+      Candidates awaiting a ruling (1):
+        squares(n) = odd(1) + ... + odd(n)
+          holds on all 7 overlapping terms, n = 1 to 7
+
+      Broken matches (1):
+        twice(n) = 2 * fib(n + 4)
+          first disagrees at twice(7) = 177, where the formula gives 178
+      """)
+  })
+}
+
 test "rulings are remembered and listed" with scenarios {
   with_tool(() => {
     expect run_command("submit new").exit_code == 0
@@ -249,8 +276,13 @@ test "input that stops in the middle of a term isn't taken for a correction" wit
 }
 
 test "wherever a stored sequence's line is cut, the index stays as it was" with scenarios {
-  // Whole, these would leave it unchanged, extend it and correct it.
-  line = each("twice ,2,4,6,10,16,26,", "twice: 2, 4, 6, 10, 16, 26, 42", "twice 2 -4 6 10 16 26")
+  // Whole, these would leave it unchanged, extend it, correct it and renumber it.
+  line = each(
+    "twice ,2,4,6,10,16,26,",
+    "twice: 2, 4, 6, 10, 16, 26, 42",
+    "twice 2 -4 6 10 16 26",
+    "twice@10 2 4 6 10 16 26",
+  )
   with_tool(() => {
     expect run_command("submit -", input: "twice 2 4 6 10 16 26\n").exit_code == 0
     expect run_command("{each("confirm", "dismiss")} fib twice").exit_code == 0

@@ -8,6 +8,7 @@ import ./index { Index, Match, Outcome, Pair, Refusal, Retested, overlook }
 import ./relation { Disagreement, Relation, Span, Verdict }
 import ./report
 import ./residue
+import ./sequence { Revision, Version }
 import ./terms { Change }
 import ./view { View }
 
@@ -180,12 +181,14 @@ fn Model.submit(edit self, batch: Map<Text, List<Integer>>) -> Outcome {
     replaced: [],
   }
 
-  for name, submitted in batch { outcome.changes[name] = @store(name, submitted) }
+  for name, submitted in batch {
+    outcome.changes[name] = Revision { change: @store(name, submitted) }
+  }
 
   names = @sequences.keys()
   for age, newer in names {
     for older in names[..age] {
-      changes = [newer, older].filter_map(name => outcome.changes.get(name))
+      changes = [newer, older].filter_map(name => outcome.changes.get(name)?.change)
       if changes.is_empty() { continue }
 
       pair: Pair = if newer < older { (newer, older) } else { (older, newer) }
@@ -307,7 +310,12 @@ fn expect_history_as_modeled(edit rng: random.Rng, source: [Integer]) {
     }
 
     before = real
-    outcome = real.submit(Map.of(batch.keys(), name => (name, terms_of_integers(batch[name]))))
+    outcome = real.submit(
+      Map.of(
+        batch.keys(),
+        name => (name, Version { offset: none, terms: terms_of_integers(batch[name]) }),
+      )
+    )
     expect_losses_told(before, real, report.of_submission(outcome, real.sequences))
     expect in_order(outcome) == in_order(model.submit(batch))
     expect_same_state(real, model)

@@ -2,7 +2,7 @@
 import big { Integer }
 import ./index { Index, Match, Outcome, Pair, Refusal }
 import ./relation { Relation }
-import ./sequence { Offset, Sequence }
+import ./sequence { Offset, Revision, Sequence }
 import ./terms { Change }
 import ./view { View }
 
@@ -84,19 +84,23 @@ fn section(title: Str, entries: [Text]) -> Text {
   if entries.is_empty() { "" } else { "\n{title} ({entries.size}):\n{entries.join("")}" }
 }
 
-fn summary(changes: Map<Text, Change>) -> Text {
+fn summary(changes: Map<Text, Revision>, sequences: Map<Text, Sequence>) -> Text {
   counts = Change.all.filter_map(kind => {
-    count = changes.count((_, change) => change == kind)
+    count = changes.count((_, revision) => revision.change == kind)
     if count > 0 { "{count.with_commas()} {kind.name}" } else { none }
   })
 
   var text = "Read {changes.size.with_noun("sequence", "sequences")}"
   text += if counts.is_empty() { ".\n" } else { ": {counts.join(", ")}.\n" }
-  for name, change in changes {
-    match change {
+  for name, revision in changes {
+    match revision.change {
       :corrected => text += "  {name} is corrected, so its new terms replace all the old ones.\n"
       :shorter => text += "  {name} has more terms in the index, which are kept.\n"
-      :added | :extended | :unchanged => {}
+      :added | :extended | :unchanged | :renumbered => {}
+    }
+
+    if revision.former_offset is some(former) {
+      text += "  {name} now begins at n = {sequences[name].offset}, not {former}.\n"
     }
   }
 
@@ -117,7 +121,8 @@ pub fn of_submission(outcome: Outcome, sequences: Map<Text, Sequence>) -> Text {
       retested.withdrawn.map(found => pair_entry(found.pair())),
     )
     + section("Dismissals lifted by a correction", outcome.lifted.map(pair => pair_entry(pair)))
-  summary(outcome.changes) + if news.is_empty() { "\nNothing to report.\n" } else { news }
+  summary(outcome.changes, sequences)
+    + if news.is_empty() { "\nNothing to report.\n" } else { news }
 }
 
 pub fn of_index(known: Index) -> Text {

@@ -1,12 +1,13 @@
 // Reads a file of submitted sequences. Each line has a name and then the terms:
 //
 //     A000045 ,0,1,1,2,3,5,8,
+//     A000040@1 ,2,3,5,7,
 //     lucas: 2, 1, 3, 4, 7
-import ./sequence { Sequence }
+import ./sequence { Offset, Sequence, Version }
 import ./terms { Terms }
 
 // The sequences of one run, by name, in the order that they were written.
-pub type Batch = Map<Text, Terms>
+pub type Batch = Map<Text, Version>
 
 pub data Submission { batch: Batch, unended: UnendedLine? }
 
@@ -16,6 +17,7 @@ pub data UnendedLine { line_number: Int, name: Text }
 pub type Problem =
   | not_utf8
   | bad_name
+  | bad_offset
   | no_terms
   | bad_term(position: Int)
   | repeated_name(Text)
@@ -27,6 +29,7 @@ pub fn BadLine.message(self) -> Text {
   reason = match @problem {
     :not_utf8 => "it isn't UTF-8"
     :bad_name => "expected a name: a letter, and then letters, digits, '_', '-' or '.'"
+    :bad_offset => "the offset isn't an integer of at most 15 digits"
     :no_terms => "the sequence has no terms"
     :bad_term(position) => "term {position}, counting from 0, isn't an integer"
     :repeated_name(name) => "{name} is on an earlier line too"
@@ -44,6 +47,11 @@ const name_characters = ascii_set_where(c => c.is_letter() or c.is_digit() or c 
 // A name begins with a letter, so that a line without one doesn't lose its first term.
 fn is_name(word: Str) -> Bool {
   word.get(0) is some(first) and first.is_letter() and word.skip(0, name_characters) == word.size
+}
+
+fn parse_offset(word: Str) -> Offset {
+  number = word.to_int() else fail Problem.bad_offset
+  Offset.of(number) else fail Problem.bad_offset
 }
 
 // If there's a comma then only commas separate terms, so that "1, 10 000" is refused, and not
@@ -64,10 +72,11 @@ fn parse_terms(text: Str) -> Terms {
 fn add_line(edit batch: Batch, line: [u8]) {
   text = line.utf8() else fail Problem.not_utf8
   end = text.find_in(name_end) else text.size
-  name = text[..end]
+  (name, given_offset) = text[..end].cut('@')
   if not is_name(name) { fail Problem.bad_name }
   if batch.has(name) { fail Problem.repeated_name(name) }
-  batch[name] = parse_terms(text[end..])
+  offset = if given_offset is some(word) { parse_offset(word) } else { none }
+  batch[name] = Version { offset, terms: parse_terms(text[end..]) }
 }
 
 const byte_order_mark = "\u{feff}"
@@ -93,7 +102,8 @@ pub fn parse(input: [u8]) -> Submission {
 pub fn Submission.refuse_cut_change(self, sequences: Map<Text, Sequence>) {
   line = @unended else return
   stored = sequences.get(line.name) else return
-  if terms.classify(stored.terms, @batch[line.name]).replaces_terms() {
+  revision = stored.revision(@batch[line.name])
+  if revision.change.replaces_terms() or revision.former_offset is not none {
     fail BadLine { line_number: line.line_number, problem: :maybe_cut(line.name) }
   }
 }

@@ -95,7 +95,7 @@ pub fn Terms.begins_with(self, other: Terms) -> Bool {
 }
 
 // What a submission does to a sequence.
-pub type Change = added | extended | corrected | unchanged | shorter
+pub type Change = added | extended | corrected | unchanged | shorter | renumbered
 
 // A shorter version that agrees as far as it goes takes nothing away from the stored one.
 pub fn Change.replaces_terms(self) -> Bool { self is :added | :extended | :corrected }
@@ -111,7 +111,7 @@ pub fn classify(stored: Terms, submitted: Terms) -> Change {
   claim if result is :extended { submitted.values().size > stored.values().size }
   claim if result is :shorter { submitted.values().size < stored.values().size }
   claim if result is :unchanged { submitted.values() == stored.values() }
-  claim result is not :added
+  claim result is not :added | :renumbered
 
   match (submitted.begins_with(stored), stored.begins_with(submitted)) {
     (true, true) => :unchanged
