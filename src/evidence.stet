@@ -155,7 +155,10 @@ pub type Profile {
 }
 
 pub fn Profile.of(terms: Terms, view: View) -> Profile {
-  values = view.values(terms.integers())
+  Profile.of_values(view.values(terms.integers()))
+}
+
+fn Profile.of_values(take values: List<Integer>) -> Profile {
   Profile {
     varied_ends: varied_stretch_ends(keys_of(values)),
     geometric_ends: geometric_stretch_ends(values),
@@ -184,7 +187,11 @@ pub fn is_informative(ours: Profile, theirs: Profile, shift: Int) -> Bool {
 pub fn supports(relation: Relation, target: Terms, source: Terms) -> Bool {
   shift = relation.shift
   by_terms = relation.constant.is_zero()
-    and is_informative(Profile.of(target, :terms), Profile.of(source, relation.view), shift)
+    and is_informative(
+      Profile.of(target, :terms),
+      Profile.of_values(relation.source_values(source.integers())),
+      shift,
+    )
   by_differences = relation.view is :terms
     and is_informative(Profile.of(target, :differences), Profile.of(source, :differences), shift)
   by_terms or by_differences

@@ -6,13 +6,34 @@ import ./view { View, has_value, value_of }
 // Says that, wherever both sides exist,
 //
 //     divisor * target(n) = multiplier * view of source(n + shift) + constant
+//
+// Here `n` is a position from the target's first term, whatever the two offsets are.
 pub data Relation {
   view: View,
   shift: Int,
   multiplier: Integer,
   constant: Integer,
   divisor: Integer,
+  skipped: Size = 0,  // how many of the source's terms come before a running total's first
 } where not divisor.is_zero()
+
+pub fn Relation.source_values(self, source: [Integer]) -> List<Integer> {
+  @view.values(source[min(@skipped, source.size)..])
+}
+
+// Returns the relation that pairs the same terms, once others are added in front of the two.
+pub fn Relation.after_prepending(self, to_target: Size, to_source: Size) -> Relation {
+  shift = @shift - to_target
+  match @view {
+    :terms | :differences => Relation { ..self, shift: shift + to_source }
+    :totals => Relation { ..self, shift, skipped: @skipped + to_source }
+    :even_terms | :odd_terms => {
+      first = to_source + Int(@view is :odd_terms)
+      view: View = if first % 2 == 0 { :even_terms } else { :odd_terms }
+      Relation { ..self, view, shift: shift + first / 2 }
+    }
+  }
+}
 
 // Positions in the target, from `start` up to but not including `end`.
 pub data Span { start: Size, end: Size } where start <= end
@@ -40,7 +61,7 @@ pub fn Verdict.holds(self) -> Bool { @disagreement is none }
 pub fn Relation.check(self, target: [Integer], source: [Integer]) -> Verdict {
   claim is_true_verdict(result, self, target, source)
 
-  values = @view.values(source)
+  values = @source_values(source)
   shared = overlap(target.size, values.size, @shift)
   for n in shared.start..shared.end {
     predicted = @multiplier.mul(values[n + @shift]).add(@constant)
@@ -55,12 +76,17 @@ pub fn Relation.check(self, target: [Integer], source: [Integer]) -> Verdict {
   Verdict { agreed: shared, disagreement: none }
 }
 
+spec fn in_view(relation: Relation, source: [Integer]) -> [Integer] {
+  source[min(relation.skipped, source.size)..]
+}
+
 spec fn overlaps(relation: Relation, target: [Integer], source: [Integer], n: Int) -> Bool {
-  0 <= n < target.size and has_value(relation.view, source.size, n + relation.shift)
+  0 <= n < target.size
+    and has_value(relation.view, in_view(relation, source).size, n + relation.shift)
 }
 
 spec fn prediction(relation: Relation, source: [Integer], n: Int) -> Int {
-  value = value_of(relation.view, source, n + relation.shift)
+  value = value_of(relation.view, in_view(relation, source), n + relation.shift)
   relation.multiplier.value() * value + relation.constant.value()
 }
 

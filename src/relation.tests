@@ -26,3 +26,20 @@ test "sequences that are shifted past each other don't overlap" {
   verdict = relation_of(:terms, shift: each(-5, -2, 2, 5)).check(integers([1, 2]), integers([3, 4]))
   expect verdict.holds() and verdict.agreed.length() == 0
 }
+
+test "a running total has no value before the term where it starts" {
+  relation = Relation { ..relation_of(:totals, shift: -1), skipped: 2 }
+  expect relation.check(integers([99, 3, 7, 12]), integers([1, 2, 3, 4, 5]))
+    == Verdict { agreed: Span { start: 1, end: 4 }, disagreement: none }
+  expect relation.check(integers([99, 3, 7, 12]), integers([1])).agreed.length() == 0
+}
+
+test "a relation pairs the same terms once others are added in front" {
+  (view, to_target, to_source) = (each(View.all), each(0..3), each(0..4))
+  source = integers([2, 3, 5, 7, 11, 13, 17, 19, 23])
+  wider = integers(List.filled(to_source, 100)) + source
+  relation = relation_of(view).after_prepending(to_target, to_source)
+  for n, value in view.values(source) {
+    expect relation.source_values(wider)[to_target + n + relation.shift] == value
+  }
+}

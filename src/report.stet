@@ -34,7 +34,8 @@ pub fn formula(
   source_offset: Offset,
   relation: Relation,
 ) -> Text {
-  var text = view_expression(relation.view, source, source_offset, relation.shift - target_offset)
+  first = source_offset + relation.skipped
+  var text = view_expression(relation.view, source, first, relation.shift - target_offset)
   is_scaled = relation.multiplier.to_int() != 1
   is_divided = relation.divisor.to_int() != 1
   if relation.view is :differences | :totals and (is_scaled or is_divided) { text = "({text})" }

@@ -23,6 +23,11 @@ test "a formula is in each sequence's own numbering" {
     == "B(n) = A(2n + 2999999999999998)"
 }
 
+test "a formula stays word for word when terms are added in front" {
+  (before, to_b, to_a) = (relation_of(each(View.all), shift: each(-3, 2)), each(0..3), each(0..4))
+  expect shown(before.after_prepending(to_b, to_a), 5 - to_b, 1 - to_a) == shown(before, 5, 1)
+}
+
 test "parentheses go where they're needed" {
   expect shown(relation_of(:terms, multiplier: -1, constant: 4)) == "B(n) = -A(n) + 4"
   expect shown(relation_of(:terms, multiplier: 3, divisor: 2)) == "B(n) = 3 * A(n) / 2"
