@@ -1,11 +1,10 @@
 // All that's remembered between runs, and the rules for changing it.
 import bytes { Bytes }
 import ./evidence
-import ./relation { Relation, Verdict, is_true_verdict }
+import ./relation { Relation, Verdict, follows_terms, is_true_verdict }
 import ./search
-import ./sequence { Revision, Sequence }
+import ./sequence { Revision, Sequence, Version }
 import ./submission { Batch }
-import ./terms { Terms }
 
 // Two names in order, so that it's the same pair whichever is named first.
 pub type Pair = (Text, Text)
@@ -99,18 +98,23 @@ spec fn all_current(matches: Map<Pair, Match>, sequences: Map<Text, Sequence>) -
   every _, found in matches { is_current(found, sequences) }
 }
 
-// It's the same relationship, with the same ruling.
-spec fn is_same_match(now: Match, was: Match) -> Bool {
-  now == Match { ..was, verdict: now.verdict }
+// It's the same relationship between the same terms, with the same ruling.
+spec fn is_same_match(now: Match, was: Match, changes: Changes) -> Bool {
+  (to_target, to_source) =
+    (gained_in_front(changes, was.target), gained_in_front(changes, was.source))
+  now == (Match { ..was, relation: now.relation, verdict: now.verdict })
+    and follows_terms(now.relation, was.relation, to_target, to_source)
 }
 
 // How a remembered match stands after these changes.
 fn updated(was: Match, sequences: Map<Text, Sequence>, changes: Changes) -> Match {
-  claim is_same_match(result, was)
+  claim is_same_match(result, was, changes)
   claim if is_affected(changes, was) { is_current(result, sequences) } else { result == was }
 
   if not is_affected(changes, was) { return was }
-  Match { ..was, verdict: judge(sequences, was.target, was.source, was.relation) }
+  relation =
+    was.relation.after_prepending(prepended(changes, was.target), prepended(changes, was.source))
+  Match { ..was, relation, verdict: judge(sequences, was.target, was.source, relation) }
 }
 
 // If the match has broken, or has come to hold again, the report says so.
@@ -141,13 +145,13 @@ fn judge(sequences: Map<Text, Sequence>, target: Str, source: Str, relation: Rel
 spec fn was_corrected(before: Map<Text, Sequence>, after: Map<Text, Sequence>, name: Str) -> Bool {
   before.get(name) is some(was)
     and after.get(name) is some(now)
-    and terms.conflict(was.terms, now.terms)
+    and sequence.contradicts(was, now.offset, now.terms)
 }
 
 spec fn corrects(batch: Batch, sequences: Map<Text, Sequence>, name: Str) -> Bool {
   batch.get(name) is some(submitted)
     and sequences.get(name) is some(stored)
-    and terms.conflict(stored.terms, submitted.terms)
+    and sequence.contradicts(stored, submitted.offset else stored.offset, submitted.terms)
 }
 
 // What the batch does to the sequence with this name, going by the integers alone.
@@ -198,11 +202,17 @@ fn store(edit sequences: Map<Text, Sequence>, batch: Batch) -> Changes {
 }
 
 fn is_changed(changes: Changes, name: Str) -> Bool {
-  changes.get(name) is some(revision) and revision.change.replaces_terms()
+  changes.get(name) is some(revision) and revision.change.alters_terms()
 }
 
 spec fn changes_no_terms(changes: Changes) -> Bool {
   every _, revision in changes { revision.change is :unchanged | :shorter | :renumbered }
+}
+
+fn prepended(changes: Changes, name: Str) -> Size { changes.get(name)?.prepended() else 0 }
+
+spec fn gained_in_front(changes: Changes, name: Str) -> Int {
+  max(-(changes.get(name)?.start else 0), 0)
 }
 
 fn is_affected(changes: Changes, found: Match) -> Bool {
@@ -223,7 +233,10 @@ fn retest(
   sequences: Map<Text, Sequence>,
   changes: Changes,
 ) -> (Map<Pair, Match>, Retested) {
-  claim every pair, now in result.0 { matches.get(pair) is some(was) and is_same_match(now, was) }
+  claim every pair, now in result.0 {
+    matches.get(pair) is some(was) and is_same_match(now, was, changes)
+  }
+
   claim every pair, now in result.0 {
     matches.get(pair) is some(was) and now == updated(was, sequences, changes)
   }
@@ -244,7 +257,8 @@ fn retest(
   for pair, was in matches {
     now = updated(was, sequences, changes)
     if not now.verdict.holds() {
-      if now.verdict != was.verdict { retested.broken.push(now) }
+      is_known = now.verdict.repeats_break(was.verdict, prepended(changes, was.target))
+      if not is_known { retested.broken.push(now) }
     } else if has_correction(changes, pair) and not has_evidence(now, sequences) {
       retested.withdrawn.push(now)
       continue
@@ -330,13 +344,25 @@ fn replaced_by(fresh: [Match], known: Map<Pair, Match>) -> List<Match> {
   fresh.filter_map(found => known.get(found.pair()))
 }
 
-// The sequence begins with these terms.
-spec fn has_terms(sequences: Map<Text, Sequence>, name: Str, wanted: Terms) -> Bool {
-  sequences.get(name) is some(stored) and wanted.values().is_prefix_of(stored.terms.values())
+// The sequence has all of the version's terms, with the numbers that it gives them.
+spec fn has_version(sequences: Map<Text, Sequence>, name: Str, wanted: Version) -> Bool {
+  sequences.get(name) is some(now)
+    and sequence.has_at(now.terms, (wanted.offset else now.offset) - now.offset, wanted.terms)
 }
 
+// The sequence has all of its old terms, either first or with the numbers that they had.
+spec fn keeps_terms(sequences: Map<Text, Sequence>, name: Str, was: Sequence) -> Bool {
+  sequences.get(name) is some(now)
+    and (sequence.has_at(now.terms, 0, was.terms)
+      or sequence.has_at(now.terms, was.offset - now.offset, was.terms))
+}
+
+// Each version is a stretch of the stored terms, or it's their beginning with any offset.
 spec fn is_resubmission(batch: Batch, sequences: Map<Text, Sequence>) -> Bool {
-  every name, submitted in batch { has_terms(sequences, name, submitted.terms) }
+  every name, submitted in batch {
+    has_version(sequences, name, submitted)
+      or (sequences.get(name) is some(stored) and sequence.has_at(stored.terms, 0, submitted.terms))
+  }
 }
 
 pub fn Index.submit(edit self, batch: Batch) -> Outcome {
@@ -348,9 +374,9 @@ pub fn Index.submit(edit self, batch: Batch) -> Outcome {
   claim every name: Text { is_stored(@sequences.get(name), name, batch, old @sequences) }
 
   // No submitted term is left out, and no stored term is lost except to a correction.
-  claim every name, submitted in batch { has_terms(@sequences, name, submitted.terms) }
+  claim every name, submitted in batch { has_version(@sequences, name, submitted) }
   claim every name, stored in old @sequences {
-    has_terms(@sequences, name, stored.terms) or corrects(batch, old @sequences, name)
+    keeps_terms(@sequences, name, stored) or corrects(batch, old @sequences, name)
   }
 
   // What's reported is true of the terms that the index now has.
@@ -392,7 +418,8 @@ pub fn Index.submit(edit self, batch: Batch) -> Outcome {
   }
 
   claim every pair, now in @matches {
-    result.fresh.has(now) or ((old @matches).get(pair) is some(was) and is_same_match(now, was))
+    result.fresh.has(now)
+      or ((old @matches).get(pair) is some(was) and is_same_match(now, was, result.changes))
   }
 
   // A dismissal is lifted exactly when one of the pair's existing terms is corrected.
@@ -410,8 +437,8 @@ pub fn Index.submit(edit self, batch: Batch) -> Outcome {
 
   claim every found in result.fresh { not @dismissed.has(found.pair()) }
 
-  // Resubmitting terms that the index already has reports no break, and lifts no dismissal. Its
-  // only news is a candidate for a pair that had no match, or a broken one that held on fewer
+  // Resubmitting or renumbering terms that the index has reports no break, and lifts no dismissal.
+  // Its only news is a candidate for a pair that had no match, or a broken one that held on fewer
   // terms.
   claim if is_resubmission(batch, old @sequences) {
     result.retested == Retested {} and result.lifted.is_empty()

@@ -163,3 +163,45 @@ test "renumbering leaves a pair's match, break or ruling as it is" {
   expect index.matches == before.matches and index.dismissed == before.dismissed
   expect index.sequences[name] == Sequence { offset, terms: before.sequences[name].terms }
 }
+
+test "terms that are added at either end keep a confirmation or a dismissal" {
+  var index = matched()
+  is_dismissed = each(false, true)
+  if is_dismissed { index.dismiss(("a", "b")) } else { index.confirm(("a", "b")) }
+
+  for outcome in [
+    index.put("a", [0, 1, 2], -2),
+    index.put("b", [1, 2], -1),
+    index.put("b", primes[9..], 9),
+  ] {
+    expect outcome.fresh.is_empty()
+      and outcome.lifted.is_empty()
+      and outcome.retested == Retested {}
+  }
+
+  expect index.sequences["b"] == sequence_of([1] + primes, -1)
+  expect index.dismissed.has(("a", "b")) == is_dismissed
+  if not is_dismissed {
+    found = index.matches[("a", "b")]
+    expect found.is_confirmed and found.verdict.agreed.length() == primes.size + 1
+  }
+}
+
+test "a break is reported again only if a term that's added in front disagrees first" {
+  var index = matched()
+  expect index.put("b", primes[..10] + [0]).retested.broken.map(m => m.breaks_at()) == [10]
+  expect index.put("b", [9, 1, 2], -2).retested == Retested {}
+  expect index.put("a", [1, 2], -1).retested == Retested {}
+  expect index.matches[("a", "b")].breaks_at() == 12
+  expect index.put("a", [8, 1], -2).retested.broken.map(m => m.breaks_at()) == [0]
+}
+
+test "a correction judges a running total from the term where it starts" {
+  totals = generate(12, n => primes[..n + 1].sum())
+  var index = Index.empty()
+  index.put("a", primes)
+  index.put("b", totals)
+  index.put("a", [9, 9, 2], -2)
+  expect index.put("a", [8, 8] + primes[..6]).retested == Retested {}
+  expect index.put("a", [7, 7] + primes[..each(0, 5)]).retested.withdrawn.size == 1
+}

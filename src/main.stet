@@ -31,7 +31,7 @@ fn submit(index_path: Path, file: Path?) -> Text {
 
   submitted = submission.parse(io.reader_or_stdin(file).read_all())
   index_file.update(index_path, (edit known) => {
-    submitted.refuse_cut_change(known.sequences)
+    submitted.refuse_bad_revisions(known.sequences)
     outcome = known.submit(submitted.batch)
     report.of_submission(outcome, known.sequences)
   })

@@ -262,6 +262,28 @@ test "bad input changes nothing" with scenarios {
   })
 }
 
+test "a version with no n in common refuses the whole file" with scenarios {
+  with_tool(() => {
+    before = read_file_bytes("lookalikes.index")
+    expect run_command("submit -", input: "new 1 2\n\nodd@8 17 19\nfib@1 1 1 2\n") == refuses(
+      1,
+      "line 3: this version of odd has no n in common with the stored one, and begins with other terms",
+    )
+    expect read_file_bytes("lookalikes.index") == before
+  })
+}
+
+test "a later stretch that changes nothing needs no line ending" with scenarios {
+  with_tool(() => {
+    expect run_command("submit -", input: "odd@2 5 7") == prints("""
+      Read 1 sequence: 1 shorter.
+        odd has more terms in the index, which are kept.
+
+      Nothing to report.
+      """)
+  })
+}
+
 test "input that stops in the middle of a term isn't taken for a correction" with scenarios {
   with_tool(() => {
     expect run_command("submit new").exit_code == 0
@@ -276,12 +298,15 @@ test "input that stops in the middle of a term isn't taken for a correction" wit
 }
 
 test "wherever a stored sequence's line is cut, the index stays as it was" with scenarios {
-  // Whole, these would leave it unchanged, extend it, correct it and renumber it.
+  // Whole, these would leave it unchanged, extend it, correct it, renumber it and add to either
+  // end.
   line = each(
     "twice ,2,4,6,10,16,26,",
     "twice: 2, 4, 6, 10, 16, 26, 42",
     "twice 2 -4 6 10 16 26",
     "twice@10 2 4 6 10 16 26",
+    "twice@-1 2 2 4",
+    "twice@5 26 42",
   )
   with_tool(() => {
     expect run_command("submit -", input: "twice 2 4 6 10 16 26\n").exit_code == 0

@@ -21,8 +21,30 @@ pub fn Relation.source_values(self, source: [Integer]) -> List<Integer> {
   @view.values(source[min(@skipped, source.size)..])
 }
 
+// The position of the source's term that's given for the target's first, if it had such a term.
+// Differences begin at that term, and a running total ends there.
+spec fn paired_position(relation: Relation) -> Int {
+  relation.skipped + match relation.view {
+    :terms | :differences | :totals => relation.shift
+    :even_terms => 2 * relation.shift
+    :odd_terms => 2 * relation.shift + 1
+  }
+}
+
+// `now` does the same arithmetic on the same terms as `was`, after these many were added in front.
+pub spec fn follows_terms(now: Relation, was: Relation, to_target: Int, to_source: Int) -> Bool {
+  is_alternate = was.view is :even_terms | :odd_terms
+  step = if is_alternate { 2 } else { 1 }
+  (now.multiplier, now.constant, now.divisor) == (was.multiplier, was.constant, was.divisor)
+    and (if is_alternate { now.view is :even_terms | :odd_terms } else { now.view == was.view })
+    and now.skipped == was.skipped + (if was.view is :totals { to_source } else { 0 })
+    and paired_position(now) + step * to_target == paired_position(was) + to_source
+}
+
 // Returns the relation that pairs the same terms, once others are added in front of the two.
 pub fn Relation.after_prepending(self, to_target: Size, to_source: Size) -> Relation {
+  claim follows_terms(result, self, to_target, to_source)
+
   shift = @shift - to_target
   match @view {
     :terms | :differences => Relation { ..self, shift: shift + to_source }
@@ -57,6 +79,13 @@ pub data Disagreement { position: Size, actual: Integer, predicted: Integer }
 pub data Verdict { agreed: Span, disagreement: Disagreement? }
 
 pub fn Verdict.holds(self) -> Bool { @disagreement is none }
+
+// Both verdicts name the same term with the same values. `prepended` terms were added in between.
+pub fn Verdict.repeats_break(self, earlier: Verdict, prepended: Size) -> Bool {
+  @disagreement is some(now)
+    and earlier.disagreement is some(was)
+    and now == Disagreement { ..was, position: was.position + prepended }
+}
 
 pub fn Relation.check(self, target: [Integer], source: [Integer]) -> Verdict {
   claim is_true_verdict(result, self, target, source)

@@ -25,51 +25,142 @@ pub fn Sequence.of(submitted: Version) -> Sequence {
 pub data Revision {
   change: Change,
   former_offset: Offset? = none,  // if the stored offset changes
+  // The position of the version's first term among the stored ones. It's 0 unless the two agree by
+  // their numbers, and negative if it comes before them.
+  start: Int = 0,
 }
 
-pub spec fn expected_revision(stored: Sequence, submitted: Version) -> Revision {
-  is_moved = (submitted.offset else stored.offset) != stored.offset
-  growth = submitted.terms.values().size - stored.terms.values().size
-  change: Change = if terms.conflict(stored.terms, submitted.terms) {
-    :corrected
-  } else if growth > 0 {
-    :extended
-  } else if growth < 0 {
-    :shorter
-  } else if is_moved {
-    :renumbered
-  } else {
-    :unchanged
+// Returns how many terms are added in front of the stored ones.
+pub fn Revision.prepended(self) -> Size { max(-@start, 0) }
+
+// With the first of `theirs` at position `start` of `ours`, the two agree wherever both have a
+// term.
+spec fn agree(ours: [Int], theirs: [Int], start: Int) -> Bool {
+  every k in max(start, 0)..min(ours.size, start + theirs.size) { ours[k] == theirs[k - start] }
+}
+
+// `whole` has all of `part`, from position `start` on.
+pub spec fn has_at(whole: Terms, start: Int, part: Terms) -> Bool {
+  0 <= start <= whole.values().size - part.values().size
+    and agree(whole.values(), part.values(), start)
+}
+
+// The two differ at a position that both reach, and also at an n that both have.
+pub spec fn contradicts(stored: Sequence, offset: Int, other: Terms) -> Bool {
+  terms.conflict(stored.terms, other)
+    and not agree(stored.terms.values(), other.values(), offset - stored.offset)
+}
+
+// README.md's four meanings of a version, going by the integers alone.
+pub spec fn expected_revision(stored: Sequence, submitted: Version) -> Revision? {
+  offset = submitted.offset else stored.offset
+  (ours, theirs) = (stored.terms.values().size, submitted.terms.values().size)
+  former_offset: Offset? = if offset == stored.offset { none } else { stored.offset }
+  if not terms.conflict(stored.terms, submitted.terms) {
+    if theirs > ours { return Revision { change: :extended, former_offset } }
+    if theirs < ours { return Revision { change: :shorter, former_offset } }
+    if offset == stored.offset { return Revision { change: :unchanged } }
+    return Revision { change: :renumbered, former_offset }
   }
 
-  Revision { change, former_offset: if is_moved { stored.offset } else { none } }
+  if offset >= stored.offset + ours or stored.offset >= offset + theirs { return none }
+  if contradicts(stored, offset, submitted.terms) {
+    return Revision { change: :corrected, former_offset }
+  }
+
+  start = offset - stored.offset
+  if start < 0 { return Revision { change: :extended, former_offset, start } }
+  Revision { change: if start + theirs > ours { :extended } else { :shorter }, start }
 }
 
-pub fn Sequence.revision(self, submitted: Version) -> Revision {
+// Compares `later` with the terms of `earlier` from position `start` on, if there are any.
+fn classify_from(earlier: Terms, start: Size, later: Terms) -> Change? {
+  claim (result is none) == (start >= earlier.values().size)
+  claim if result is some(change) {
+    (change is :corrected) == not agree(earlier.values(), later.values(), start)
+  }
+
+  claim if result is some(change) and change is not :corrected {
+    (change is :extended) == (start + later.values().size > earlier.values().size)
+  }
+
+  if start >= earlier.count() { return none }
+  var rest = Terms.empty()
+  rest.add_from(earlier, start)
+  terms.classify(rest, later)
+}
+
+// Returns none if the version has no n in common with this sequence, and doesn't renumber it.
+pub fn Sequence.revision(self, submitted: Version) -> Revision? {
   claim result == expected_revision(self, submitted)
 
-  offset = submitted.offset else @offset
-  change = terms.classify(@terms, submitted.terms)
-  if offset == @offset { return Revision { change } }
-
-  Revision {
-    change: if change is :unchanged { :renumbered } else { change },
-    former_offset: @offset,
+  start = (submitted.offset else @offset) - @offset
+  by_position = terms.classify(@terms, submitted.terms)
+  if start == 0 { return Revision { change: by_position } }
+  if by_position is :unchanged {
+    return Revision { change: :renumbered, former_offset: @offset }
   }
+
+  if by_position is not :corrected {
+    return Revision { change: by_position, former_offset: @offset }
+  }
+
+  by_number = try if start > 0 {
+    classify_from(@terms, start, submitted.terms)
+  } else {
+    classify_from(submitted.terms, -start, @terms)
+  }
+
+  if by_number is :corrected {
+    return Revision { change: :corrected, former_offset: @offset }
+  }
+
+  if start < 0 {
+    return Revision { change: :extended, former_offset: @offset, start }
+  }
+
+  Revision { change: if by_number is :extended { :extended } else { :shorter }, start }
 }
 
+// Returns `earlier`, and then what `later` has beyond it if its first term is at position `start`.
+fn joined(take earlier: Terms, start: Size, later: Terms) -> Terms {
+  proved require start <= earlier.values().size and agree(earlier.values(), later.values(), start)
+  claim result.values().size == max((old earlier).values().size, start + later.values().size)
+  claim has_at(result, 0, old earlier) and has_at(result, start, later)
+
+  earlier.add_from(later, min(earlier.count() - start, later.count()))
+  earlier
+}
+
+// After a correction the sequence is just the version. Otherwise it has the terms of both and no
+// others, and the version's have the numbers that they were sent with.
 pub spec fn is_revised(now: Sequence, stored: Sequence, submitted: Version) -> Bool {
-  is_replaced = expected_revision(stored, submitted).change is :extended | :corrected
-  now.offset == (submitted.offset else stored.offset)
-    and now.terms == if is_replaced { submitted.terms } else { stored.terms }
+  revision = expected_revision(stored, submitted) else return false
+  offset = submitted.offset else stored.offset
+  if revision.change is :corrected { return now.offset == offset and now.terms == submitted.terms }
+
+  (our_start, their_start) = (max(-revision.start, 0), max(revision.start, 0))
+  now.offset + their_start == offset
+    and has_at(now.terms, our_start, stored.terms)
+    and has_at(now.terms, their_start, submitted.terms)
+    and now.terms.values().size
+      == max(our_start + stored.terms.values().size, their_start + submitted.terms.values().size)
+    and (revision.change is :extended or now.terms == stored.terms)
 }
 
 pub fn Sequence.revise(edit self, submitted: Version) -> Revision {
-  claim result == expected_revision(old self, submitted)
+  claim expected_revision(old self, submitted) == result
   claim is_revised(self, old self, submitted)
 
-  revision = @revision(submitted)
-  @offset = submitted.offset else @offset
-  if revision.change.replaces_terms() { @terms = submitted.terms }
+  revision = @revision(submitted) else panic("a version with no n in common has been refused")
+  if revision.former_offset is not none and submitted.offset is some(offset) { @offset = offset }
+  if revision.change.alters_terms() {
+    @terms = match revision.start.sign() {
+      0 => submitted.terms
+      1 => joined(@terms, revision.start, submitted.terms)
+      else => joined(submitted.terms, -revision.start, @terms)
+    }
+  }
+
   revision
 }

@@ -24,7 +24,35 @@ test "versions that agree from their first terms give the new offset, and the lo
     == (Revision { change: :extended, former_offset: 1 }, sequence_of([2, 3, 5, 7, 11], offset))
 }
 
+test "versions with no n in common can't be placed" {
+  (values, offset) =
+    each<(List<Int>, Offset)>(([11, 13], 5), ([0, 1], -1), ([9], 999_999_999_999_999))
+  expect sequence_of([2, 3, 5, 7], 1).revision(version_of(values, offset)) is none
+}
+
+test "terms are added in front, and at both ends at once" {
+  in_front = Revision { change: :extended, former_offset: 1, start: -2 }
+  expect revised(each<List<Int>>([0, 1, 2], [0, 1, 2, 3, 5, 7]), -1)
+    == (in_front, sequence_of([0, 1, 2, 3, 5, 7], -1))
+  expect revised([0, 1, 2, 3, 5, 7, 11], -1) == (in_front, sequence_of([0, 1, 2, 3, 5, 7, 11], -1))
+}
+
+test "a later stretch leaves the offset, and adds any terms that are new" {
+  expect revised([7, 11], 4)
+    == (Revision { change: :extended, start: 3 }, sequence_of([2, 3, 5, 7, 11], 1))
+  expect revised(each<List<Int>>([3], [3, 5, 7]), 2)
+    == (Revision { change: :shorter, start: 1 }, sequence_of([2, 3, 5, 7], 1))
+}
+
+test "agreeing from the first terms comes before agreeing by number" {
+  var stored = sequence_of([1, 2, 1, 2, 9], 0)
+  expect stored.revise(version_of([1, 2], 2)) == Revision { change: :shorter, former_offset: 0 }
+  expect stored == sequence_of([1, 2, 1, 2, 9], 2)
+}
+
 test "a correction has the submitted offset and terms" {
   expect revised([1, 2, 4], 0)
     == (Revision { change: :corrected, former_offset: 1 }, sequence_of([1, 2, 4], 0))
+  expect revised([5, 8], 3)
+    == (Revision { change: :corrected, former_offset: 1 }, sequence_of([5, 8], 3))
 }

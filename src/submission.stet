@@ -9,10 +9,14 @@ import ./terms { Terms }
 // The sequences of one run, by name, in the order that they were written.
 pub type Batch = Map<Text, Version>
 
-pub data Submission { batch: Batch, unended: UnendedLine? }
+// `origins` has an entry for each sequence of the batch, in the same order.
+pub data Submission { batch: Batch, origins: List<Origin> }
 
-// The input stops on this sequence's line, with no line ending.
-pub data UnendedLine { line_number: Int, name: Text }
+// Where a sequence was written.
+pub data Origin {
+  line_number: Int,
+  unended_line: Int?,  // if the input stops among its terms, with no line ending
+}
 
 pub type Problem =
   | not_utf8
@@ -22,6 +26,7 @@ pub type Problem =
   | bad_term(position: Int)
   | repeated_name(Text)
   | maybe_cut(name: Text)
+  | no_common_term(name: Text)
 
 pub data BadLine { line_number: Int, problem: Problem }
 
@@ -35,6 +40,9 @@ pub fn BadLine.message(self) -> Text {
     :repeated_name(name) => "{name} is on an earlier line too"
     :maybe_cut(name) => {
       "it would change {name}, but has no line ending, so it may have been cut short"
+    }
+    :no_common_term(name) => {
+      "this version of {name} has no n in common with the stored one, and begins with other terms"
     }
   }
 
@@ -83,27 +91,37 @@ const byte_order_mark = "\u{feff}"
 
 // Blank lines, and those that begin with #, are skipped.
 pub fn parse(input: [u8]) -> Submission {
-  var batch = Batch(), line_number = 0, last_sequence_line: Int? = none
+  var batch = Batch(), line_number = 0, origins = List<Origin>()
   for whole_line in (input.strip_prefix(byte_order_mark) else input).split('\n') {
     line_number += 1
     line = whole_line.trim()
     if line.is_empty() or line.starts_with("#") { continue }
     add_line(edit batch, line) catch problem { fail BadLine { line_number, problem } }
-    last_sequence_line = line_number
+    origins.push(Origin { line_number, unended_line: none })
   }
 
-  if last_sequence_line != line_number { return Submission { batch, unended: none } }
-  unended = UnendedLine { line_number, name: batch.key_at(batch.size - 1) }
-  Submission { batch, unended }
+  if edit origins.last() is some(last) and last.line_number == line_number {
+    last.unended_line = line_number
+  }
+
+  Submission { batch, origins }
 }
 
-// Input that's cut short looks finished, and its last term, 1 for 13, would pass for a correction.
-// So a line that has no ending may add a sequence, but may not change a stored one.
-pub fn Submission.refuse_cut_change(self, sequences: Map<Text, Sequence>) {
-  line = @unended else return
-  stored = sequences.get(line.name) else return
-  revision = stored.revision(@batch[line.name])
-  if revision.change.replaces_terms() or revision.former_offset is not none {
-    fail BadLine { line_number: line.line_number, problem: :maybe_cut(line.name) }
+// Refuses a version that can't be placed among the stored terms, or that may have been cut short.
+pub fn Submission.refuse_bad_revisions(self, sequences: Map<Text, Sequence>) {
+  for at, origin in @origins {
+    (name, submitted) = (@batch.key_at(at), @batch.value_at(at))
+    if submitted.offset is none and origin.unended_line is none { continue }
+
+    stored = sequences.get(name) else continue
+    revision = stored.revision(submitted)
+      else fail BadLine { line_number: origin.line_number, problem: :no_common_term(name) }
+
+    // Input that's cut short looks finished, and its last term, 1 for 13, would pass for a
+    // correction. So a line that has no ending may add a sequence, but may not change a stored one.
+    is_change = revision.change.alters_terms() or revision.former_offset is not none
+    if is_change and origin.unended_line is some(line_number) {
+      fail BadLine { line_number, problem: :maybe_cut(name) }
+    }
   }
 }

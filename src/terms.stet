@@ -54,7 +54,11 @@ pub fn Terms.push(edit self, word: Str) -> Bool {
   true
 }
 
-pub fn Terms.count(self) -> Size { @text.bytes.count(byte => byte == ',') }
+pub fn Terms.count(self) -> Size {
+  claim result == @values().size
+
+  @text.bytes.count(byte => byte == ',')
+}
 
 // Returns each term in decimal.
 pub fn Terms.decimals(self) -> List<Str> {
@@ -64,6 +68,19 @@ pub fn Terms.decimals(self) -> List<Str> {
   proof spelling.is_the_only_spelling(@text)
   proof spelling.reads_back(@values())
   @text.split(',').filter(word => not word.is_empty())
+}
+
+// Adds those of `other`'s terms that are at position `start` or later.
+pub fn Terms.add_from(edit self, other: Terms, start: Size) {
+  require start <= other.count()
+  claim @values() == (old self).values() + other.values()[start..]
+
+  words = other.decimals()
+  for at in start..words.size {
+    invariant @values() == (old self).values() + other.values()[start..at]
+
+    if not @push(words[at]) { panic("a stored term is an integer") }
+  }
 }
 
 fn integer_of(word: Str) -> Integer {
@@ -98,7 +115,7 @@ pub fn Terms.begins_with(self, other: Terms) -> Bool {
 pub type Change = added | extended | corrected | unchanged | shorter | renumbered
 
 // A shorter version that agrees as far as it goes takes nothing away from the stored one.
-pub fn Change.replaces_terms(self) -> Bool { self is :added | :extended | :corrected }
+pub fn Change.alters_terms(self) -> Bool { self is :added | :extended | :corrected }
 
 // The two versions have different integers at a position that both reach.
 pub spec fn conflict(one: Terms, other: Terms) -> Bool {
