@@ -3,13 +3,15 @@ import server/scenarios {
   CommandResult, check_all_or_nothing, check_concurrent, read_file_bytes, run_command,
   start_command, write_file,
 }
-import ./helpers { generate, is_square, ones_at }
+import ./helpers { generate, is_square, ones_at, primes }
 
 const files: List<(Text, Text)> = [
   ("old", "fib ,0,1,1,2,3,5,8,13,21,34,55,89,\nodd: 1 3 5 7 9 11 13 15\n"),
   ("new", "twice: 2, 4, 6, 10, 16, 26, 42, 68\nsquares: 0 1 4 9 16 25 36 49\n"),
   ("longer", "twice: 2, 4, 6, 10, 16, 26, 42, 68, 110, 177\n"),
   ("corrected", "twice: 3, 6, 9, 15, 24, 39\n"),
+  ("twice.txt", "-1 2\n0 2\n1 4\n"),
+  ("more/odd.txt", "7 15\n8 17\n"),
 ]
 
 // Runs a test's commands on a machine whose index has the sequences of the file `old`.
@@ -195,6 +197,108 @@ test "a new offset is pointed out, and rewords the sequence's matches" with scen
   })
 }
 
+fn numbered_lines(offset: Int, values: [Int]) -> Text {
+  List.filled_by(values.size, at => "{offset + at} {values[at]}\n").join("")
+}
+
+test "the primes and their lookalikes are numbered, extended by b-files and given terms in front"
+    with scenarios {
+  scenarios.run(main, autostart: false, () => {
+    expect submit_lines([
+      "A000040@1 ,2,3,5,7,11,13,17,19,23,29,31,37,41,43,\n",
+      "A007504 ,0,2,5,10,17,28,41,58,77,100,\n",
+      "A031368@1 ,2,5,11,17,23,31,41,\n",
+      "twice@-1 ,4,6,10,14,22,26,34,\n",
+    ])
+      == prints("""
+        Read 4 sequences: 4 added.
+
+        Fresh candidates (4):
+          A007504(n) = A000040(1) + ... + A000040(n)
+            holds on all 9 overlapping terms, n = 1 to 9
+          A031368(n) = A000040(2n - 1)
+            holds on all 7 overlapping terms, n = 1 to 7
+          twice(n) = 2 * A000040(n + 2)
+            holds on all 7 overlapping terms, n = -1 to 5
+          twice(n) = 2 * (A007504(n + 2) - A007504(n + 1))
+            holds on all 7 overlapping terms, n = -1 to 5
+        """)
+
+    expect run_command("dismiss twice A007504") == prints("Dismissed A007504 and twice.")
+
+    write_file("b000040.txt", "# The primes\n" + numbered_lines(1, primes[..17]) + "\n")
+    write_file("new/b031368.txt", "1\t2\n2\t5\n3\t11\n4\t17\n5\t23\n6\t31\n7\t41\n8\t47\n9\t57\n")
+    expect run_command("bfiles b000040.txt new/b031368.txt") == prints("""
+      Read 2 sequences: 2 extended.
+
+      Broken matches (1):
+        A031368(n) = A000040(2n - 1)
+          first disagrees at A031368(9) = 57, where the formula gives 59
+      """)
+
+    expect submit_lines([
+      "A000040@0 ,1,2,3,5,7,11,\n",
+      "A031368@0 ,2,5,11,17,23,31,41,47,57,\n",
+      "twice@-2 ,0,4,6,10,\n",
+    ])
+      == prints("""
+        Read 3 sequences: 2 extended, 1 renumbered.
+          A000040 now begins at n = 0, not 1.
+          A031368 now begins at n = 0, not 1.
+          twice now begins at n = -2, not -1.
+
+        Broken matches (1):
+          twice(n) = 2 * A000040(n + 2)
+            first disagrees at twice(-2) = 0, where the formula gives 2
+        """)
+
+    expect run_command("list") == prints("""
+      The index has 4 sequences.
+
+      Candidates awaiting a ruling (1):
+        A007504(n) = A000040(1) + ... + A000040(n)
+          holds on all 9 overlapping terms, n = 1 to 9
+
+      Broken matches (2):
+        A031368(n) = A000040(2n + 1)
+          first disagrees at A031368(8) = 57, where the formula gives 59
+        twice(n) = 2 * A000040(n + 2)
+          first disagrees at twice(-2) = 0, where the formula gives 2
+
+      Dismissed pairs (1):
+        A007504 and twice
+      """)
+
+    expect submit_lines(["A000040@17 ,59,61,67,\n", "A007504@1 ,2,5,10,17,28,41,58,77,101,\n"])
+      == prints("""
+        Read 2 sequences: 1 extended, 1 corrected.
+          A007504 is corrected, so its new terms replace all the old ones.
+          A007504 now begins at n = 1, not 0.
+
+        Fresh candidates (1):
+          twice(n) = 2 * (A007504(n + 2) - A007504(n + 1))
+            holds on all 6 overlapping terms, n = 0 to 5
+
+        Broken matches (1):
+          A007504(n) = A000040(1) + ... + A000040(n - 1)
+            first disagrees at A007504(2) = 5, where the formula gives 2
+
+        Dismissals lifted by a correction (1):
+          A007504 and twice
+        """)
+
+    expect submit_lines(["A000040@20 ,71,73,79,\n"]) == refuses(
+      1,
+      "line 1: this version of A000040 shares no n with the stored one, and begins differently",
+    )
+
+    write_file("draft.txt", "1 4\n2 9\n3 25\n")
+    write_file("b000045.txt", "0 0\n1 1\n2 1\n4 3\n")
+    expect run_command("bfiles draft.txt b000045.txt")
+      == refuses(1, "b000045.txt: line 4: expected n = 3")
+  })
+}
+
 test "rulings are remembered and listed" with scenarios {
   with_tool(() => {
     expect run_command("submit new").exit_code == 0
@@ -267,7 +371,7 @@ test "a version with no n in common refuses the whole file" with scenarios {
     before = read_file_bytes("lookalikes.index")
     expect run_command("submit -", input: "new 1 2\n\nodd@8 17 19\nfib@1 1 1 2\n") == refuses(
       1,
-      "line 3: this version of odd has no n in common with the stored one, and begins with other terms",
+      "line 3: this version of odd shares no n with the stored one, and begins differently",
     )
     expect read_file_bytes("lookalikes.index") == before
   })
@@ -318,6 +422,56 @@ test "wherever a stored sequence's line is cut, the index stays as it was" with 
     }
 
     expect run_command("submit -", input: line + each("\n", "\r\n", "\n# The end")).exit_code == 0
+  })
+}
+
+test "one bad b-file refuses them all" with scenarios {
+  (file, text, exit_code, message) = each<(Text, Text, Int, Text)>(
+    ("b7.txt", "1 2\n3 4\n", 1, "b7.txt: line 2: expected n = 2"),
+    ("b7.txt", "# Soon\n", 1, "b7.txt: the sequence has no terms"),
+    ("odd.txt", "0 1\n", 1, "odd.txt: an earlier file is for odd too"),
+    (
+      "fib.txt",
+      "# fib\n12 144\n13 233\n",
+      1,
+      "fib.txt: line 2: this version of fib shares no n with the stored one, and begins differently",
+    ),
+    (
+      "fib.txt",
+      "11 89\n12 14",
+      1,
+      "fib.txt: line 2: it would change fib, but has no line ending, so it may have been cut short",
+    ),
+    (
+      "7.txt",
+      "1 2\n",
+      2,
+      "7.txt: expected a file such as b000045.txt, or a sequence's name and then .txt",
+    ),
+  )
+  with_tool(() => {
+    before = read_file_bytes("lookalikes.index")
+    write_file(file, text)
+    expect run_command("bfiles more/odd.txt {file} twice.txt") == refuses(exit_code, message)
+    expect read_file_bytes("lookalikes.index") == before
+  })
+}
+
+test "bfiles needs files that it can name and read" with scenarios {
+  with_tool(() => {
+    write_file("bad.txt", "x\n")
+    expect run_command(each("bfiles", "bfiles -", "bfiles bad.txt new")).exit_code == 2
+    expect run_command("bfiles twice.txt b1.txt")
+      == refuses(2, "\"b1.txt\": no such file or folder")
+  })
+}
+
+test "a b-file that changes no stored sequence needs no line ending" with scenarios {
+  with_tool(() => {
+    write_file("fib.txt", "0 0\n1 1")
+    write_file("b7.txt", "1 2")
+    expect run_command("bfiles fib.txt b7.txt").stdout
+      .starts_with("Read 2 sequences: 1 added, 1 shorter.\n")
   })
 }
 
@@ -391,6 +545,7 @@ table Concurrent | arguments: Str {
   submit_new     | "submit new"
   submit_longer  | "submit longer"
   correct        | "submit corrected"
+  bfiles         | "bfiles twice.txt more/odd.txt"
   confirm        | "confirm twice fib"
   dismiss        | "dismiss twice fib"
 }
@@ -413,6 +568,7 @@ test "whatever fails, the index is the old one or the new one" with scenarios {
     check_all_or_nothing("dismiss twice fib")
     expect run_command("dismiss twice fib").exit_code == 0
     check_all_or_nothing("submit corrected")
+    check_all_or_nothing("bfiles twice.txt more/odd.txt")
   })
 }
 
