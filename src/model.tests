@@ -8,7 +8,7 @@ import ./index { Index, Match, Outcome, Pair, Refusal, Retested, overlook }
 import ./relation { Disagreement, Relation, Span, Verdict }
 import ./report
 import ./residue
-import ./sequence { Revision, Version }
+import ./sequence { Offset, Revision, Version }
 import ./terms { Change }
 import ./view { View }
 
@@ -27,6 +27,10 @@ fn viewed(view: View, terms: [Integer]) -> List<Integer> {
   }
 
   values
+}
+
+fn source_side(relation: Relation, terms: [Integer]) -> List<Integer> {
+  viewed(relation.view, terms.last_items(max(terms.size - relation.skipped, 0)))
 }
 
 // Returns the first `n` for which both `ours[n]` and `theirs[n + shift]` exist, and their end.
@@ -90,12 +94,13 @@ fn relations(target: [Integer], source: [Integer]) -> List<(Int, Relation)> {
 
 type Model {
   sequences: Map<Text, List<Integer>> = Map(),  // oldest first
+  offsets: Map<Text, Offset> = Map(),
   matches: Map<Pair, Match> = Map(),
   dismissed: Set<Pair> = Set(),
 }
 
 fn Model.verdict(self, target: Str, source: Str, relation: Relation) -> Verdict {
-  (ours, theirs) = (@sequences[target], viewed(relation.view, @sequences[source]))
+  (ours, theirs) = (@sequences[target], source_side(relation, @sequences[source]))
   (start, end) = bounds(ours, theirs, relation.shift)
   for n in start..end {
     predicted = relation.multiplier.mul(theirs[n + relation.shift]).add(relation.constant)
@@ -110,7 +115,7 @@ fn Model.verdict(self, target: Str, source: Str, relation: Relation) -> Verdict 
 
 fn Model.has_evidence(self, found: Match) -> Bool {
   (r, target, source) = (found.relation, @sequences[found.target], @sequences[found.source])
-  if r.constant == zero and is_informative(target, viewed(r.view, source), r.shift) { return true }
+  if r.constant == zero and is_informative(target, source_side(r, source), r.shift) { return true }
 
   r.view is :terms
     and is_informative(viewed(:differences, target), viewed(:differences, source), r.shift)
@@ -133,22 +138,87 @@ fn Model.best_match(self, newer: Str, older: Str, to_beat: Int) -> Match? {
   (try options.min_by(option => option.0)).1
 }
 
-fn Model.store(edit self, name: Str, submitted: [Integer]) -> Change {
-  stored: List<Integer> = @sequences.get(name) else []
-  is_corrected = any n in 0..min(stored.size, submitted.size) { stored[n] != submitted[n] }
-  if not is_corrected and submitted.size == stored.size { return :unchanged }
-  if not is_corrected and submitted.size < stored.size { return :shorter }
+// A submitted version.
+data Sent { offset: Offset?, values: List<Integer> }
 
-  @sequences[name] = submitted
-  if is_corrected { :corrected } else if stored.is_empty() { :added } else { :extended }
+fn by_number(offset: Int, values: [Integer]) -> Map<Int, Integer> {
+  Map.of_pairs(List.filled_by(values.size, at => (offset + at, copy values[at])))
 }
 
-fn Model.retest(edit self, pair: Pair, is_corrected: Bool, edit retested: Retested) {
+// Returns none if the version is refused.
+fn Model.store(edit self, name: Str, sent: Sent) -> Revision? {
+  stored: List<Integer> = @sequences.get(name) else []
+  (old_offset, submitted) = (@offsets.get(name) else 0, sent.values)
+  offset = sent.offset else old_offset
+  (ours, theirs) = (by_number(old_offset, stored), by_number(offset, submitted))
+  var change = Change.corrected, start = 0
+  (@sequences[name], @offsets[name]) = (submitted, offset)
+  if stored.is_empty() { return Revision { change: :added } }
+
+  if every k in 0..min(stored.size, submitted.size) { stored[k] == submitted[k] } {
+    change = if offset == old_offset { :unchanged } else { :renumbered }
+    if submitted.size > stored.size { change = :extended }
+    if submitted.size < stored.size { (change, @sequences[name]) = (:shorter, stored) }
+  } else if not theirs.any((n, _) => ours.has(n)) {
+    return none
+  } else if theirs.all((n, value) => not ours.has(n) or ours[n] == value) {
+    numbers = Set.of(ours.keys() + theirs.keys()).keys().sorted()
+    @sequences[name] = numbers.map(n => ours.get(n) else theirs[n])
+    @offsets[name] = Offset(numbers[0])
+    (change, start) =
+      (if numbers.size > stored.size { :extended } else { :shorter }, offset - old_offset)
+  }
+
+  Revision {
+    change,
+    former_offset: if @offsets[name] == old_offset { none } else { old_offset },
+    start,
+  }
+}
+
+// What a formula says in the sequences' own numbering: what's added to n or 2n, and where any
+// running total starts.
+fn wording(relation: Relation, target_offset: Int, source_offset: Int) -> (Str, Int, Int) {
+  (first, k) = (source_offset + relation.skipped, relation.shift - target_offset)
+  match relation.view {
+    :terms => ("n", first + k, 0)
+    :differences => ("step at n", first + k, 0)
+    :totals => ("total to n", first + k, first)
+    :even_terms => ("2n", first + 2 * k, 0)
+    :odd_terms => ("2n", first + 2 * k + 1, 0)
+  }
+}
+
+// Tries every relation, for the one whose formula is the same after terms are added in front.
+fn same_wording(was: Relation, to_target: Size, to_source: Size) -> Relation {
+  for view in View.all {
+    for shift in was.shift - to_target..=was.shift + to_source {
+      for skipped in [was.skipped, was.skipped + to_source] {
+        now = Relation { ..was, view, shift, skipped }
+        if wording(now, -to_target, -to_source) == wording(was, 0, 0) { return now }
+      }
+    }
+  }
+
+  panic("some relation has the same formula")
+}
+
+fn added_in_front(outcome: Outcome, name: Str) -> Size {
+  max(-(outcome.changes.get(name)?.start else 0), 0)
+}
+
+fn Model.retest(edit self, pair: Pair, is_corrected: Bool, edit outcome: Outcome) {
   was = @matches.get(pair) else return
-  now = Match { ..was, verdict: @verdict(was.target, was.source, was.relation) }
+  to_target = added_in_front(outcome, was.target)
+  relation = same_wording(was.relation, to_target, added_in_front(outcome, was.source))
+  now = Match { ..was, relation, verdict: @verdict(was.target, was.source, relation) }
   @matches[pair] = now
-  if now.verdict.disagreement is not none {
-    if now.verdict.disagreement != was.verdict.disagreement { retested.broken.push(now) }
+  edit retested = outcome.retested
+  if now.verdict.disagreement is some(first) {
+    known = was.verdict.disagreement.map(
+      known => (known.position + to_target, known.actual, known.predicted)
+    )
+    if known != (first.position, first.actual, first.predicted) { retested.broken.push(now) }
   } else if is_corrected and not @has_evidence(now) {
     retested.withdrawn.push(now)
     @matches.swap_remove(pair)
@@ -172,7 +242,7 @@ fn Model.offer(edit self, pair: Pair, newer: Str, older: Str, edit outcome: Outc
   outcome.fresh.push(found)
 }
 
-fn Model.submit(edit self, batch: Map<Text, List<Integer>>) -> Outcome {
+fn Model.submit(edit self, batch: Map<Text, Sent>) -> Outcome {
   var outcome = Outcome {
     changes: Map(),
     retested: Retested {},
@@ -181,8 +251,8 @@ fn Model.submit(edit self, batch: Map<Text, List<Integer>>) -> Outcome {
     replaced: [],
   }
 
-  for name, submitted in batch {
-    outcome.changes[name] = Revision { change: @store(name, submitted) }
+  for name, sent in batch {
+    outcome.changes[name] = @store(name, sent) else panic("refused versions were left out")
   }
 
   names = @sequences.keys()
@@ -193,7 +263,7 @@ fn Model.submit(edit self, batch: Map<Text, List<Integer>>) -> Outcome {
 
       pair: Pair = if newer < older { (newer, older) } else { (older, newer) }
       if changes.has(:corrected) and @dismissed.swap_remove(pair) { outcome.lifted.push(pair) }
-      @retest(pair, changes.has(:corrected), edit outcome.retested)
+      @retest(pair, changes.has(:corrected), edit outcome)
       @offer(pair, newer, older, edit outcome)
     }
   }
@@ -233,19 +303,28 @@ fn refusal_of(rule: fn() fails Refusal) -> Refusal? {
 fn expect_same_state(real: Index, model: Model) {
   expect real.sequences.keys() == model.sequences.keys()
   for name, values in model.sequences { expect real.sequences[name].terms.integers() == values }
+  for name, offset in model.offsets { expect real.sequences[name].offset == offset }
   expect real.matches == model.matches
   expect real.dismissed == model.dismissed
 }
 
 // Every match that's no longer remembered is in the printed report, by its formula or its pair.
-fn expect_losses_told(before: Index, after: Index, printed: Str) {
+fn expect_losses_told(before: Index, after: Index, outcome: Outcome) {
+  printed = report.of_submission(outcome, after.sequences)
   for pair, was in before.matches {
-    if after.matches.get(pair) is some(now) and now == (Match { ..was, verdict: now.verdict }) {
+    (to_target, to_source) =
+      (added_in_front(outcome, was.target), added_in_front(outcome, was.source))
+    relation = same_wording(was.relation, to_target, to_source)
+    if after.matches.get(pair) is some(now)
+        and now == (Match { ..was, relation, verdict: now.verdict }) {
       continue
     }
 
-    expect printed.contains("  {report.formula(was.target, 0, was.source, 0, was.relation)}\n")
-      or printed.contains("  {pair.0} and {pair.1}\n")
+    (offset, source_offset) =
+      (after.sequences[was.target].offset, after.sequences[was.source].offset)
+    expect printed.contains(
+      "  {report.formula(was.target, offset, was.source, source_offset, relation)}\n"
+    ) or printed.contains("  {pair.0} and {pair.1}\n")
   }
 }
 
@@ -295,28 +374,52 @@ fn version(edit rng: random.Rng, whole: [Integer]) -> List<Integer> {
   values
 }
 
+// Returns a stretch of a sequence with its numbers, which are `first` and on for the whole. Now and
+// then they're left out, or the whole is renumbered.
+fn stretch(edit rng: random.Rng, whole: [Integer], edit first: Int) -> Sent {
+  if rng.below(6) == 0 { first = rng.below(7) - 3 }
+  values = version(edit rng, whole)
+  start = rng.below(min([1, 4, 4, values.size][rng.below(4)], values.size))
+  offset: Offset? = if rng.below(8) == 0 { none } else { first + start }
+  Sent { offset, values: copy values[start..] }
+}
+
+fn Sent.version(self) -> Version {
+  Version { offset: @offset, terms: terms_of_integers(@values) }
+}
+
+// Returns true if the model refuses the version, and checks that the program agrees.
+fn is_refused(real: Index, model: Model, name: Str, sent: Sent) -> Bool {
+  stored = real.sequences.get(name) else return false
+  var trial = copy model
+  expected = trial.store(name, sent)
+  expect stored.revision(sent.version()) == expected
+  expected is none
+}
+
 // Runs a random history of four disguises of `source`.
-fn expect_history_as_modeled(edit rng: random.Rng, source: [Integer]) {
+fn expect_history_as_modeled(edit rng: random.Rng, source: [Integer], has_offsets: Bool = false) {
   var real = Index.empty(), model = Model {}
-  var wholes = Map<Text, List<Integer>>()
+  var wholes = Map<Text, List<Integer>>(), firsts = Map<Text, Int>()
   for name in ["d", "a", "c", "b"] { wholes[name] = disguise(edit rng, source) }
 
   for _ in 0..8 {
-    var batch = Map<Text, List<Integer>>()
+    var batch = Map<Text, Sent>()
     for name in wholes.keys() {
       if rng.below(2) == 0 { continue }
       if rng.below(10) == 0 { wholes[name] = disguise(edit rng, source) }
-      batch[name] = version(edit rng, wholes[name])
+      sent = if has_offsets {
+        stretch(edit rng, wholes[name], edit firsts.get_or_insert(name, 0))
+      } else {
+        Sent { offset: none, values: version(edit rng, wholes[name]) }
+      }
+
+      if not is_refused(real, model, name, sent) { batch[name] = sent }
     }
 
     before = real
-    outcome = real.submit(
-      Map.of(
-        batch.keys(),
-        name => (name, Version { offset: none, terms: terms_of_integers(batch[name]) }),
-      )
-    )
-    expect_losses_told(before, real, report.of_submission(outcome, real.sequences))
+    outcome = real.submit(Map.of(batch.keys(), name => (name, batch[name].version())))
+    expect_losses_told(before, real, outcome)
     expect in_order(outcome) == in_order(model.submit(batch))
     expect_same_state(real, model)
 
@@ -351,4 +454,11 @@ test "the index does what the model does with sparse patterns too" (seed: u64) {
   var rng = random.new(seed)
   source = sparse_original(edit rng)
   expect_history_as_modeled(edit rng, source)
+}
+
+test "the index does what the model does with offsets, and terms at either end" (seed: u64) {
+  set_time_limit(120s)
+  var rng = random.new(seed)
+  source = original(edit rng)
+  expect_history_as_modeled(edit rng, source, has_offsets: true)
 }
