@@ -3,6 +3,7 @@
 
 Every formula that it prints is read back here, and tried with Python's own integers.
 """
+import collections
 import itertools
 import os
 import random
@@ -19,6 +20,7 @@ COUNT = 380_000
 SEARCH_PRIME = 4_287_027_819_990_757_679
 rng = random.Random(1)
 sequences = {}
+offsets = collections.defaultdict(int)
 
 
 def run(label, *arguments, text=""):
@@ -34,23 +36,24 @@ class Outside(Exception):
 
 
 def term(name, n):
-    if not 0 <= n < len(sequences[name]):
+    if not 0 <= n - offsets[name] < len(sequences[name]):
         raise Outside
-    return sequences[name][n]
+    return sequences[name][n - offsets[name]]
 
 
-def total(name, n):
-    term(name, n)
-    return sum(sequences[name][: n + 1])
+def total(name, first, last):
+    if last < first:
+        raise Outside
+    return sum(term(name, n) for n in range(first, last + 1))
 
 
 def evaluate(target, formula):
     """Returns (n, value) for each term of the target that the formula gives a value for."""
-    code = re.sub(r"(A\d+)\(0\) \+ \.\.\. \+ \1\(", r"total('\1', ", formula)
+    code = re.sub(r"(A\d+)\((-?\d+)\) \+ \.\.\. \+ \1\(", r"total('\1', \2, ", formula)
     code = re.sub(r"(A\d+)\(", r"term('\1', ", code).replace("2n", "2 * n")
     code = compile(re.sub(r"/ (\d+)$", r"/ Fraction(\1)", code), "formula", "eval")
     values = []
-    for n in range(len(sequences[target])):
+    for n in range(offsets[target], offsets[target] + len(sequences[target])):
         try:
             values.append((n, eval(code, globals(), {"n": n})))
         except Outside:
@@ -64,11 +67,11 @@ def check(report):
     for target, formula, standing in re.findall(r"^  (A\d+)\(n\) = (.*)\n    (.*)$", report, re.M):
         pair = frozenset([target, re.search(r"A\d+", formula)[0]])
         values = evaluate(target, formula)
-        wrong = [(n, value) for n, value in values if sequences[target][n] != value]
+        wrong = [(n, value) for n, value in values if term(target, n) != value]
         if wrong:
             n, value = wrong[0]
             said = re.fullmatch(r"first disagrees at (.*), where the formula gives (.*)", standing)
-            assert said and said[1] == f"{target}({n}) = {sequences[target][n]}", standing
+            assert said and said[1] == f"{target}({n}) = {term(target, n)}", standing
             assert Fraction(said[2]) == value, standing
             broken.add(pair)
         else:
@@ -78,10 +81,37 @@ def check(report):
     return holding, broken
 
 
+def line(head, terms):
+    return f"{head} ,{','.join(map(str, terms))},\n"
+
+
 def submit(label, batch):
     sequences.update(batch)
-    text = "".join(f"{name} ,{','.join(map(str, terms))},\n" for name, terms in batch.items())
+    text = "".join(line(name, terms) for name, terms in batch.items())
     return check(run(label, "submit", "-", text=text))
+
+
+def renumber(label, new_offsets):
+    offsets.update(new_offsets)
+    text = "".join(line(f"{name}@{offset}", sequences[name]) for name, offset in new_offsets.items())
+    return check(run(label, "submit", "-", text=text))
+
+
+def prepend(label, fronts):
+    """Sends b-files that have these terms in front of the stored ones."""
+    for name, front in fronts.items():
+        sequences[name] = front + sequences[name]
+        offsets[name] -= len(front)
+        with open(f"b{name[1:]}.txt", "w") as file:
+            file.writelines(f"{n} {x}\n" for n, x in enumerate(sequences[name], offsets[name]))
+    return check(run(label, "bfiles", *(f"b{name[1:]}.txt" for name in fronts)))
+
+
+def listed_formulas():
+    """Checks the list of matches, and returns their formulas."""
+    report = run("list", "list")
+    check(report)
+    return set(re.findall(r"^  A\d+\(n\) = .*$", report, re.M))
 
 
 def ordinary():
@@ -127,6 +157,10 @@ for number in range(400):
     planted.add(frozenset([name, source]))
 assert submit("400 disguises", batch) == (planted, set())
 
+choices = [0, 1, 1, -4, 10**15 - 1, -(10**14)]
+assert renumber("renumbering all", {name: rng.choice(choices) for name in sequences}) == (set(), set())
+assert check(run("list", "list")) == (planted | coincidences, set())
+
 # Each source and its disguise get terms that have nothing to do with each other.
 longer = {name: sequences[name] + ordinary()[30:] for pair in planted for name in sorted(pair)}
 assert submit("800 extensions", longer) == (set(), planted)
@@ -135,7 +169,14 @@ run("dismiss", "dismiss", *min(map(sorted, planted)))
 assert submit("everything again", sequences) == (set(), set())
 assert len(check(run("list", "list"))[1]) == len(planted) - 1
 
+formulas = listed_formulas()
+names = [*longer, *(f"A{number * 100 + 60:06}" for number in range(3000))]
+fresh, broken = prepend("3,800 b-files", {name: ordinary()[-rng.randint(1, 3) :] for name in names})
+assert not fresh and len(planted) / 2 < len(broken) and broken < planted
+assert listed_formulas() == formulas
+
 os.remove("lookalikes.index")
+offsets.clear()
 long = [rng.getrandbits(40) for _ in range(100_000)]
 huge = [rng.getrandbits(100_000) for _ in range(8)]
 scale = rng.getrandbits(30_000)
@@ -155,3 +196,7 @@ extremes = {
 }
 expected = {frozenset([f"A{n}", f"A{n + 1}"]) for n in (1, 3, 7, 9, 11)}
 assert submit("long sequences and huge terms", extremes) == (expected, set())
+
+fronts = {"A1": [rng.getrandbits(40) for _ in range(100_001)], "A3": [scale], "A4": [scale**2]}
+assert prepend("long b-files", fronts) == (set(), set())
+assert check(run("list", "list")) == (expected, set())
