@@ -28,7 +28,7 @@ pub data Revision {
   // The position of the version's first term among the stored ones. It's 0 unless the two agree by
   // their numbers, and negative if it comes before them.
   start: Int = 0,
-}
+} where start >= 0 or change is :extended
 
 // Returns how many terms are added in front of the stored ones.
 pub fn Revision.prepended(self) -> Size { max(-@start, 0) }

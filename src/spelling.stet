@@ -91,6 +91,12 @@ pub proof fn reads_back(values: [Int]) {
   }
 }
 
+pub proof fn each_integer_has_one_comma(values: [Int]) {
+  claim spelled(values).count(byte => byte == ',') == values.size
+
+  if not values.is_empty() { each_integer_has_one_comma(values[1..]) }
+}
+
 proof fn first_word_is_decimal(text: [u8], end: Int) {
   require is_spelling(text), 0 <= end < text.size, text[end] == ','
   require every at in 0..end { text[at] != ',' }

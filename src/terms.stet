@@ -57,6 +57,8 @@ pub fn Terms.push(edit self, word: Str) -> Bool {
 pub fn Terms.count(self) -> Size {
   claim result == @values().size
 
+  proof spelling.is_the_only_spelling(@text)
+  proof spelling.each_integer_has_one_comma(@values())
   @text.bytes.count(byte => byte == ',')
 }
 
