@@ -194,6 +194,7 @@ fn same_wording(was: Relation, to_target: Size, to_source: Size) -> Relation {
   for view in View.all {
     for shift in was.shift - to_target..=was.shift + to_source {
       for skipped in [was.skipped, was.skipped + to_source] {
+        if skipped > 0 and view is not :totals { continue }  // No other formula has a first term.
         now = Relation { ..was, view, shift, skipped }
         if wording(now, -to_target, -to_source) == wording(was, 0, 0) { return now }
       }
