@@ -117,12 +117,21 @@ fn updated(was: Match, sequences: Map<Text, Sequence>, changes: Changes) -> Matc
   Match { ..was, relation, verdict: judge(sequences, was.target, was.source, relation) }
 }
 
-// If the match has broken, or has come to hold again, the report says so.
-spec fn is_reported(was: Match, now: Match, retested: Retested) -> Bool {
+// Both are broken, and the same term disagrees first with the same values, whatever its number.
+spec fn is_same_break(now: Match, was: Match, changes: Changes) -> Bool {
+  now.verdict.disagreement is some(first)
+    and was.verdict.disagreement is some(known)
+    and first.position == known.position + gained_in_front(changes, was.target)
+    and (first.actual, first.predicted) == (known.actual, known.predicted)
+}
+
+// If the match has broken, breaks differently or has come to hold again, the report says so.
+spec fn is_reported(was: Match, now: Match, changes: Changes, retested: Retested) -> Bool {
   match (was.verdict.holds(), now.verdict.holds()) {
     (true, false) => retested.broken.has(now)
     (false, true) => retested.restored.has(now) or retested.withdrawn.has(now)
-    else => true
+    (false, false) => is_same_break(now, was, changes) or retested.broken.has(now)
+    (true, true) => true
   }
 }
 
@@ -233,6 +242,7 @@ fn retest(
   sequences: Map<Text, Sequence>,
   changes: Changes,
 ) -> (Map<Pair, Match>, Retested) {
+  proved require every pair, was in matches { pair == was.pair() }
   claim every pair, now in result.0 {
     matches.get(pair) is some(was) and is_same_match(now, was, changes)
   }
@@ -247,8 +257,16 @@ fn retest(
         and result.1.withdrawn.has(updated(was, sequences, changes)))
   }
 
-  claim every _, was in matches { is_reported(was, updated(was, sequences, changes), result.1) }
+  claim every _, was in matches {
+    is_reported(was, updated(was, sequences, changes), changes, result.1)
+  }
+
   claim every now in result.1.broken { not now.verdict.holds() and is_current(now, sequences) }
+  claim every now in result.1.broken {
+    matches.get(now.pair()) is some(was) and not is_same_break(now, was, changes)
+  }
+
+  claim every now in result.1.withdrawn { has_correction(changes, now.pair()) }
   claim every now in result.1.withdrawn { now.verdict.holds() }
   claim every now in result.1.restored { now.verdict.holds() and is_current(now, sequences) }
   claim if changes_no_terms(changes) { result.1 == Retested {} }
@@ -391,8 +409,16 @@ pub fn Index.submit(edit self, batch: Batch) -> Outcome {
 
   // No break goes unreported, and no repair either.
   claim every _, was in old @matches {
-    is_reported(was, updated(was, @sequences, result.changes), result.retested)
+    is_reported(was, updated(was, @sequences, result.changes), result.changes, result.retested)
   }
+
+  // No break is reported again.
+  claim every now in result.retested.broken {
+    (old @matches).get(now.pair()) is some(was) and not is_same_break(now, was, result.changes)
+  }
+
+  // Only a correction withdraws a match.
+  claim every found in result.retested.withdrawn { has_correction(result.changes, found.pair()) }
 
   // Whatever the reason, a match or its confirmation is only dropped if the report names it.
   claim every pair, was in old @matches {

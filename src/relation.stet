@@ -167,3 +167,58 @@ pub proof fn a_verdict_means_what_it_says(
 
   claim verdict.agreed.start + verdict.agreed.length() == verdict.agreed.end
 }
+
+// `wider` has all of these terms, after `added` others.
+pub spec fn surrounds(wider: [Integer], added: Int, terms: [Integer]) -> Bool {
+  0 <= added <= wider.size - terms.size
+    and every k in 0..terms.size { wider[added + k].value() == terms[k].value() }
+}
+
+// Wherever a relation gave a value, it gives the same one after terms are added at either end.
+proof fn predictions_outlast_new_terms(
+  was: Relation,
+  source: [Integer],
+  now: Relation,
+  wider: [Integer],
+  to_target: Int,
+  to_source: Int,
+  n: Int,
+) {
+  require follows_terms(now, was, to_target, to_source), surrounds(wider, to_source, source)
+  require has_value(was.view, in_view(was, source).size, n + was.shift)
+  claim has_value(now.view, in_view(now, wider).size, n + to_target + now.shift)
+  claim prediction(now, wider, n + to_target) == prediction(was, source, n)
+
+  if was.view is :totals {
+    end = n + was.shift + 1
+    view.equal_terms_have_equal_sums(in_view(now, wider)[..end], in_view(was, source)[..end])
+  }
+}
+
+// Adding terms at either end can't make a broken relation hold.
+pub proof fn a_break_outlasts_new_terms(
+  earlier: Verdict,
+  was: Relation,
+  target: [Integer],
+  source: [Integer],
+  later: Verdict,
+  now: Relation,
+  wider_target: [Integer],
+  wider_source: [Integer],
+  to_target: Int,
+  to_source: Int,
+) {
+  require is_true_verdict(earlier, was, target, source)
+  require is_true_verdict(later, now, wider_target, wider_source)
+  require follows_terms(now, was, to_target, to_source)
+  require surrounds(wider_target, to_target, target), surrounds(wider_source, to_source, source)
+  claim if not earlier.holds() { not later.holds() }
+
+  if earlier.disagreement is some(first) {
+    predictions_outlast_new_terms(
+      was, source, now, wider_source, to_target, to_source, first.position,
+    )
+    prove overlaps(now, wider_target, wider_source, first.position + to_target)
+    prove not agrees(now, wider_target, wider_source, first.position + to_target)
+  }
+}

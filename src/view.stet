@@ -44,7 +44,15 @@ fn running_totals(terms: [Integer]) -> List<Integer> {
   totals
 }
 
-spec fn sum_of(terms: [Integer]) -> Int { terms.sum(term => term.value()) }
+pub spec fn sum_of(terms: [Integer]) -> Int { terms.sum(term => term.value()) }
+
+pub proof fn equal_terms_have_equal_sums(ours: [Integer], theirs: [Integer]) {
+  require ours.size == theirs.size, every k in 0..ours.size { ours[k].value() == theirs[k].value() }
+  decreases ours.size
+  claim sum_of(ours) == sum_of(theirs)
+
+  if not ours.is_empty() { equal_terms_have_equal_sums(ours[1..], theirs[1..]) }
+}
 
 spec fn term_at(terms: [Integer], k: Int) -> Int {
   if 0 <= k < terms.size { terms[k].value() } else { 0 }
