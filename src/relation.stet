@@ -218,7 +218,5 @@ pub proof fn a_break_outlasts_new_terms(
     predictions_outlast_new_terms(
       was, source, now, wider_source, to_target, to_source, first.position,
     )
-    prove overlaps(now, wider_target, wider_source, first.position + to_target)
-    prove not agrees(now, wider_target, wider_source, first.position + to_target)
   }
 }
