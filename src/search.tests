@@ -151,6 +151,13 @@ test "a sparse pattern is found with a shift or an added constant, whichever cam
     == new_is(relation_of(:terms, shift: -2, multiplier: -1, constant: constant))
 }
 
+test "a sparse pattern plus a constant is judged by its differences" {
+  powers = helpers.ones_at(128, [0, 1, 3, 7, 15, 31, 63, 127])
+  complement = powers.map(bit => 1 - bit)
+  expect search(powers, complement[..127]).is_empty()
+  expect search(powers, complement) == new_is(relation_of(:terms, multiplier: -1, constant: 1))
+}
+
 test "a sparse pattern is found in each view of another sequence, whichever came first" {
   squares = is_square(105)
   among_ones = squares.flat_map(bit => [bit, 1])
