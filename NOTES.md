@@ -31,19 +31,13 @@
 11. Adding terms at either end never loses a stored term or lifts a dismissal.
 
 ## Other rules that a user would notice
-- A sequence's offset is the n of its first term: an integer of at most 15 digits, perhaps negative.
-  A line gives it as in `A000040@1`. Giving none means the stored offset, or 0 for a new sequence.
-- Reports use the current numbering. The search and its ties go by positions from the first term.
-- A different offset for a stored sequence means the first of these that applies:
-  1. The versions agree from their first terms: it takes the new offset, and the longer one's terms.
-  2. They have no n in common: it's refused like a bad line.
-  3. They agree at every n that both have: the terms of both are kept.
-  4. It's a correction. Only this lifts dismissals, or withdraws or restores matches.
-- After 1 or 4 a match pairs the same positions, and is reworded. After 3 it stays word for word, and
-  is retested on the wider overlap. The summary says whenever a stored offset changes.
-- `bfiles` takes b-files as one submission. `b000045.txt` is for A000045, and any other `NAME.txt` for
-  NAME. Each line has n and a term, and each n after the first is one more.
-- A sparse pattern plus a constant is judged by its differences, which can have one distance fewer.
+- An offset or an n may have a plus sign or leading zeros, as a term may. The 15 digits are its
+  value's, and only a b-file's first n is held to them.
+- A b-file's digits are kept as they are, so `b45.txt` is for A45. A filename that gives no valid name
+  exits 2 before any file is read.
+- A stretch that begins just after the last stored term has no n in common, and is refused.
+- A running total has no value before the term where it starts. The search only looks for totals from
+  a sequence's first term.
 - In a sparse pattern, neighbors are at distance 1. Only terms inside the overlap count, and zeros
   before its first nonzero term or after its last give no distance.
 - A sequence that's resubmitted shorter is searched by all of its stored terms.
@@ -60,7 +54,7 @@
 - A broken pair is offered again only by a relationship that holds on more terms than the broken one
   did. That needs a new ruling, and the report names the broken match that it replaces.
 - A correction gives another value to any term that the index holds, even one that was added after a
-  dismissal, or that lies outside the overlap. If it has fewer terms, it drops the rest.
+  dismissal, or that lies outside the overlap. It drops the terms that it lacks, at either end.
 - A shorter version that agrees as far as it goes isn't a correction, and the longer one is kept. So
   a last term can be corrected, but not simply taken away.
 - A correction that makes a broken match hold restores it, with its confirmation if it had one.
