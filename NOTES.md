@@ -1,14 +1,11 @@
 # Notes
 
 ## Open questions about the spec
-- **Should a match that's broken in front keep other relationships out?** A broken match counts as
-  having held on the terms before its first disagreement, as it does after a correction. If a term
-  that's added in front disagrees, that's few or none. So a pair that resembles itself, as two copies
-  of the Fibonacci numbers do, can come straight back in a form that starts after that term.
-- **Should a stretch that agrees both ways be a renumbering?** It is, since agreeing from the first
-  terms is tried first. So if a sequence begins `1, 2` and has `1, 2` again at n = 50, sending just
-  those two with `@50` renumbers the whole of it. The summary says so, and sending it again with the
-  old offset undoes that.
+- **Should a dismissal outlast the removal of one of its sequences?** It does. A draft that's sent
+  again is to be "searched like any other", but SPEC.md and rule 3 let only a correction end a
+  dismissal. So the dismissal is hidden while the draft is out, and applies again if it comes back
+  uncorrected. To tell, the index file keeps a removed sequence's terms for as long as it has a
+  dismissal.
 
 ## Rules that must always hold
 1. A relationship that's reported as holding holds exactly on every overlapping term, however large.
@@ -29,12 +26,15 @@
    first fails at the term named.
 10. Renumbering alone never breaks a match, repeats a candidate or a break, or loses a ruling.
 11. Adding terms at either end never loses a stored term or lifts a dismissal.
+12. A removal changes no other sequence, and no match or ruling between two others.
+13. No match is shown with a sequence that isn't in the index.
 
 ## Other rules that a user would notice
 - An offset or an n may have a plus sign or leading zeros, as a term may. The 15 digits are its
   value's, and only a b-file's first n is held to them.
 - A b-file's digits are kept as they are, so `b45.txt` is for A45. A filename that gives no valid name
   exits 2 before any file is read.
+- A stretch that agrees both from the first terms and by its numbers is a renumbering.
 - A stretch that begins just after the last stored term has no n in common, and is refused.
 - A running total has no value before the term where it starts. The search only looks for totals from
   a sequence's first term.
@@ -52,7 +52,8 @@
 - A candidate is reported once. A break isn't reported again while the same term disagrees first with
   the same values, whatever its number.
 - A broken pair is offered again only by a relationship that holds on more terms than the broken one
-  did. That needs a new ruling, and the report names the broken match that it replaces.
+  did. That needs a new ruling, and the report names the broken match that it replaces. A match held
+  only on the terms before its first disagreement, so one that's broken in front may be replaced.
 - A correction gives another value to any term that the index holds, even one that was added after a
   dismissal, or that lies outside the overlap. It drops the terms that it lacks, at either end.
 - A shorter version that agrees as far as it goes isn't a correction, and the longer one is kept. So
@@ -61,6 +62,10 @@
 - A correction that leaves a match too little evidence withdraws it, even if it was confirmed.
 - Only a pair with a remembered match can be ruled on. A broken match can be dismissed, but not
   confirmed. An editor can't take a dismissal back.
+- A removed sequence that's sent again counts as added, and as the newest. It lifts its dismissals
+  just if it differs from the removed version both at a position from the first term and at an n.
+  With no offset it's numbered from 0 for that too. With no n in common it's accepted, and lifts none.
+- A correction to either sequence lifts a dismissal while the other is removed, and no report says so.
 - A name begins with a letter, and has ASCII letters, digits, `_`, `-` and `.`. Case matters.
 - One bad line, a b-file without terms, or a name that's given twice refuses the whole submission.
 - A file's last line with no newline is refused only if it would change a stored sequence's terms or
