@@ -38,16 +38,18 @@ pub fn Match.pair(self) -> Pair {
 pub type Index {
   pub readonly sequences: Map<Text, Sequence>,  // oldest first
   pub readonly matches: Map<Pair, Match>,
-  pub readonly dismissed: Set<Pair>,  // These have no match, and aren't searched.
+  // These have no match, and aren't searched. A dismissal outlasts the removal of its sequences, in
+  // case they're sent again.
+  pub readonly dismissed: Set<Pair>,
 }
   claim every pair in @dismissed { not @matches.has(pair) }
   // A match is filed under its own two names, so a ruling on them can't reach any other.
   claim every pair, found in @matches { pair == found.pair() }
-  // Any command, even one that's added later, keeps every sequence, keeps the verdicts true, and
-  // keeps a dismissal unless it gives an existing term of the pair another value.
-  claim every method {
+  claim every method except [remove] {
     every name, _ in old @sequences { @sequences.has(name) }
   }
+  // Any command, even one that's added later, keeps the verdicts true, and keeps a dismissal unless
+  // it gives an existing term of the pair another value.
   claim every method {
     if all_current(old @matches, old @sequences) { all_current(@matches, @sequences) }
   }
@@ -62,6 +64,10 @@ pub type Index {
 pub Index is Bytes { is_saved = true }
 
 pub fn Index.empty() -> Index { Index { sequences: Map(), matches: Map(), dismissed: Set() } }
+
+pub fn Index.has_both(self, pair: Pair) -> Bool {
+  @sequences.has(pair.0) and @sequences.has(pair.1)
+}
 
 // What a submission did to each sequence that it named.
 pub type Changes = Map<Text, Revision>
@@ -456,9 +462,13 @@ pub fn Index.submit(edit self, batch: Batch) -> Outcome {
         and not corrects(batch, old @sequences, pair.1))
   }
 
-  // The report names just the dismissals that were lifted.
+  // The report names just the dismissals that were lifted, apart from those of a removed sequence.
   claim every pair: Pair {
-    result.lifted.has(pair) == ((old @dismissed).has(pair) and not @dismissed.has(pair))
+    result.lifted.has(pair)
+      == ((old @dismissed).has(pair)
+        and not @dismissed.has(pair)
+        and @sequences.has(pair.0)
+        and @sequences.has(pair.1))
   }
 
   claim every found in result.fresh { not @dismissed.has(found.pair()) }
@@ -486,14 +496,14 @@ pub fn Index.submit(edit self, batch: Batch) -> Outcome {
 
   prove if all_current(@matches, old @sequences) { all_current(kept, @sequences) }
   @matches = kept
-  lifted = lift_dismissals(edit @dismissed, changes)
+  lifted = lift_dismissals(edit @dismissed, changes).filter(pair => @has_both(pair))
 
   // Even a sequence that hasn't changed is searched, since an older release may have missed a pair.
   fresh = @discover(Set.of(batch.keys()))
   Outcome { changes, retested, lifted, fresh, replaced: replaced_by(fresh, kept) }
 }
 
-pub type Refusal = no_match(Pair) | dismissed(Pair) | broken(Pair)
+pub type Refusal = no_match(Pair) | dismissed(Pair) | broken(Pair) | no_sequence(name: Text)
 
 // A confirmed match is still retested, since it was only ever known to hold on the terms so far.
 pub fn Index.confirm(edit self, pair: Pair) {
@@ -507,7 +517,7 @@ pub fn Index.confirm(edit self, pair: Pair) {
     (succeeds and other == pair) or @matches.get(other) == (old @matches).get(other)
   }
 
-  if @dismissed.has(pair) { fail Refusal.dismissed(pair) }
+  if @dismissed.has(pair) and @has_both(pair) { fail Refusal.dismissed(pair) }
   edit known = @matches.get(pair) else fail Refusal.no_match(pair)
   if not known.verdict.holds() { fail Refusal.broken(pair) }
   known.is_confirmed = true
@@ -516,7 +526,9 @@ pub fn Index.confirm(edit self, pair: Pair) {
 // Only a pair that has been reported can be dismissed, so that a mistyped name is noticed.
 pub fn Index.dismiss(edit self, pair: Pair) {
   claim identical(@sequences, old @sequences)
-  claim succeeds == ((old @matches).has(pair) or (old @dismissed).has(pair))
+  claim succeeds
+    == ((old @matches).has(pair)
+      or ((old @dismissed).has(pair) and @sequences.has(pair.0) and @sequences.has(pair.1)))
   claim every other: Pair {
     @dismissed.has(other) == ((old @dismissed).has(other) or (succeeds and other == pair))
   }
@@ -525,7 +537,21 @@ pub fn Index.dismiss(edit self, pair: Pair) {
     other == pair or @matches.get(other) == (old @matches).get(other)
   }
 
-  if not @matches.has(pair) and not @dismissed.has(pair) { fail Refusal.no_match(pair) }
+  is_repeat = @dismissed.has(pair) and @has_both(pair)
+  if not @matches.has(pair) and not is_repeat { fail Refusal.no_match(pair) }
   @matches.retain((other, _) => other != pair)
   @dismissed.add(pair)
+}
+
+fn includes(pair: Pair, name: Str) -> Bool { pair.0 == name or pair.1 == name }
+
+// Takes a sequence out with its matches, and returns their pairs in order of the other name.
+pub fn Index.remove(edit self, name: Str) -> List<Pair> {
+  if not @sequences.has(name) { fail Refusal.no_sequence(name) }
+
+  // The search goes by which of two sequences is newer, so the rest keep their order.
+  @sequences.retain((other, _) => other != name)
+  lost = @matches.keys().filter(pair => includes(pair, name))
+  @matches.retain((pair, _) => not includes(pair, name))
+  lost.sorted()
 }

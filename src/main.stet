@@ -23,6 +23,7 @@ type Command =
   | list                             // show every remembered match and ruling
   | confirm(one: Text, other: Text)  // rule that two sequences really are related
   | dismiss(one: Text, other: Text)  // rule that they aren't, until one is corrected
+  | remove(name: Text)               // take a sequence out of the index, with its matches
 
 type Files = List<cli.File> where it.size > 0
 
@@ -76,6 +77,8 @@ fn run(options: Options) -> Text {
       known.dismiss(pair_of(one, other))
       report.of_ruling("Dismissed", pair_of(one, other))
     })
+    :remove(name) =>
+      index_file.update(index_path, (edit known) => { report.of_removal(name, known.remove(name)) })
   }
 }
 

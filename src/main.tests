@@ -349,6 +349,128 @@ test "a ruling that makes no sense is refused" with scenarios {
   })
 }
 
+test "a rejected draft is removed with its matches, and sent again" with scenarios {
+  scenarios.run(main, autostart: false, () => {
+    expect submit_lines([
+      "draft@1 ,4,6,10,14,22,26,34,38,\n",
+      "A001748@1 ,6,9,15,21,33,39,51,57,69,87,\n",
+      "A000040@1 ,2,3,5,7,11,13,17,19,\n",
+      "A000796@1 ,3,1,4,1,5,9,2,6,5,3,\n",
+    ])
+      == prints("""
+        Read 4 sequences: 4 added.
+
+        Fresh candidates (3):
+          A001748(n) = 3 * draft(n) / 2
+            holds on all 8 overlapping terms, n = 1 to 8
+          A000040(n) = draft(n) / 2
+            holds on all 8 overlapping terms, n = 1 to 8
+          A000040(n) = A001748(n) / 3
+            holds on all 8 overlapping terms, n = 1 to 8
+        """)
+    expect run_command("confirm draft A000040") == prints("Confirmed A000040 and draft.")
+    expect submit_lines(["draft ,4,6,10,14,22,26,34,38,47,\n"]) == prints("""
+      Read 1 sequence: 1 extended.
+
+      Broken matches (1):
+        A001748(n) = 3 * draft(n) / 2
+          first disagrees at A001748(9) = 69, where the formula gives 141/2
+      """)
+
+    expect run_command("remove draft") == prints("""
+      Removed draft.
+
+      Matches removed with it (2):
+        A000040 and draft
+        A001748 and draft
+      """)
+    expect run_command("list") == prints("""
+      The index has 3 sequences.
+
+      Candidates awaiting a ruling (1):
+        A000040(n) = A001748(n) / 3
+          holds on all 8 overlapping terms, n = 1 to 8
+      """)
+    expect run_command("remove draft") == refuses(1, "the index has no sequence named draft")
+
+    expect submit_lines(["draft ,4,6,10,14,22,26,34,\n"]) == prints("""
+      Read 1 sequence: 1 added.
+
+      Fresh candidates (2):
+        draft(n) = 2 * A001748(n + 1) / 3
+          holds on all 7 overlapping terms, n = 0 to 6
+        draft(n) = 2 * A000040(n + 1)
+          holds on all 7 overlapping terms, n = 0 to 6
+      """)
+    expect run_command("remove A000796") == prints("Removed A000796.")
+  })
+}
+
+test "removed matches are in ASCII order of the other name" with scenarios {
+  with_tool(() => {
+    names = ["z", "m", "a9", "m.1", "Z", "a10", "m-1"]
+    expect submit_lines(names.map(name => line_of(name, primes))).exit_code == 0
+    expect run_command("remove m") == prints("""
+      Removed m.
+
+      Matches removed with it (6):
+        Z and m
+        a10 and m
+        a9 and m
+        m and m-1
+        m and m.1
+        m and z
+      """)
+  })
+}
+
+test "removing an unknown name changes nothing, and makes no index" with scenarios {
+  with_tool(() => {
+    file = each("lookalikes.index", "missing")
+    before = read_file_bytes(file)
+    expect run_command("-i {file} remove Fib") == refuses(1, "the index has no sequence named Fib")
+    expect run_command(each("remove", "remove fib odd")).exit_code == 2
+    expect read_file_bytes(file) == before
+  })
+}
+
+test "a removed sequence isn't mentioned and can't be ruled on, whatever its ruling was"
+    with scenarios {
+  with_tool(() => {
+    expect submit_lines(["twice 2 4 6 10 16 26\n"]).exit_code == 0
+    expect run_command("{each("confirm", "dismiss")} fib twice").exit_code == 0
+    (gone, left) = each(("twice", "fib"), ("fib", "twice"))
+    expect run_command("remove {gone}").exit_code == 0
+
+    expect run_command("list") == prints("The index has 2 sequences.")
+    for ruling in ["confirm", "dismiss"] {
+      expect run_command("{ruling} fib twice")
+        == refuses(1, "there's no remembered match between fib and twice")
+    }
+
+    expect submit_lines(["{left} 3 6 9 15 24 39\n"]) == prints("""
+      Read 1 sequence: 1 corrected.
+        {left} is corrected, so its new terms replace all the old ones.
+
+      Nothing to report.
+      """)
+  })
+}
+
+test "a dismissed pair stays dismissed when its draft is removed and sent again" with scenarios {
+  with_tool(() => {
+    expect submit_lines(["twice 2 4 6 10 16 26\n"]).exit_code == 0
+    expect run_command("dismiss fib twice").exit_code == 0
+    expect run_command("remove twice") == prints("Removed twice.")
+
+    write_file("twice.txt", numbered_lines(3, [2, 4, 6, 10, 16, 26]))
+    expect run_command(each("submit -", "bfiles twice.txt"), input: "twice 2 4 6 10 16 26 42\n")
+      == prints("Read 1 sequence: 1 added.\n\nNothing to report.")
+    expect run_command("list")
+      == prints("The index has 3 sequences.\n\nDismissed pairs (1):\n  fib and twice")
+  })
+}
+
 test "another index is separate" with scenarios {
   with_tool(() => {
     expect run_command("--index other submit new")
@@ -548,6 +670,7 @@ table Concurrent | arguments: Str {
   bfiles         | "bfiles twice.txt more/odd.txt"
   confirm        | "confirm twice fib"
   dismiss        | "dismiss twice fib"
+  remove         | "remove twice"
 }
 
 test "two commands at once act as if one ran after the other" (
@@ -567,6 +690,7 @@ test "whatever fails, the index is the old one or the new one" with scenarios {
     check_all_or_nothing("confirm twice fib")
     check_all_or_nothing("dismiss twice fib")
     expect run_command("dismiss twice fib").exit_code == 0
+    check_all_or_nothing("remove twice")
     check_all_or_nothing("submit corrected")
     check_all_or_nothing("bfiles twice.txt more/odd.txt")
   })

@@ -138,19 +138,25 @@ pub fn of_index(known: Index) -> Text {
     }
   }
 
+  dismissed = known.dismissed.keys().filter(pair => known.has_both(pair))
   "The index has {known.sequences.size.with_noun("sequence", "sequences")}.\n"
     + section("Candidates awaiting a ruling", candidates)
     + section("Confirmed matches", confirmed)
     + section("Broken matches", broken)
-    + section("Dismissed pairs", known.dismissed.map(pair => pair_entry(pair)))
+    + section("Dismissed pairs", dismissed.map(pair => pair_entry(pair)))
 }
 
 pub fn of_ruling(verb: Str, pair: Pair) -> Text { "{verb} {names(pair)}.\n" }
+
+pub fn of_removal(name: Str, lost: [Pair]) -> Text {
+  "Removed {name}.\n" + section("Matches removed with it", lost.map(pair => pair_entry(pair)))
+}
 
 pub fn of_refusal(refusal: Refusal) -> Text {
   match refusal {
     :no_match(pair) => "there's no remembered match between {names(pair)}"
     :dismissed(pair) => "{names(pair)} were dismissed, and stay so unless one is corrected"
     :broken(pair) => "the match between {names(pair)} is broken, so it can't be confirmed"
+    :no_sequence(name) => "the index has no sequence named {name}"
   }
 }
