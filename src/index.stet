@@ -41,6 +41,8 @@ pub type Index {
   // These have no match, and aren't searched. A dismissal outlasts the removal of its sequences, in
   // case they're sent again.
   pub readonly dismissed: Set<Pair>,
+  // The removed sequences that still have a dismissal, to tell whether they come back corrected.
+  pub readonly removed: Map<Text, Sequence> = Map(),
 }
   claim every pair in @dismissed { not @matches.has(pair) }
   // A match is filed under its own two names, so a ruling on them can't reach any other.
@@ -58,6 +60,8 @@ pub type Index {
       @dismissed.has(pair)
         or was_corrected(old @sequences, @sequences, pair.0)
         or was_corrected(old @sequences, @sequences, pair.1)
+        or was_corrected(old @removed, @sequences, pair.0)
+        or was_corrected(old @removed, @sequences, pair.1)
     }
   }
 
@@ -167,6 +171,13 @@ spec fn corrects(batch: Batch, sequences: Map<Text, Sequence>, name: Str) -> Boo
   batch.get(name) is some(submitted)
     and sequences.get(name) is some(stored)
     and sequence.contradicts(stored, submitted.offset else stored.offset, submitted.terms)
+}
+
+// The batch brings a removed sequence back, with another value for one of the terms that it had.
+spec fn corrects_removed(batch: Batch, removed: Map<Text, Sequence>, name: Str) -> Bool {
+  batch.get(name) is some(submitted)
+    and removed.get(name) is some(was)
+    and sequence.contradicts(was, submitted.offset else 0, submitted.terms)
 }
 
 // What the batch does to the sequence with this name, going by the integers alone.
@@ -310,6 +321,32 @@ fn lift_dismissals(edit dismissed: Set<Pair>, changes: Changes) -> List<Pair> {
   lifted = dismissed.keys().filter(pair => has_correction(changes, pair))
   dismissed.retain(pair => not has_correction(changes, pair))
   lifted
+}
+
+// Lifts and returns the dismissals of each removed sequence that the batch brings back corrected.
+fn lift_on_return(
+  edit dismissed: Set<Pair>,
+  removed: Map<Text, Sequence>,
+  batch: Batch,
+) -> List<Pair> {
+  corrected = removed.filter((name, was) => {
+    batch.get(name) is some(submitted) and was.is_corrected_by(Sequence.of(submitted))
+  })
+
+  lifted = dismissed.keys().filter(pair => corrected.has(pair.0) or corrected.has(pair.1))
+  dismissed.retain(pair => not corrected.has(pair.0) and not corrected.has(pair.1))
+  lifted
+}
+
+// Forgets each removed sequence that the batch brings back, or that has no dismissal left.
+fn forget_removed(edit removed: Map<Text, Sequence>, batch: Batch, dismissed: Set<Pair>) {
+  var needed = Set<Text>()
+  for pair in dismissed {
+    needed.add(pair.0)
+    needed.add(pair.1)
+  }
+
+  removed.retain((name, _) => needed.has(name) and not batch.has(name))
 }
 
 // A pair has one match at most. A broken one only gives way to a relationship that holds on more
@@ -459,7 +496,9 @@ pub fn Index.submit(edit self, batch: Batch) -> Outcome {
     @dismissed.has(pair)
       == ((old @dismissed).has(pair)
         and not corrects(batch, old @sequences, pair.0)
-        and not corrects(batch, old @sequences, pair.1))
+        and not corrects(batch, old @sequences, pair.1)
+        and not corrects_removed(batch, old @removed, pair.0)
+        and not corrects_removed(batch, old @removed, pair.1))
   }
 
   // The report names just the dismissals that were lifted, apart from those of a removed sequence.
@@ -496,7 +535,11 @@ pub fn Index.submit(edit self, batch: Batch) -> Outcome {
 
   prove if all_current(@matches, old @sequences) { all_current(kept, @sequences) }
   @matches = kept
-  lifted = lift_dismissals(edit @dismissed, changes).filter(pair => @has_both(pair))
+
+  var lifted = lift_dismissals(edit @dismissed, changes)
+  lifted += lift_on_return(edit @dismissed, @removed, batch)
+  forget_removed(edit @removed, batch, @dismissed)
+  lifted.retain(pair => @has_both(pair))
 
   // Even a sequence that hasn't changed is searched, since an older release may have missed a pair.
   fresh = @discover(Set.of(batch.keys()))
@@ -547,7 +590,8 @@ fn includes(pair: Pair, name: Str) -> Bool { pair.0 == name or pair.1 == name }
 
 // Takes a sequence out with its matches, and returns their pairs in order of the other name.
 pub fn Index.remove(edit self, name: Str) -> List<Pair> {
-  if not @sequences.has(name) { fail Refusal.no_sequence(name) }
+  stored = @sequences.get(name) else fail Refusal.no_sequence(name)
+  if @dismissed.any(pair => includes(pair, name)) { @removed[name] = stored }
 
   // The search goes by which of two sequences is newer, so the rest keep their order.
   @sequences.retain((other, _) => other != name)

@@ -205,3 +205,56 @@ test "a correction judges a running total from the term where it starts" {
   expect index.put("a", [8, 8] + primes[..6]).retested == Retested {}
   expect index.put("a", [7, 7] + primes[..each(0, 5)]).retested.withdrawn.size == 1
 }
+
+// In this index, b was the first ten primes from n = 1. It was dismissed with a, and then removed.
+fn dismissed_and_removed() -> Index {
+  var index = matched()
+  index.put("b", primes[..10], 1)
+  index.dismiss(("a", "b"))
+  expect index.remove("b").is_empty()
+  index
+}
+
+test "a removed sequence comes back as it's sent, and lifts a dismissal just if it's corrected" {
+  (values, offset, is_corrected) = each<(List<Int>, Offset?, Bool)>(
+    (copy primes[..10], none, false),
+    (copy primes[..7], 1, false),
+    (primes, 5, false),
+    ([1] + primes, none, false),
+    (copy primes[3..], 4, false),
+    (copy primes[10..], 11, false),  // This has no n in common.
+    ([1] + primes, 1, true),
+    (copy primes[3..], none, true),
+    (primes.map(p => -p), 1, true),
+  )
+  var index = dismissed_and_removed()
+  outcome = index.put("b", values, offset)
+  expect outcome.changes["b"] == Revision { change: :added }
+  expect index.sequences["b"] == sequence_of(values, offset else 0) and index.removed.is_empty()
+  expect outcome.lifted.size == Int(is_corrected) and outcome.fresh.size == Int(is_corrected)
+  expect index.dismissed.is_empty() == is_corrected
+}
+
+test "a dismissal outlasts the removal of both sequences" {
+  var index = dismissed_and_removed()
+  expect index.remove("a").is_empty()
+  for name in each(["a", "b"], ["b", "a"]) { expect index.put(name, primes).fresh.is_empty() }
+  expect index.dismissed.has(("a", "b")) and index.removed.is_empty()
+}
+
+test "a correction lifts a dismissal without a word while the other sequence is removed" {
+  var index = dismissed_and_removed()
+  if each(false, true) { expect index.remove("a").is_empty() }
+  expect index.put("a", primes[..20] + [0]).lifted.is_empty()
+  expect index.dismissed.is_empty() and index.removed.is_empty()
+  expect index.put("b", primes[..10]).fresh.size == 1
+}
+
+test "nothing is kept of a removed sequence that has no dismissal" {
+  var index = matched()
+  index.dismiss(("a", "b"))
+  before = index
+  index.put("c", primes)
+  expect index.remove("c") == [("a", "c"), ("b", "c")]
+  expect index == before
+}

@@ -471,6 +471,21 @@ test "a dismissed pair stays dismissed when its draft is removed and sent again"
   })
 }
 
+test "a draft that's removed from an old index and comes back corrected lifts its dismissal"
+    with scenarios {
+  with_tool(() => {
+    write_file("lookalikes.index", first_release)
+    expect run_command("remove squares").exit_code == 0
+    expect run_command("remove copy") == prints("Removed copy.")
+    expect submit_lines(["copy 1 4\n"]) == prints("""
+      Read 1 sequence: 1 added.
+
+      Dismissals lifted by a correction (1):
+        copy and odd
+      """)
+  })
+}
+
 test "another index is separate" with scenarios {
   with_tool(() => {
     expect run_command("--index other submit new")

@@ -122,6 +122,12 @@ pub fn Sequence.revision(self, submitted: Version) -> Revision? {
   Revision { change: if by_number is :extended { :extended } else { :shorter }, start }
 }
 
+pub fn Sequence.is_corrected_by(self, later: Sequence) -> Bool {
+  claim result == contradicts(self, later.offset, later.terms)
+
+  @revision(Version { offset: later.offset, terms: later.terms })?.change == :corrected
+}
+
 // Returns `earlier`, and then what `later` has beyond it if its first term is at position `start`.
 fn joined(take earlier: Terms, start: Size, later: Terms) -> Terms {
   proved require start <= earlier.values().size and agree(earlier.values(), later.values(), start)
