@@ -97,7 +97,10 @@ type Model {
   offsets: Map<Text, Offset> = Map(),
   matches: Map<Pair, Match> = Map(),
   dismissed: Set<Pair> = Set(),
+  removed: Map<Text, (Offset, List<Integer>)> = Map(),  // with or without a dismissal
 }
+
+fn Model.is_hidden(self, pair: Pair) -> Bool { @removed.has(pair.0) or @removed.has(pair.1) }
 
 fn Model.verdict(self, target: Str, source: Str, relation: Relation) -> Verdict {
   (ours, theirs) = (@sequences[target], source_side(relation, @sequences[source]))
@@ -243,6 +246,15 @@ fn Model.offer(edit self, pair: Pair, newer: Str, older: Str, edit outcome: Outc
   outcome.fresh.push(found)
 }
 
+// Returns true if this is a removed sequence, and differs from what it was both by position and by
+// number.
+fn Model.comes_back_corrected(self, name: Str, sent: Sent) -> Bool {
+  (offset, values) = @removed.get(name) else return false
+  (ours, theirs) = (by_number(offset, values), by_number(sent.offset else 0, sent.values))
+  theirs.any((n, value) => ours.has(n) and ours[n] != value)
+    and any k in 0..min(values.size, sent.values.size) { values[k] != sent.values[k] }
+}
+
 fn Model.submit(edit self, batch: Map<Text, Sent>) -> Outcome {
   var outcome = Outcome {
     changes: Map(),
@@ -252,8 +264,20 @@ fn Model.submit(edit self, batch: Map<Text, Sent>) -> Outcome {
     replaced: [],
   }
 
+  var corrected = Set<Text>()
   for name, sent in batch {
     outcome.changes[name] = @store(name, sent) else panic("refused versions were left out")
+    if outcome.changes[name].change is :corrected or @comes_back_corrected(name, sent) {
+      corrected.add(name)
+    }
+
+    @removed.swap_remove(name)
+  }
+
+  for pair in @dismissed.keys() {
+    if not corrected.has(pair.0) and not corrected.has(pair.1) { continue }
+    @dismissed.swap_remove(pair)
+    if not @is_hidden(pair) { outcome.lifted.push(pair) }
   }
 
   names = @sequences.keys()
@@ -263,7 +287,6 @@ fn Model.submit(edit self, batch: Map<Text, Sent>) -> Outcome {
       if changes.is_empty() { continue }
 
       pair: Pair = if newer < older { (newer, older) } else { (older, newer) }
-      if changes.has(:corrected) and @dismissed.swap_remove(pair) { outcome.lifted.push(pair) }
       @retest(pair, changes.has(:corrected), edit outcome)
       @offer(pair, newer, older, edit outcome)
     }
@@ -273,6 +296,7 @@ fn Model.submit(edit self, batch: Map<Text, Sent>) -> Outcome {
 }
 
 fn Model.confirm(edit self, pair: Pair) -> Refusal? {
+  if @is_hidden(pair) { return :no_match(pair) }
   if @dismissed.has(pair) { return :dismissed(pair) }
   edit known = @matches.get(pair) else return :no_match(pair)
   if known.verdict.disagreement is not none { return :broken(pair) }
@@ -281,8 +305,25 @@ fn Model.confirm(edit self, pair: Pair) -> Refusal? {
 }
 
 fn Model.dismiss(edit self, pair: Pair) -> Refusal? {
+  if @is_hidden(pair) { return :no_match(pair) }
   if @matches.swap_remove(pair) is not none { @dismissed.add(pair) }
   if @dismissed.has(pair) { none } else { :no_match(pair) }
+}
+
+// Returns the pairs whose matches go too, or none if the removal is refused.
+fn Model.remove(edit self, name: Str) -> List<Pair>? {
+  values = try @sequences.get(name)
+  @removed[name] = (@offsets[name], values)
+  @sequences = @sequences.filter((other, _) => other != name)
+  @offsets.swap_remove(name)
+
+  var lost = List<Pair>()
+  for other in @sequences.keys().sorted() {
+    pair: Pair = if name < other { (name, other) } else { (other, name) }
+    if @matches.swap_remove(pair) is not none { lost.push(pair) }
+  }
+
+  lost
 }
 
 // The rules leave the order within a section of the report open.
@@ -307,6 +348,10 @@ fn expect_same_state(real: Index, model: Model) {
   for name, offset in model.offsets { expect real.sequences[name].offset == offset }
   expect real.matches == model.matches
   expect real.dismissed == model.dismissed
+
+  needed =
+    model.removed.keys().filter(name => model.dismissed.any(((a, b)) => name == a or name == b))
+  expect Set.of(real.removed.keys()) == Set.of(needed)
 }
 
 // Every match that's no longer remembered is in the printed report, by its formula or its pair.
@@ -398,8 +443,23 @@ fn is_refused(real: Index, model: Model, name: Str, sent: Sent) -> Bool {
   expected is none
 }
 
+fn expect_removal_as_modeled(edit real: Index, edit model: Model, name: Str) {
+  if model.remove(name) is some(lost) {
+    expect real.remove(name) == lost
+  } else {
+    expect real.remove(name) fails :no_sequence(_)
+  }
+
+  expect_same_state(real, model)
+}
+
 // Runs a random history of four disguises of `source`.
-fn expect_history_as_modeled(edit rng: random.Rng, source: [Integer], has_offsets: Bool = false) {
+fn expect_history_as_modeled(
+  edit rng: random.Rng,
+  source: [Integer],
+  has_offsets: Bool = false,
+  has_removals: Bool = false,
+) {
   var real = Index.empty(), model = Model {}
   var wholes = Map<Text, List<Integer>>(), firsts = Map<Text, Int>()
   for name in ["d", "a", "c", "b"] { wholes[name] = disguise(edit rng, source) }
@@ -434,6 +494,10 @@ fn expect_history_as_modeled(edit rng: random.Rng, source: [Integer], has_offset
 
     expect_same_state(real, model)
 
+    while has_removals and rng.below(2) == 0 {
+      expect_removal_as_modeled(edit real, edit model, wholes.key_at(rng.below(wholes.size)))
+    }
+
     // An index from an older release may lack a match, until one of the pair is submitted again.
     if rng.below(3) == 0 {
       missed = pairs[rng.below(pairs.size)]
@@ -462,4 +526,12 @@ test "the index does what the model does with offsets, and terms at either end" 
   var rng = random.new(seed)
   source = original(edit rng)
   expect_history_as_modeled(edit rng, source, has_offsets: true)
+}
+
+test "the index does what the model does when sequences are removed and sent again" (seed: u64) {
+  set_time_limit(120s)
+  var rng = random.new(seed)
+  source = original(edit rng)
+  has_offsets = rng.below(2) == 0
+  expect_history_as_modeled(edit rng, source, has_offsets, has_removals: true)
 }
