@@ -175,6 +175,17 @@ fresh, broken = prepend("3,800 b-files", {name: ordinary()[-rng.randint(1, 3) :]
 assert not fresh and len(planted) / 2 < len(broken) and broken < planted
 assert listed_formulas() == formulas
 
+# One draft has a dismissal, and the other a broken match.
+(source, dismissed), (other_source, matched) = sorted(map(sorted, planted))[:2]
+assert run("remove", "remove", dismissed) == f"Removed {dismissed}.\n"
+assert run("remove", "remove", matched).endswith(f"(1):\n  {other_source} and {matched}\n")
+assert listed_formulas() == {formula for formula in formulas if matched not in formula}
+assert dismissed not in run("list", "list")
+offsets.update({dismissed: 0, matched: 0})
+again = {dismissed: sequences[dismissed], matched: sequences[other_source]}
+assert submit("two drafts again", again) == ({frozenset([other_source, matched])}, set())
+assert run("list", "list").endswith(f"Dismissed pairs (1):\n  {source} and {dismissed}\n")
+
 os.remove("lookalikes.index")
 offsets.clear()
 long = [rng.getrandbits(40) for _ in range(100_000)]
