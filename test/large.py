@@ -1,6 +1,7 @@
 #!/usr/bin/env python3
-"""Runs the built program on an index the size of the OEIS, and on very long and very large terms.
+"""Runs the built program on a large index, and on very long and very large terms.
 
+An argument gives the number of sequences. slow/full_size.sh passes the size of the OEIS.
 Every formula that it prints is read back here, and tried with Python's own integers.
 """
 import collections
@@ -16,7 +17,7 @@ from fractions import Fraction
 if hasattr(sys, "set_int_max_str_digits"):
     sys.set_int_max_str_digits(0)
 
-COUNT = 380_000
+COUNT = int(sys.argv[1]) if len(sys.argv) > 1 else 100_000
 SEARCH_PRIME = 4_287_027_819_990_757_679
 rng = random.Random(1)
 sequences = {}
@@ -170,8 +171,8 @@ assert submit("everything again", sequences) == (set(), set())
 assert len(check(run("list", "list"))[1]) == len(planted) - 1
 
 formulas = listed_formulas()
-names = [*longer, *(f"A{number * 100 + 60:06}" for number in range(3000))]
-fresh, broken = prepend("3,800 b-files", {name: ordinary()[-rng.randint(1, 3) :] for name in names})
+names = [*longer, *(f"A{number * 100 + 60:06}" for number in range(min(3000, COUNT // 100)))]
+fresh, broken = prepend("many b-files", {name: ordinary()[-rng.randint(1, 3) :] for name in names})
 assert not fresh and len(planted) / 2 < len(broken) and broken < planted
 assert listed_formulas() == formulas
 
