@@ -50,6 +50,8 @@ pub type Index {
   claim every method except [remove] {
     every name, _ in old @sequences { @sequences.has(name) }
   }
+  // Nothing is both in the index and removed from it.
+  claim every name, _ in @removed { not @sequences.has(name) }
   // Any command, even one that's added later, keeps the verdicts true, and keeps a dismissal unless
   // it gives an existing term of the pair another value.
   claim every method {
@@ -69,8 +71,8 @@ pub Index is Bytes { is_saved = true }
 
 pub fn Index.empty() -> Index { Index { sequences: Map(), matches: Map(), dismissed: Set() } }
 
-pub fn Index.has_both(self, pair: Pair) -> Bool {
-  @sequences.has(pair.0) and @sequences.has(pair.1)
+pub fn has_both(sequences: Map<Text, Sequence>, pair: Pair) -> Bool {
+  sequences.has(pair.0) and sequences.has(pair.1)
 }
 
 // What a submission did to each sequence that it named.
@@ -307,41 +309,72 @@ fn retest(
   (kept, retested)
 }
 
-fn lift_dismissals(edit dismissed: Set<Pair>, changes: Changes) -> List<Pair> {
+fn corrected_on_return(removed: Map<Text, Sequence>, batch: Batch) -> Set<Text> {
+  claim every name: Text { result.has(name) == corrects_removed(batch, removed, name) }
+
+  var corrected = Set<Text>()
+  for name, was in removed {
+    invariant every other: Text {
+      corrected.has(other) == (not _rest.has(other) and corrects_removed(batch, removed, other))
+    }
+
+    submitted = batch.get(name) else continue
+    if was.is_corrected_by(Sequence.of(submitted)) { corrected.add(name) }
+  }
+
+  corrected
+}
+
+// A sequence that comes back corrected counts as added, so `changes` doesn't show its correction.
+fn is_lifted(pair: Pair, changes: Changes, back_corrected: Set<Text>) -> Bool {
+  has_correction(changes, pair) or back_corrected.has(pair.0) or back_corrected.has(pair.1)
+}
+
+// Returns the lifted dismissals that may be reported, since both sequences are in the index.
+fn lift_dismissals(
+  edit dismissed: Set<Pair>,
+  sequences: Map<Text, Sequence>,
+  changes: Changes,
+  back_corrected: Set<Text>,
+) -> List<Pair> {
   claim every pair: Pair {
-    dismissed.has(pair) == ((old dismissed).has(pair) and not has_correction(changes, pair))
+    dismissed.has(pair)
+      == ((old dismissed).has(pair) and not is_lifted(pair, changes, back_corrected))
   }
 
   claim every pair: Pair {
-    result.has(pair) == ((old dismissed).has(pair) and not dismissed.has(pair))
+    result.has(pair)
+      == ((old dismissed).has(pair) and not dismissed.has(pair) and has_both(sequences, pair))
   }
 
-  claim if changes_no_terms(changes) { result.is_empty() }
+  claim if changes_no_terms(changes) and back_corrected.is_empty() { result.is_empty() }
 
-  lifted = dismissed.keys().filter(pair => has_correction(changes, pair))
-  dismissed.retain(pair => not has_correction(changes, pair))
+  lifted = dismissed.keys().filter(pair => {
+    is_lifted(pair, changes, back_corrected) and has_both(sequences, pair)
+  })
+
+  dismissed.retain(pair => not is_lifted(pair, changes, back_corrected))
   lifted
 }
 
-// Lifts and returns the dismissals of each removed sequence that the batch brings back corrected.
-fn lift_on_return(
-  edit dismissed: Set<Pair>,
-  removed: Map<Text, Sequence>,
-  batch: Batch,
-) -> List<Pair> {
-  corrected = removed.filter((name, was) => {
-    batch.get(name) is some(submitted) and was.is_corrected_by(Sequence.of(submitted))
-  })
-
-  lifted = dismissed.keys().filter(pair => corrected.has(pair.0) or corrected.has(pair.1))
-  dismissed.retain(pair => not corrected.has(pair.0) and not corrected.has(pair.1))
-  lifted
+spec fn has_dismissal(dismissed: Set<Pair>, name: Str) -> Bool {
+  any pair in dismissed { pair.0 == name or pair.1 == name }
 }
 
 // Forgets each removed sequence that the batch brings back, or that has no dismissal left.
 fn forget_removed(edit removed: Map<Text, Sequence>, batch: Batch, dismissed: Set<Pair>) {
+  claim every name: Text {
+    is_kept = has_dismissal(dismissed, name) and not batch.has(name)
+    removed.get(name) == if is_kept { (old removed).get(name) } else { none }
+  }
+
   var needed = Set<Text>()
   for pair in dismissed {
+    invariant every name in needed { has_dismissal(dismissed, name) }
+    invariant every done in dismissed {
+      _rest.has(done) or (needed.has(done.0) and needed.has(done.1))
+    }
+
     needed.add(pair.0)
     needed.add(pair.1)
   }
@@ -361,6 +394,7 @@ fn Index.is_open_to(self, pair: Pair, overlap_length: Size) -> Bool {
 // Searches for matches of the named sequences, and remembers and returns them.
 fn Index.discover(edit self, named: Set<Text>) -> List<Match> {
   claim identical(@dismissed, old @dismissed) and identical(@sequences, old @sequences)
+  claim identical(@removed, old @removed)
   claim if all_current(old @matches, @sequences) { all_current(@matches, @sequences) }
   claim every found in result { found.verdict.holds() and is_current(found, @sequences) }
   claim every found in result {
@@ -512,6 +546,12 @@ pub fn Index.submit(edit self, batch: Batch) -> Outcome {
 
   claim every found in result.fresh { not @dismissed.has(found.pair()) }
 
+  // A removed sequence's terms are kept just while it's out and has a dismissal.
+  claim every name: Text {
+    is_kept = has_dismissal(@dismissed, name) and not batch.has(name)
+    @removed.get(name) == if is_kept { (old @removed).get(name) } else { none }
+  }
+
   // Resubmitting or renumbering terms that the index has reports no break, and lifts no dismissal.
   // Its only news is a candidate for a pair that had no match, or a broken one that held on fewer
   // terms.
@@ -536,10 +576,11 @@ pub fn Index.submit(edit self, batch: Batch) -> Outcome {
   prove if all_current(@matches, old @sequences) { all_current(kept, @sequences) }
   @matches = kept
 
-  var lifted = lift_dismissals(edit @dismissed, changes)
-  lifted += lift_on_return(edit @dismissed, @removed, batch)
+  back_corrected = corrected_on_return(@removed, batch)
+  prove every name in back_corrected { was_corrected(@removed, @sequences, name) }
+  prove if is_resubmission(batch, old @sequences) { back_corrected.is_empty() }
+  lifted = lift_dismissals(edit @dismissed, @sequences, changes, back_corrected)
   forget_removed(edit @removed, batch, @dismissed)
-  lifted.retain(pair => @has_both(pair))
 
   // Even a sequence that hasn't changed is searched, since an older release may have missed a pair.
   fresh = @discover(Set.of(batch.keys()))
@@ -560,7 +601,7 @@ pub fn Index.confirm(edit self, pair: Pair) {
     (succeeds and other == pair) or @matches.get(other) == (old @matches).get(other)
   }
 
-  if @dismissed.has(pair) and @has_both(pair) { fail Refusal.dismissed(pair) }
+  if @dismissed.has(pair) and has_both(@sequences, pair) { fail Refusal.dismissed(pair) }
   edit known = @matches.get(pair) else fail Refusal.no_match(pair)
   if not known.verdict.holds() { fail Refusal.broken(pair) }
   known.is_confirmed = true
@@ -580,7 +621,7 @@ pub fn Index.dismiss(edit self, pair: Pair) {
     other == pair or @matches.get(other) == (old @matches).get(other)
   }
 
-  is_repeat = @dismissed.has(pair) and @has_both(pair)
+  is_repeat = @dismissed.has(pair) and has_both(@sequences, pair)
   if not @matches.has(pair) and not is_repeat { fail Refusal.no_match(pair) }
   @matches.retain((other, _) => other != pair)
   @dismissed.add(pair)
@@ -590,6 +631,41 @@ fn includes(pair: Pair, name: Str) -> Bool { pair.0 == name or pair.1 == name }
 
 // Takes a sequence out with its matches, and returns their pairs in order of the other name.
 pub fn Index.remove(edit self, name: Str) -> List<Pair> {
+  claim succeeds == (old @sequences).has(name)
+  claim if fails { identical(self, old self) }
+  claim not @sequences.has(name)
+
+  // No other sequence changes, or its place in the order, and no dismissal does.
+  claim every other: Text {
+    other == name or @sequences.get(other) == (old @sequences).get(other)
+  }
+
+  claim @sequences.keys() == (old @sequences).keys().filter(other => other != name)
+  claim identical(@dismissed, old @dismissed)
+
+  // No match is left with it, and no match between two others changes.
+  claim if succeeds {
+    every _, found in @matches { found.target != name and found.source != name }
+  }
+
+  claim every pair: Pair {
+    pair.0 == name or pair.1 == name or @matches.get(pair) == (old @matches).get(pair)
+  }
+
+  // The report names just the matches that went.
+  claim if succeeds {
+    every pair: Pair {
+      result.has(pair) == ((old @matches).has(pair) and not @matches.has(pair))
+    }
+  }
+
+  // Its terms are kept just if it has a dismissal.
+  claim every other: Text {
+    is_kept = succeeds and other == name and has_dismissal(@dismissed, name)
+    @removed.get(other)
+      == if is_kept { (old @sequences).get(name) } else { (old @removed).get(other) }
+  }
+
   stored = @sequences.get(name) else fail Refusal.no_sequence(name)
   if @dismissed.any(pair => includes(pair, name)) { @removed[name] = stored }
 

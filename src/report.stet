@@ -138,7 +138,7 @@ pub fn of_index(known: Index) -> Text {
     }
   }
 
-  dismissed = known.dismissed.keys().filter(pair => known.has_both(pair))
+  dismissed = known.dismissed.keys().filter(pair => index.has_both(known.sequences, pair))
   "The index has {known.sequences.size.with_noun("sequence", "sequences")}.\n"
     + section("Candidates awaiting a ruling", candidates)
     + section("Confirmed matches", confirmed)
