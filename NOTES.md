@@ -62,9 +62,8 @@
 - A correction that leaves a match too little evidence withdraws it, even if it was confirmed.
 - Only a pair with a remembered match can be ruled on. A broken match can be dismissed, but not
   confirmed. An editor can't take a dismissal back.
-- A removed sequence that's sent again counts as added, and as the newest. It lifts its dismissals
-  just if it differs from the removed version both at a position from the first term and at an n.
-  With no offset it's numbered from 0 for that too. With no n in common it's accepted, and lifts none.
+- A removed sequence that's sent again with no offset is numbered from 0, even in judging whether it's
+  corrected. If it has no n in common with the removed version, it's accepted, and lifts no dismissal.
 - A correction to either sequence lifts a dismissal while the other is removed, and no report says so.
 - A name begins with a letter, and has ASCII letters, digits, `_`, `-` and `.`. Case matters.
 - One bad line, a b-file without terms, or a name that's given twice refuses the whole submission.
