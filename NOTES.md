@@ -64,10 +64,12 @@
   confirmed. An editor can't take a dismissal back.
 - A removed sequence that's sent again with no offset is numbered from 0, even in judging whether it's
   corrected. If it has no n in common with the removed version, it's accepted, and lifts no dismissal.
+  Once it's back, later versions are compared only with the terms that it has then.
 - A correction to either sequence lifts a dismissal while the other is removed, and no report says so.
 - A name begins with a letter, and has ASCII letters, digits, `_`, `-` and `.`. Case matters.
 - One bad line, a b-file without terms, or a name that's given twice refuses the whole submission.
 - A file's last line with no newline is refused only if it would change a stored sequence's terms or
-  offset. So a new sequence that was cut short is stored as it came.
+  offset, or lift a removed sequence's dismissal. So a new sequence that was cut short is stored as it
+  came.
 - The index is saved before the report is printed. If a report is lost, `list` has its fresh and
   broken matches, but not what it withdrew, replaced or lifted.

@@ -562,6 +562,40 @@ test "wherever a stored sequence's line is cut, the index stays as it was" with 
   })
 }
 
+test "wherever a removed sequence's line is cut, its dismissal stays" with scenarios {
+  line = "twice@1 ,2,4,6,10,16,26,"
+  with_tool(() => {
+    expect submit_lines([line]).exit_code == 0
+    expect run_command("dismiss fib twice").exit_code == 0
+    for end in 0..=line.size {
+      expect run_command("remove twice") == prints("Removed twice.")
+      _ = run_command("submit -", input: line[..end])
+      expect submit_lines(["{line}\n"]).stdout.ends_with("Nothing to report.\n")
+    }
+  })
+}
+
+test "a removed sequence needs a line ending only to lift a dismissal" with scenarios {
+  with_tool(() => {
+    (ruling, last) = (each("confirm", "dismiss"), each(26, 2))
+    expect submit_lines(["twice 2 4 6 10 16 26\n"]).exit_code == 0
+    expect run_command("{ruling} fib twice").exit_code == 0
+    expect run_command("remove twice").exit_code == 0
+
+    write_file("twice.txt", numbered_lines(0, [2, 4, 6, 10, 16, last]).trim_end())
+    answer = run_command("bfiles twice.txt")
+    if ruling == "dismiss" and last == 2 {
+      expect answer == refuses(
+        1,
+        "twice.txt: line 6: it would change twice, but has no line ending, "
+          + "so it may have been cut short",
+      )
+    } else {
+      expect answer.stdout.starts_with("Read 1 sequence: 1 added.\n")
+    }
+  })
+}
+
 test "one bad b-file refuses them all" with scenarios {
   (file, text, exit_code, message) = each<(Text, Text, Int, Text)>(
     ("b7.txt", "1 2\n3 4\n", 1, "b7.txt: line 2: expected n = 2"),

@@ -196,3 +196,15 @@ pub fn Submission.refuse_bad_revisions(self, sequences: Map<Text, Sequence>) {
     }
   }
 }
+
+// A removed sequence is added like a new one, but a line that's cut short mustn't pass for a
+// correction of it, and lift its dismissals. `removed` has just the sequences that have any.
+pub fn Submission.refuse_cut_returns(self, removed: Map<Text, Sequence>) {
+  for at, origin in @origins {
+    line_number = origin.unended_line else continue
+    (name, submitted) = (@batch.key_at(at), @batch.value_at(at))
+    if removed.get(name) is some(was) and was.is_corrected_by(Sequence.of(submitted)) {
+      fail BadInput { file: origin.file, line_number, problem: :maybe_cut(name) }
+    }
+  }
+}
