@@ -65,3 +65,73 @@ editor. I saw them all. P stands for `2,3,5,7,11,13,17,19,23,29`, and each line 
    - A new `d P` that's cut before its last digit is stored as it came, and isn't matched with `A P`.
    - A file that begins with a `#` line, and ends its lines with a carriage return alone, gives "Read 0
      sequences" and exit 0.
+
+## 2027-01-08, at dadfd6f
+A second review of the same code, where the first didn't look. Two more bugs, both of speed. I found no
+false formula, and no missed match that README.md's tests would pass.
+
+### What I tried
+- 100 sets of 40 disguised classics, such as recurrences, digit sums, Thue-Morse and ruler sequences,
+  against a brute-force search written from README.md. Each set went in as one file, a line at a time
+  and as b-files, in different orders. All 3,235 pairs agreed, and every printed formula read back.
+- 150 removals that were sent a kill at a random moment, an index that's replaced during a submission,
+  a save that hits a file size limit, hard and dangling links, odd arguments and odd b-files.
+- 20,000 b-files in one run, an index of 2.3 GB, and long b-files that have many short relatives.
+
+### Bug 1: correcting one term of a long b-file takes minutes if it has many short relatives
+The index has 500 lines of 40 terms, for 2n, 3n and so on, and a 7 MB b-file of the natural numbers.
+That file gains a mistyped last term, which is then corrected.
+
+    for k in $(seq 2 501); do echo "m$k@1" $(seq $k $k $((40 * k))); done > multiples
+    seq 500000 | sed 's/.*/& &/' > b000027.txt
+    ./lookalikes submit multiples     # 2 s, for 124,750 candidates
+    ./lookalikes bfiles b000027.txt   # 15 s, for 500 candidates
+    echo '500001 500002' >> b000027.txt
+    ./lookalikes bfiles b000027.txt   # 15 s
+    sed -i '$s/.*/500001 500001/' b000027.txt
+    ./lookalikes bfiles b000027.txt   # 134 s
+
+- **Right:** "1 corrected" and "Nothing to report" in a few seconds. The 500 overlaps have 20,000 terms
+  in all, and without the multiples each of those `bfiles` runs takes 0.4 s.
+- **Seen:** that answer after 134 s. Another editor's `confirm m2 m3` waited 133 s for it, and was told
+  to "end the run that has" the lock.
+- Smaller b-files show it too. Correcting the last term takes 37 s of CPU for 100,000 primes with 500
+  short multiples, and 66 s for 10,000 Fibonacci numbers with 300. Either file alone is read in 0.1 s.
+
+### Bug 2: a 40-term draft takes 89 s and 3 GB if it sums a sequence that has one huge term
+The stored sequence is 230 KB, and is like a continued fraction: small terms, and one of 30,000 digits.
+The draft has its first 40 running totals, and stops before the huge term.
+
+    python3 - <<'END'
+    import itertools, random
+    random.seed(1)
+    small = [random.randint(1, 9) for _ in range(100_000)]
+    print("cf", *small[:50], "7" * 30_000, *small[50:], file=open("cf", "w"))
+    print("copy", *small[:40], file=open("copy", "w"))
+    print("sums", *itertools.accumulate(small[:40]), file=open("sums", "w"))
+    END
+    ./lookalikes submit cf     # 0.2 s, 30 MB
+    ./lookalikes submit copy   # 0.2 s, 36 MB
+    ./lookalikes submit sums   # 89 s, 3,158 MB
+
+- **Right:** `sums(n) = cf(0) + ... + cf(n)`, about as cheaply as `copy`. README.md says that huge terms
+  don't slow the search. Its exception is for one that's later canceled, and this one never is.
+- **Seen:** that answer after 89 s, with 3 GB of memory. A real case takes 14 s and 408 MB: 1,700 terms
+  of the continued fraction of Champernowne's constant, and a draft of their first 18 totals.
+- The memory can go with no match at all. One line of that huge term, 100,000 small ones, and then
+  10^19 and -10^19 takes 3 GB, and 29 MB without the last two.
+
+### For the owner to decide
+These follow README.md, so I don't count them as bugs. I saw them all. P is as in the first review.
+
+7. **Should a long pattern that never cycles count as varied?** Two identical copies of 10,000 terms of
+   the Fibonacci word get "Nothing to report". So do floor(n * phi) and floor(n * phi) - 1, with 1,000
+   different terms each. The word, and the differences of those two, have only 9 blocks of 8 terms,
+   so no number of terms would do. The same goes for floor(n * x) plus a constant, for any irrational x.
+8. **Should an offset that nobody gave be held against a true one?** The `stripped` file has no offsets,
+   so a sequence that really begins at 1 is stored at 0. After `A P`, the true line `A@9 23,29,31` is a
+   correction that drops the first eight primes. Sent in its place, `A@0 1,P` only adds a term in front,
+   but it lifts A's dismissals and breaks a confirmed match. The report says so, but there's no undoing it.
+9. **Should a next term that equals the first renumber the sequence?** After `A@1 3,1,4,1,5,9,2,6,5`,
+   the line `A@10 3` moves A to n = 10 and adds no term. That's row 1 of the table of offsets, but
+   NOTES.md says that a stretch that begins just after the last stored term is refused.
