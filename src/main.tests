@@ -514,6 +514,34 @@ test "a version with no n in common refuses the whole file" with scenarios {
   })
 }
 
+test "a correction that begins two or more after the stored offset is refused" with scenarios {
+  scenarios.run(main, autostart: false, () => {
+    expect submit_lines([
+      line_of("A000040@1", primes[..12]),
+      line_of("draft@1", primes[..10]),
+    ]).exit_code == 0
+    expect run_command("dismiss draft A000040") == prints("Dismissed A000040 and draft.")
+
+    before = read_file_bytes("lookalikes.index")
+    reason = "this version of A000040 disagrees with the stored one, and begins later. "
+      + "To correct it, send the whole sequence at its stored offset, 1, and renumber it afterwards"
+    expect submit_lines([line_of("other", primes[..10]), "A000040@11 ,31,38,41,\n"])
+      == refuses(1, "line 2: {reason}")
+    write_file("b000040.txt", "3 5\n4 8\n5 11\n")
+    expect run_command("bfiles b000040.txt") == refuses(1, "b000040.txt: line 1: {reason}")
+    expect read_file_bytes("lookalikes.index") == before
+
+    expect submit_lines(["A000040@2 ,3,5,8,\n"]) == prints("""
+      Read 1 sequence: 1 corrected.
+        A000040 is corrected, so its new terms replace all the old ones.
+        A000040 now begins at n = 2, not 1.
+
+      Dismissals lifted by a correction (1):
+        A000040 and draft
+      """)
+  })
+}
+
 test "a later stretch that changes nothing needs no line ending" with scenarios {
   with_tool(() => {
     expect run_command("submit -", input: "odd@2 5 7") == prints("""
