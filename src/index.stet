@@ -474,6 +474,13 @@ pub fn Index.submit(edit self, batch: Batch) -> Outcome {
     keeps_terms(@sequences, name, stored) or corrects(batch, old @sequences, name)
   }
 
+  // A version that begins two or more after the stored offset loses none, whatever its terms.
+  claim every name, stored in old @sequences {
+    if batch.get(name)?.offset is some(offset) and offset >= stored.offset + 2 {
+      keeps_terms(@sequences, name, stored)
+    }
+  }
+
   // What's reported is true of the terms that the index now has.
   claim every found in result.fresh { found.verdict.holds() and is_current(found, @sequences) }
   claim every found in result.retested.restored {
