@@ -226,6 +226,7 @@ test "a removed sequence comes back as it's sent, and lifts a dismissal just if 
     ([1] + primes, 1, true),
     (copy primes[3..], none, true),
     (primes.map(p => -p), 1, true),
+    (copy primes[3..], 5, true),  // A stored sequence's correction couldn't begin so late.
   )
   var index = dismissed_and_removed()
   outcome = index.put("b", values, offset)

@@ -170,6 +170,8 @@ fn Model.store(edit self, name: Str, sent: Sent) -> Revision? {
     @offsets[name] = Offset(numbers[0])
     (change, start) =
       (if numbers.size > stored.size { :extended } else { :shorter }, offset - old_offset)
+  } else if offset - old_offset > 1 {
+    return none
   }
 
   Revision {

@@ -51,7 +51,7 @@ pub spec fn contradicts(stored: Sequence, offset: Int, other: Terms) -> Bool {
     and not agree(stored.terms.values(), other.values(), offset - stored.offset)
 }
 
-// README.md's four meanings of a version, going by the integers alone.
+// README.md's meanings of a version, going by the integers alone. It's none if that's refused.
 pub spec fn expected_revision(stored: Sequence, submitted: Version) -> Revision? {
   offset = submitted.offset else stored.offset
   (ours, theirs) = (stored.terms.values().size, submitted.terms.values().size)
@@ -65,6 +65,7 @@ pub spec fn expected_revision(stored: Sequence, submitted: Version) -> Revision?
 
   if offset >= stored.offset + ours or stored.offset >= offset + theirs { return none }
   if contradicts(stored, offset, submitted.terms) {
+    if offset >= stored.offset + 2 { return none }
     return Revision { change: :corrected, former_offset }
   }
 
@@ -90,7 +91,21 @@ fn classify_from(earlier: Terms, start: Size, later: Terms) -> Change? {
   terms.classify(rest, later)
 }
 
-// Returns none if the version has no n in common with this sequence, and doesn't renumber it.
+// Compares the terms that have the same n, if there are any. The other's first is at `start`.
+fn Sequence.classify_by_number(self, start: Int, other: Terms) -> Change? {
+  if start >= 0 {
+    classify_from(@terms, start, other)
+  } else {
+    classify_from(other, -start, @terms)
+  }
+}
+
+// A correction drops the terms before its own. If it begins this far after the stored offset, the
+// offset is as likely to be wrong as a term.
+const late_start = 2
+
+// Returns none if the version is refused: it doesn't renumber this sequence, and either has no n in
+// common with it, or is a correction that begins late.
 pub fn Sequence.revision(self, submitted: Version) -> Revision? {
   claim result == expected_revision(self, submitted)
 
@@ -105,13 +120,9 @@ pub fn Sequence.revision(self, submitted: Version) -> Revision? {
     return Revision { change: by_position, former_offset: @offset }
   }
 
-  by_number = try if start > 0 {
-    classify_from(@terms, start, submitted.terms)
-  } else {
-    classify_from(submitted.terms, -start, @terms)
-  }
-
+  by_number = try @classify_by_number(start, submitted.terms)
   if by_number is :corrected {
+    if start >= late_start { return none }
     return Revision { change: :corrected, former_offset: @offset }
   }
 
@@ -125,7 +136,8 @@ pub fn Sequence.revision(self, submitted: Version) -> Revision? {
 pub fn Sequence.is_corrected_by(self, later: Sequence) -> Bool {
   claim result == contradicts(self, later.offset, later.terms)
 
-  @revision(Version { offset: later.offset, terms: later.terms })?.change == :corrected
+  terms.classify(@terms, later.terms) is :corrected
+    and @classify_by_number(later.offset - @offset, later.terms) == :corrected
 }
 
 // Returns `earlier`, and then what `later` has beyond it if its first term is at position `start`.
@@ -158,7 +170,7 @@ pub fn Sequence.revise(edit self, submitted: Version) -> Revision {
   claim expected_revision(old self, submitted) == result
   claim is_revised(self, old self, submitted)
 
-  revision = @revision(submitted) else panic("a version with no n in common has been refused")
+  revision = @revision(submitted) else panic("a version that can't be placed has been refused")
   if revision.former_offset is not none and submitted.offset is some(offset) { @offset = offset }
   if revision.change.alters_terms() {
     @terms = match revision.start.sign() {

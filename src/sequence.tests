@@ -53,6 +53,10 @@ test "agreeing from the first terms comes before agreeing by number" {
 test "a correction has the submitted offset and terms" {
   expect revised([1, 2, 4], 0)
     == (Revision { change: :corrected, former_offset: 1 }, sequence_of([1, 2, 4], 0))
-  expect revised([5, 8], 3)
-    == (Revision { change: :corrected, former_offset: 1 }, sequence_of([5, 8], 3))
+  expect revised([3, 8], 2)
+    == (Revision { change: :corrected, former_offset: 1 }, sequence_of([3, 8], 2))
+}
+
+test "a correction can't begin two or more after the stored offset" {
+  expect sequence_of([2, 3, 5, 7], 1).revision(version_of([5, 8], each<Offset>(3, 4))) is none
 }

@@ -30,6 +30,7 @@ pub type Problem =
   | repeated_name(Text)
   | maybe_cut(name: Text)
   | no_common_term(name: Text)
+  | late_correction(name: Text, stored_offset: Offset)
   | not_n_and_term
   | wrong_n(expected: Int)
   | repeated_file(name: Text)
@@ -50,6 +51,10 @@ pub fn BadInput.message(self) -> Text {
     }
     :no_common_term(name) => {
       "this version of {name} shares no n with the stored one, and begins differently"
+    }
+    :late_correction(name, stored_offset) => {
+      "this version of {name} disagrees with the stored one, and begins later. To correct it, "
+        + "send the whole sequence at its stored offset, {stored_offset}, and renumber it afterwards"
     }
     :not_n_and_term => "expected two integers, n and a term"
     :wrong_n(expected) => "expected n = {expected}"
@@ -185,7 +190,11 @@ pub fn Submission.refuse_bad_revisions(self, sequences: Map<Text, Sequence>) {
     revision = stored.revision(submitted) else fail BadInput {
       file: origin.file,
       line_number: origin.line_number,
-      problem: :no_common_term(name),
+      problem: if stored.is_corrected_by(Sequence.of(submitted)) {
+        :late_correction(name, stored.offset)
+      } else {
+        :no_common_term(name)
+      },
     }
 
     // Input that's cut short looks finished, and its last term, 1 for 13, would pass for a
