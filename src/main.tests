@@ -542,6 +542,79 @@ test "a correction that begins two or more after the stored offset is refused" w
   })
 }
 
+// Runs a test's commands on an index where A000040 gained a term in front after its dismissal.
+fn with_term_in_front(scene: fn()) {
+  scenarios.run(main, autostart: false, () => {
+    expect submit_lines([
+      line_of("A000040@1", primes[..12]),
+      line_of("draft@1", primes[..10]),
+    ]).exit_code == 0
+    expect run_command("dismiss draft A000040").exit_code == 0
+    expect submit_lines(["A000040@0 ,1,2,3,\n"]) == prints("""
+      Read 1 sequence: 1 extended.
+        A000040 now begins at n = 0, not 1.
+
+      Nothing to report.
+      """)
+    scene()
+  })
+}
+
+test "stored terms that are sent again with no offset change nothing" with scenarios {
+  with_term_in_front(() => {
+    before = read_file_bytes("lookalikes.index")
+    line = line_of("A000040", primes[each(0, 5)..each(8, 12)])
+    expect submit_lines([if each(false, true) { line.trim_end() } else { line }]) == prints("""
+      Read 1 sequence: 1 shorter.
+        A000040 has more terms in the index, which are kept.
+
+      Nothing to report.
+      """)
+    expect read_file_bytes("lookalikes.index") == before
+  })
+}
+
+test "a removed sequence's terms that come back with no offset lift no dismissal" with scenarios {
+  with_term_in_front(() => {
+    expect run_command("remove A000040") == prints("Removed A000040.")
+    line = line_of("A000040", primes[each(0, 2)..12])
+    expect submit_lines([if each(false, true) { line.trim_end() } else { line }])
+      == prints("Read 1 sequence: 1 added.\n\nNothing to report.")
+    expect run_command("list").stdout.ends_with("Dismissed pairs (1):\n  A000040 and draft\n")
+  })
+}
+
+test "stored terms are still a correction with a wrong offset, or with one left out"
+    with scenarios {
+  with_term_in_front(() => {
+    expect submit_lines([line_of("A000040@0", primes[..12])]) == prints("""
+      Read 1 sequence: 1 corrected.
+        A000040 is corrected, so its new terms replace all the old ones.
+
+      Fresh candidates (1):
+        draft(n) = A000040(n - 1)
+          holds on all 10 overlapping terms, n = 1 to 10
+
+      Dismissals lifted by a correction (1):
+        A000040 and draft
+      """)
+    expect submit_lines([
+      line_of("A000040@1", primes[..11] + [38]),
+      line_of("draft", primes[..8] + [29]),
+    ])
+      == prints("""
+        Read 2 sequences: 2 corrected.
+          A000040 is corrected, so its new terms replace all the old ones.
+          A000040 now begins at n = 1, not 0.
+          draft is corrected, so its new terms replace all the old ones.
+
+        Broken matches (1):
+          draft(n) = A000040(n)
+            first disagrees at draft(9) = 29, where the formula gives 23
+        """)
+  })
+}
+
 test "a later stretch that changes nothing needs no line ending" with scenarios {
   with_tool(() => {
     expect run_command("submit -", input: "odd@2 5 7") == prints("""
