@@ -460,6 +460,13 @@ spec fn is_resubmission(batch: Batch, sequences: Map<Text, Sequence>) -> Bool {
   }
 }
 
+// The batch leaves this sequence out, or resends terms that it has or had, with no offset.
+spec fn is_at_most_resent(name: Str, batch: Batch, index: Index) -> Bool {
+  submitted = batch.get(name) else return true
+  (index.sequences.get(name) is some(stored) and sequence.is_excerpt(submitted, stored.terms))
+    or (index.removed.get(name) is some(was) and sequence.is_excerpt(submitted, was.terms))
+}
+
 pub fn Index.submit(edit self, batch: Batch) -> Outcome {
   // Each named sequence is added or revised as README.md says. Any other is left alone.
   claim every name: Text {
@@ -478,6 +485,17 @@ pub fn Index.submit(edit self, batch: Batch) -> Outcome {
   claim every name, stored in old @sequences {
     if batch.get(name)?.offset is some(offset) and offset >= stored.offset + 2 {
       keeps_terms(@sequences, name, stored)
+    }
+  }
+
+  // Resending stored terms with no offset changes no sequence, and lifts no dismissal.
+  claim every name, stored in old @sequences {
+    if is_at_most_resent(name, batch, old self) { @sequences.get(name) == stored }
+  }
+
+  claim every pair in old @dismissed {
+    if is_at_most_resent(pair.0, batch, old self) and is_at_most_resent(pair.1, batch, old self) {
+      @dismissed.has(pair)
     }
   }
 

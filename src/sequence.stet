@@ -45,6 +45,12 @@ pub spec fn has_at(whole: Terms, start: Int, part: Terms) -> Bool {
     and agree(whole.values(), part.values(), start)
 }
 
+// The version gives no offset, and `whole` has all its terms, in order and with nothing between.
+pub spec fn is_excerpt(submitted: Version, whole: Terms) -> Bool {
+  submitted.offset is none
+    and any start in 0..=whole.values().size { has_at(whole, start, submitted.terms) }
+}
+
 // The two differ at a position that both reach, and also at an n that both have.
 pub spec fn contradicts(stored: Sequence, offset: Int, other: Terms) -> Bool {
   terms.conflict(stored.terms, other)
