@@ -173,6 +173,7 @@ spec fn corrects(batch: Batch, sequences: Map<Text, Sequence>, name: Str) -> Boo
   batch.get(name) is some(submitted)
     and sequences.get(name) is some(stored)
     and sequence.contradicts(stored, submitted.offset else stored.offset, submitted.terms)
+    and not sequence.is_excerpt(submitted, stored.terms)
 }
 
 // The batch brings a removed sequence back, with another value for one of the terms that it had.
@@ -180,6 +181,7 @@ spec fn corrects_removed(batch: Batch, removed: Map<Text, Sequence>, name: Str) 
   batch.get(name) is some(submitted)
     and removed.get(name) is some(was)
     and sequence.contradicts(was, submitted.offset else 0, submitted.terms)
+    and not sequence.is_excerpt(submitted, was.terms)
 }
 
 // What the batch does to the sequence with this name, going by the integers alone.
@@ -319,7 +321,7 @@ fn corrected_on_return(removed: Map<Text, Sequence>, batch: Batch) -> Set<Text> 
     }
 
     submitted = batch.get(name) else continue
-    if was.is_corrected_by(Sequence.of(submitted)) { corrected.add(name) }
+    if was.is_corrected_by(submitted) { corrected.add(name) }
   }
 
   corrected
@@ -439,10 +441,11 @@ fn replaced_by(fresh: [Match], known: Map<Pair, Match>) -> List<Match> {
   fresh.filter_map(found => known.get(found.pair()))
 }
 
-// The sequence has all of the version's terms, with the numbers that it gives them.
+// The sequence has all of the version's terms, with any numbers that it gives them.
 spec fn has_version(sequences: Map<Text, Sequence>, name: Str, wanted: Version) -> Bool {
   sequences.get(name) is some(now)
-    and sequence.has_at(now.terms, (wanted.offset else now.offset) - now.offset, wanted.terms)
+    and (sequence.is_excerpt(wanted, now.terms)
+      or sequence.has_at(now.terms, (wanted.offset else now.offset) - now.offset, wanted.terms))
 }
 
 // The sequence has all of its old terms, either first or with the numbers that they had.

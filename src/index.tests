@@ -223,6 +223,8 @@ test "a removed sequence comes back as it's sent, and lifts a dismissal just if 
     ([1] + primes, none, false),
     (copy primes[3..], 4, false),
     (copy primes[10..], 11, false),  // This has no n in common.
+    (copy primes[3..10], none, false),
+    (copy primes[3..10], 0, true),
     ([1] + primes, 1, true),
     (copy primes[3..], none, true),
     (primes.map(p => -p), 1, true),

@@ -148,6 +148,12 @@ fn by_number(offset: Int, values: [Integer]) -> Map<Int, Integer> {
   Map.of_pairs(List.filled_by(values.size, at => (offset + at, copy values[at])))
 }
 
+// It has no offset, and its terms appear among the stored ones, in order and with nothing between.
+fn Sent.is_among(self, stored: [Integer]) -> Bool {
+  @offset is none
+    and any start in 0..stored.size { stored[start..].first_items(@values.size) == @values }
+}
+
 // Returns none if the version is refused.
 fn Model.store(edit self, name: Str, sent: Sent) -> Revision? {
   stored: List<Integer> = @sequences.get(name) else []
@@ -162,6 +168,8 @@ fn Model.store(edit self, name: Str, sent: Sent) -> Revision? {
     change = if offset == old_offset { :unchanged } else { :renumbered }
     if submitted.size > stored.size { change = :extended }
     if submitted.size < stored.size { (change, @sequences[name]) = (:shorter, stored) }
+  } else if sent.is_among(stored) {
+    (change, @sequences[name]) = (:shorter, stored)
   } else if not theirs.any((n, _) => ours.has(n)) {
     return none
   } else if theirs.all((n, value) => not ours.has(n) or ours[n] == value) {
@@ -252,6 +260,8 @@ fn Model.offer(edit self, pair: Pair, newer: Str, older: Str, edit outcome: Outc
 // number.
 fn Model.comes_back_corrected(self, name: Str, sent: Sent) -> Bool {
   (offset, values) = @removed.get(name) else return false
+  if sent.is_among(values) { return false }
+
   (ours, theirs) = (by_number(offset, values), by_number(sent.offset else 0, sent.values))
   theirs.any((n, value) => ours.has(n) and ours[n] != value)
     and any k in 0..min(values.size, sent.values.size) { values[k] != sent.values[k] }

@@ -1,5 +1,6 @@
 // A sequence's terms with their numbering, and what a submitted version does to them.
 import bytes { Bytes }
+import ./spelling
 import ./terms { Change, Terms }
 
 // The n of a sequence's first term, which has at most 15 digits.
@@ -47,8 +48,7 @@ pub spec fn has_at(whole: Terms, start: Int, part: Terms) -> Bool {
 
 // The version gives no offset, and `whole` has all its terms, in order and with nothing between.
 pub spec fn is_excerpt(submitted: Version, whole: Terms) -> Bool {
-  submitted.offset is none
-    and any start in 0..=whole.values().size { has_at(whole, start, submitted.terms) }
+  submitted.offset is none and spelling.has_run(whole.values(), submitted.terms.values())
 }
 
 // The two differ at a position that both reach, and also at an n that both have.
@@ -69,6 +69,7 @@ pub spec fn expected_revision(stored: Sequence, submitted: Version) -> Revision?
     return Revision { change: :renumbered, former_offset }
   }
 
+  if is_excerpt(submitted, stored.terms) { return Revision { change: :shorter } }
   if offset >= stored.offset + ours or stored.offset >= offset + theirs { return none }
   if contradicts(stored, offset, submitted.terms) {
     if offset >= stored.offset + 2 { return none }
@@ -106,6 +107,13 @@ fn Sequence.classify_by_number(self, start: Int, other: Terms) -> Change? {
   }
 }
 
+// An old line that's sent again, after terms were added in front, is one such excerpt.
+fn Sequence.has_excerpt(self, submitted: Version) -> Bool {
+  claim result == is_excerpt(submitted, @terms)
+
+  submitted.offset is none and @terms.has_run(submitted.terms)
+}
+
 // A correction drops the terms before its own. If it begins this far after the stored offset, the
 // offset is as likely to be wrong as a term.
 const late_start = 2
@@ -117,6 +125,7 @@ pub fn Sequence.revision(self, submitted: Version) -> Revision? {
 
   start = (submitted.offset else @offset) - @offset
   by_position = terms.classify(@terms, submitted.terms)
+  if by_position is :corrected and @has_excerpt(submitted) { return Revision { change: :shorter } }
   if start == 0 { return Revision { change: by_position } }
   if by_position is :unchanged {
     return Revision { change: :renumbered, former_offset: @offset }
@@ -139,11 +148,16 @@ pub fn Sequence.revision(self, submitted: Version) -> Revision? {
   Revision { change: if by_number is :extended { :extended } else { :shorter }, start }
 }
 
-pub fn Sequence.is_corrected_by(self, later: Sequence) -> Bool {
-  claim result == contradicts(self, later.offset, later.terms)
+// Returns true if the version gives a term another value, however late it begins. With no offset
+// it's numbered from 0, as a removed sequence is when it comes back.
+pub fn Sequence.is_corrected_by(self, submitted: Version) -> Bool {
+  claim result
+    == (contradicts(self, submitted.offset else 0, submitted.terms)
+      and not is_excerpt(submitted, @terms))
 
-  terms.classify(@terms, later.terms) is :corrected
-    and @classify_by_number(later.offset - @offset, later.terms) == :corrected
+  terms.classify(@terms, submitted.terms) is :corrected
+    and @classify_by_number((submitted.offset else 0) - @offset, submitted.terms) == :corrected
+    and not @has_excerpt(submitted)
 }
 
 // Returns `earlier`, and then what `later` has beyond it if its first term is at position `start`.
@@ -156,10 +170,12 @@ fn joined(take earlier: Terms, start: Size, later: Terms) -> Terms {
   earlier
 }
 
-// After a correction the sequence is just the version. Otherwise it has the terms of both and no
-// others, and the version's have the numbers that they were sent with.
+// An excerpt changes nothing, and after a correction the sequence is just the version. Otherwise it
+// has the terms of both and no others, and the version's have the numbers that they were sent with.
 pub spec fn is_revised(now: Sequence, stored: Sequence, submitted: Version) -> Bool {
   revision = expected_revision(stored, submitted) else return false
+  if is_excerpt(submitted, stored.terms) { return now == stored }
+
   offset = submitted.offset else stored.offset
   if revision.change is :corrected { return now.offset == offset and now.terms == submitted.terms }
 

@@ -190,7 +190,7 @@ pub fn Submission.refuse_bad_revisions(self, sequences: Map<Text, Sequence>) {
     revision = stored.revision(submitted) else fail BadInput {
       file: origin.file,
       line_number: origin.line_number,
-      problem: if stored.is_corrected_by(Sequence.of(submitted)) {
+      problem: if stored.is_corrected_by(submitted) {
         :late_correction(name, stored.offset)
       } else {
         :no_common_term(name)
@@ -212,7 +212,7 @@ pub fn Submission.refuse_cut_returns(self, removed: Map<Text, Sequence>) {
   for at, origin in @origins {
     line_number = origin.unended_line else continue
     (name, submitted) = (@batch.key_at(at), @batch.value_at(at))
-    if removed.get(name) is some(was) and was.is_corrected_by(Sequence.of(submitted)) {
+    if removed.get(name) is some(was) and was.is_corrected_by(submitted) {
       fail BadInput { file: origin.file, line_number, problem: :maybe_cut(name) }
     }
   }

@@ -113,6 +113,17 @@ pub fn Terms.begins_with(self, other: Terms) -> Bool {
   @text.starts_with(other.text)
 }
 
+// Returns true if `other`'s terms are among these, in order and with nothing between them.
+pub fn Terms.has_run(self, other: Terms) -> Bool {
+  claim result == spelling.has_run(@values(), other.values()) by {
+    spelling.is_the_only_spelling(other.text)
+    spelling.is_the_only_spelling(@text)
+    spelling.runs_agree(@values(), other.values())
+  }
+
+  ",{@text}".contains(",{other.text}")
+}
+
 // What a submission does to a sequence.
 pub type Change = added | extended | corrected | unchanged | shorter | renumbered
 

@@ -50,4 +50,10 @@ test "a correction is a difference in a term that both have" (
   expect classify(terms_of(stored), terms_of(submitted)) == expected
 }
 
+test "a run is made of whole terms" (whole: List<Tricky>, part: List<Tricky>) {
+  expect terms_of(whole).has_run(terms_of(part))
+    == any start in 0..=whole.size { whole[start..].first_items(part.size) == part }
+}
+
+expect not terms_of([12, -2, 3]).has_run(terms_of(each<List<Int>>([2], [2, 3], [1], [12, 3])))
 expect classify(terms_of([1, 1]), terms_of([1, 12])) == :corrected
