@@ -74,5 +74,62 @@ def near_misses_of_powers():
     expect("500 near misses of them", submit(parting("near", 2)), 0, control.seconds)
 
 
+def progression(top, bottom, length):
+    return [top**n * bottom ** (length - 1 - n) for n in range(length)]
+
+
+def multiples(name, count, terms, constant=0):
+    return {f"{name}{k}": [k * x + constant * k * k for x in terms] for k in range(1, count + 1)}
+
+
+def parted(family, start):
+    """Makes each sequence go its own way from this position on."""
+    return {
+        name: terms[:start] + [x + rng.randint(1, 10**6) for x in terms[start:]]
+        for name, terms in family.items()
+    }
+
+
+RATIOS = [(2, 1), (-3, 1), (3, 2), (1, 2)]
+
+
+def families_that_fit_at_many_shifts():
+    turn = [rng.randrange(1000) for _ in range(7)]
+    shapes = {
+        "a progression": progression(*rng.choice(RATIOS), 1500),
+        "a cycle": turn * 500,
+        "steps that cycle": [sum(turn) * (n // 7) + sum(turn[: n % 7]) for n in range(3500)],
+    }
+    for shape, terms in shapes.items():
+        for constant in 0, 1:
+            start_again()
+            family = multiples("f", 40, terms, constant)
+            checking = 780 * seconds_to_check(terms, terms)
+            label = f"a family of {shape}" + ", plus constants" * constant
+            expect(label, submit(family), 780, checking)
+            expect(f"{label}, again", submit(family), 0, checking)
+
+
+def crowds_that_only_share_a_progression():
+    for ratio in RATIOS:
+        long, short = progression(*ratio, 800), progression(*ratio, 33)
+        whole, parting = multiples("a", 20, long), parted(multiples("b", 300, short), 16)
+        flawed = parted(whole, 799)
+        shapes = {
+            "short ones that part from long ones": (whole, parting, 0),
+            "long ones that short ones part from": (parting, whole, 190),
+            "short ones that long ones part from": (flawed, multiples("b", 40, short), 780),
+        }
+        for shape, (stored, sent, candidates) in shapes.items():
+            start_again()
+            alone = submit(sent)
+            start_again()
+            submit(stored)
+            control_seconds = alone.seconds + submit({"unrelated": [1]}).seconds
+            expect(f"{shape}, by {ratio[0]}/{ratio[1]}", submit(sent), candidates, control_seconds)
+
+
 near_misses_of_powers()
+families_that_fit_at_many_shifts()
+crowds_that_only_share_a_progression()
 assert not failures, failures
