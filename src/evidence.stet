@@ -135,51 +135,54 @@ pub fn is_tip(overlap_length: Size, side_length: Size) -> Bool {
   overlap_length < long_overlap and 3 * overlap_length < side_length
 }
 
-// Returns, for each start, where the longest geometric progression ends.
-fn geometric_stretch_ends(values: [Integer]) -> List<Size> {
+// Where a view's values are geometric progressions.
+pub type Progressions { ends: List<Size> }  // of the longest one from each start
+
+pub fn Progressions.of(terms: Terms, view: View) -> Progressions {
+  Progressions.of_values(view.values(terms.integers()))
+}
+
+fn Progressions.of_values(values: [Integer]) -> Progressions {
   var ends = List<Size>()
   for k in 2..values.size {
     if values[k - 2].mul(values[k]) != values[k - 1].mul(values[k - 1]) { ends.grow_to(k - 1, k) }
   }
 
   ends.grow_to(values.size, values.size)
-  ends
+  Progressions { ends }
 }
 
-// A view's exact values, and what it takes to judge any overlap with them in a few steps. Two
-// sequences that resemble themselves may have thousands of overlaps to judge.
-pub type Profile {
-  pub readonly values: List<Integer>,
-  varied_ends: List<Size>,
-  geometric_ends: List<Size>,
+// Returns true if this varied stretch is geometric, and the view goes on to leave that progression.
+// A progression fits itself at every shift, so a shift could be chosen just to push the place where
+// two sequences part out of the overlap.
+pub fn Progressions.rule_out(self, start: Size, end: Size) -> Bool {
+  end <= @ends[start] < @ends.size
 }
 
-pub fn Profile.of(terms: Terms, view: View) -> Profile {
+// What it takes to judge any overlap with a view in a few steps.
+type Profile { length: Size, varied_ends: List<Size>, progressions: Progressions }
+
+fn Profile.of(terms: Terms, view: View) -> Profile {
   Profile.of_values(view.values(terms.integers()))
 }
 
-fn Profile.of_values(take values: List<Integer>) -> Profile {
+fn Profile.of_values(values: [Integer]) -> Profile {
   Profile {
+    length: values.size,
     varied_ends: varied_stretch_ends(keys_of(values)),
-    geometric_ends: geometric_stretch_ends(values),
-    values,
+    progressions: Progressions.of_values(values),
   }
 }
 
 // Judges an overlap on which our value `n` is a multiple of their value `n + shift`.
-pub fn is_informative(ours: Profile, theirs: Profile, shift: Int) -> Bool {
-  (our_length, their_length) = (ours.values.size, theirs.values.size)
-  span = overlap(our_length, their_length, shift)
-  if is_tip(span.length(), min(our_length, their_length)) { return false }
+fn is_informative(ours: Profile, theirs: Profile, shift: Int) -> Bool {
+  span = overlap(ours.length, theirs.length, shift)
+  if is_tip(span.length(), min(ours.length, theirs.length)) { return false }
 
   varied_end = ours.varied_ends.get(span.start) else return false
-  if varied_end > span.end { return false }
-
-  // A geometric progression fits itself at every shift, so a shift could be chosen just to push the
-  // place where two sequences part out of the overlap.
-  our_end = ours.geometric_ends[span.start]
-  our_end < span.end
-    or (our_end == our_length and theirs.geometric_ends[span.start + shift] == their_length)
+  varied_end <= span.end
+    and not ours.progressions.rule_out(span.start, span.end)
+    and not theirs.progressions.rule_out(span.start + shift, span.end + shift)
 }
 
 // Judges a relation that holds. An added constant could make any run of equal steps fit any other,

@@ -7,10 +7,16 @@
 // Thousands of views may open alike, so those aren't compared one by one either. An overlap also
 // ends where one of its sides does. If that's the side that opens it, it's looked up by the
 // fingerprint of that whole side, and otherwise by the fingerprint of the other side's tail.
+//
+// Each fit is informative if it's exact. It's varied and more than a tip by the way it's found, and
+// only the side that goes on past it can leave a geometric progression. So that side rules out all
+// such fits at once, whatever it's paired with.
 import parallel
-import ./evidence
+import ./evidence { Progressions }
 import ./fingerprint { Fingerprints }
+import ./sequence { Sequence }
 import ./sketch { Sketch }
+import ./terms { Terms }
 import ./view { View }
 
 // A view of a sequence. Here a sequence is named by its position in the index, oldest first.
@@ -54,21 +60,31 @@ fn Openings.alike(self, print: u64) -> [Opening] {
   @sorted[start..end]
 }
 
-// Returns the sides, of some that open alike, whose values all fit in the probe from `start` on.
-fn fitting_whole(alike: [Opening], probe: Fingerprints, start: Size, room: Size) -> List<Side> {
-  var sides = List<Side>(), rest = alike
+// Of some sides that open alike, finds those whose values all fit in the probe from `start` on.
+// Passes on those of each length together.
+fn each_fitting_whole(
+  alike: [Opening],
+  probe: Fingerprints,
+  start: Size,
+  room: Size,
+  handle: fn(Size, [Opening]),
+) {
+  var rest = alike
   while rest.first() is some(shortest) and shortest.length <= room {
     (length, whole) = (shortest.length, probe.between(start, start + shortest.length))
     as_long = rest[..rest.partition_point(opening => opening.length == length)]
-    for opening in as_long[as_long.partition_point(other => other.whole < whole)..] {
-      if opening.whole != whole { break }
-      sides.push(opening.side)
-    }
-
+    from_first = as_long[as_long.partition_point(opening => opening.whole < whole)..]
+    handle(length, from_first[..from_first.partition_point(opening => opening.whole == whole)])
     rest = rest[as_long.size..]
   }
+}
 
-  sides
+// A side's progressions take exact arithmetic, so they're only found once it has a fit.
+type LazyProgressions { side: Side, terms: read Terms, found: Progressions? = none }
+
+fn LazyProgressions.rule_out(edit self, start: Size, end: Size) -> Bool {
+  if @found is none { @found = Progressions.of(@terms, @side.view) }
+  @found is some(known) and known.rule_out(start, end)
 }
 
 // A side's values from `start` to its end, which begin as some side does. `print` is the
@@ -77,19 +93,30 @@ data Tail { side: Side, start: Size, print: u64, whole: u64, is_tip: Bool }
 
 // Returns the fits in which all of another sequence's view lies in one of this one's, and the tails
 // where a view might run off the end.
-fn scan(sketched: Sketch, sequence: Size, openings: Openings) -> (List<Fit>, List<Tail>) {
+fn scan(
+  sketched: Sketch,
+  terms: Terms,
+  sequence: Size,
+  openings: Openings,
+) -> (List<Fit>, List<Tail>) {
   var found = List<Fit>(), tails = List<Tail>()
   for view in View.all {
     (probe, length) = (Side { sequence, view }, sketched.length(view))
     prints = Fingerprints.of(sketched.stand_ins(view))
+    var progressions = LazyProgressions { side: probe, terms }
     for start, end in evidence.varied_stretch_ends(sketched.keys(view)) {
       print = prints.between(start, end)
       alike = openings.alike(print)
       if alike.all(opening => opening.side.sequence == sequence) { continue }
 
-      for opener in fitting_whole(alike, prints, start, length - start) {
-        if opener.sequence != sequence { found.push(Fit { probe, start, opener }) }
-      }
+      each_fitting_whole(alike, prints, start, length - start, (count, fitting) => {
+        if fitting.all(opening => opening.side.sequence == sequence) { return }
+        if progressions.rule_out(start, start + count) { return }
+        for opening in fitting {
+          if opening.side.sequence == sequence { continue }
+          found.push(Fit { probe, start, opener: opening.side })
+        }
+      })
 
       // A tail from 0 is the whole view, which the other sequence's scan looks for.
       if start == 0 { continue }
@@ -106,15 +133,20 @@ type Tails = Map<(u64, Bool), List<Tail>>
 
 // Returns the fits in which a view of this sequence begins with another's tail, and goes on past
 // it. Those that are only a tip of both sides are left out.
-fn continuing(sketched: Sketch, sequence: Size, tails: Tails) -> List<Fit> {
+fn continuing(sketched: Sketch, terms: Terms, sequence: Size, tails: Tails) -> List<Fit> {
   var found = List<Fit>()
   for view in View.all {
     (opener, length) = (Side { sequence, view }, sketched.length(view))
     prints = Fingerprints.of(sketched.stand_ins(view))
+    var progressions = LazyProgressions { side: opener, terms }
     for end in 1..length {
       for is_their_tip in [false, true] {
         if is_their_tip and evidence.is_tip(end, length) { continue }
         alike = tails.get((prints.between(0, end), is_their_tip)) else continue
+        if alike.all(tail => tail.side.sequence == sequence) or progressions.rule_out(0, end) {
+          continue
+        }
+
         for tail in alike {
           if tail.side.sequence == sequence { continue }
           found.push(Fit { probe: tail.side, start: tail.start, opener })
@@ -126,10 +158,11 @@ fn continuing(sketched: Sketch, sequence: Size, tails: Tails) -> List<Fit> {
   found
 }
 
-// Finds every fit that includes a sequence that `is_named`, and might be informative. They're
-// passed to `judge` in groups, each with a sequence that's in all of its fits. Returns all that it
-// returned.
+// Finds every fit that includes a sequence that `is_named`, and is informative if it's exact.
+// They're passed to `judge` in groups, each with a sequence that's in all of its fits. Returns all
+// that it returned.
 pub fn judge_all<T: Owned>(
+  sequences: Map<Text, Sequence>,
   all: [Sketch],
   is_named: [Bool],
   judge: pure fn(Size, [Fit]) -> List<T>,
@@ -138,19 +171,21 @@ pub fn judge_all<T: Owned>(
   named_openings =
     Openings.of(every_opening.sorted.filter(opening => is_named[opening.side.sequence]))
   scans = parallel.filled_by(all.size, at => {
+    terms = sequences.value_at(at).terms
     (found, tails) = if is_named[at] {
-      scan(all[at], at, every_opening)
+      scan(all[at], terms, at, every_opening)
     } else {
-      scan(all[at], at, named_openings)
+      scan(all[at], terms, at, named_openings)
     }
 
     (judge(at, found), tails)
   })
 
-  var judged = List<T>(), tails = Tails(), tail_prints = Set<u64>()
+  var judged = List<T>(), named_tails = Tails(), other_tails = Tails(), tail_prints = Set<u64>()
   for (some_judged, some_tails) in take scans {
     judged.append(some_judged)
     for tail in some_tails {
+      edit tails = if is_named[tail.side.sequence] { named_tails } else { other_tails }
       tails.get_or_insert((tail.whole, tail.is_tip), []).push(tail)
       tail_prints.add(tail.print)
     }
@@ -163,8 +198,10 @@ pub fn judge_all<T: Owned>(
 
   judged.append(joined(parallel.filled_by(all.size, at => {
     if not opens_like_a_tail[at] { return List<T>() }
-    found = continuing(all[at], at, tails)
-    judge(at, found.filter(fit => is_named[at] or is_named[fit.probe.sequence]))
+    terms = sequences.value_at(at).terms
+    var found = continuing(all[at], terms, at, named_tails)
+    if is_named[at] { found.append(continuing(all[at], terms, at, other_tails)) }
+    judge(at, found)
   })))
 
   judged

@@ -1,7 +1,6 @@
 // Finds the pairs of sequences that are related, and chooses each pair's relationship.
 import big { Integer }
 import parallel
-import ./evidence { Profile }
 import ./fits { Fit, Side }
 import ./relation { Relation, overlap }
 import ./sequence { Sequence }
@@ -65,14 +64,12 @@ fn Lead.sides(self) -> [Side; 4] {
   ]
 }
 
-// Works out the lead's scale and constant, and returns its relation if that's informative and holds
-// exactly. `profiles` has each of its sides.
-fn Lead.solve(self, profiles: Map<Side, Profile>) -> Relation? {
+// Works out the lead's scale and constant, and returns its relation if that holds exactly.
+// `values` has each of its sides.
+fn Lead.solve(self, values: Map<Side, List<Integer>>) -> Relation? {
   [our_side, their_side, target_side, source_side] = @sides()
-  if not evidence.is_informative(profiles[our_side], profiles[their_side], @shift) { return none }
-
-  (ours, theirs) = (profiles[our_side].values[..], profiles[their_side].values[..])
-  (target, source) = (profiles[target_side].values[..], profiles[source_side].values[..])
+  (ours, theirs) = (values[our_side][..], values[their_side][..])
+  (target, source) = (values[target_side][..], values[source_side][..])
   span = overlap(ours.size, theirs.size, @shift)
   n = span.start + try ours[span.start..span.end].find_where(value => not value.is_zero())
   (our, their) = (ours[n], theirs[n + @shift])
@@ -98,16 +95,16 @@ fn best_of_each_pair(
   take leads: List<Lead>,
 ) -> List<(Lead, Relation)> {
   leads.sort_by(lead => lead.order())
-  var best = List<(Lead, Relation)>(), profiles = Map<Side, Profile>()
+  var best = List<(Lead, Relation)>(), values = Map<Side, List<Integer>>()
   for leads_of_pair in leads.chunks_by(lead => lead.pair()) {
-    profiles.retain((side, _) => side.sequence == sequence)
+    values.retain((side, _) => side.sequence == sequence)
     for lead in leads_of_pair {
       for side in lead.sides() {
-        if profiles.has(side) { continue }
-        profiles[side] = Profile.of(sequences.value_at(side.sequence).terms, side.view)
+        if values.has(side) { continue }
+        values[side] = side.view.values(sequences.value_at(side.sequence).terms.integers())
       }
 
-      solved = lead.solve(profiles) else continue
+      solved = lead.solve(values) else continue
       best.push((lead, solved))
       break
     }
@@ -127,7 +124,7 @@ pub fn find(
 
   all = parallel.filled_by(sequences.size, at => Sketch.of(sequences.value_at(at).terms))
   is_named = List.filled_by(sequences.size, at => named.has(sequences.key_at(at)))
-  var found = fits.judge_all(all, is_named, (sequence, some_fits) => {
+  var found = fits.judge_all(sequences, all, is_named, (sequence, some_fits) => {
     leads = some_fits.flat_map(fit => leads_of(all, fit)).filter(lead => {
       is_wanted(sequences.key_at(lead.target), sequences.key_at(lead.source), lead.length)
     })
