@@ -1,5 +1,6 @@
 // All that's remembered between runs, and the rules for changing it.
 import bytes { Bytes }
+import ./cache { Cache }
 import ./evidence
 import ./relation { Relation, Verdict, follows_terms, is_true_verdict }
 import ./search
@@ -123,10 +124,14 @@ fn updated(was: Match, sequences: Map<Text, Sequence>, changes: Changes) -> Matc
   claim is_same_match(result, was, changes)
   claim if is_affected(changes, was) { is_current(result, sequences) } else { result == was }
 
+  updated_from(Cache.of(sequences, []), was, changes)
+}
+
+fn updated_from(cache: Cache, was: Match, changes: Changes) -> Match {
   if not is_affected(changes, was) { return was }
   relation =
     was.relation.after_prepending(prepended(changes, was.target), prepended(changes, was.source))
-  Match { ..was, relation, verdict: judge(sequences, was.target, was.source, relation) }
+  Match { ..was, relation, verdict: judge(cache, was.target, was.source, relation) }
 }
 
 // Both are broken, and the same term disagrees first with the same values, whatever its number.
@@ -157,10 +162,10 @@ spec fn is_replaced(known: Match, successor: Match?, fresh: [Match]) -> Bool {
   successor is some(better) and fresh.has(better) and outdoes(better, known)
 }
 
-fn judge(sequences: Map<Text, Sequence>, target: Str, source: Str, relation: Relation) -> Verdict {
-  claim is_current(Match { target, source, relation, verdict: result }, sequences)
+fn judge(cache: Cache, target: Str, source: Str, relation: Relation) -> Verdict {
+  claim is_current(Match { target, source, relation, verdict: result }, cache.sequences)
 
-  relation.check(sequences[target].terms.integers(), sequences[source].terms.integers())
+  relation.check(cache.get(target).value, cache.get(source).value)
 }
 
 spec fn was_corrected(before: Map<Text, Sequence>, after: Map<Text, Sequence>, name: Str) -> Bool {
@@ -249,6 +254,16 @@ fn is_affected(changes: Changes, found: Match) -> Bool {
   is_changed(changes, found.target) or is_changed(changes, found.source)
 }
 
+// Returns both names of each match that has to be tested again.
+fn affected_names(matches: Map<Pair, Match>, changes: Changes) -> List<Str> {
+  var names = List<Str>()
+  for _, found in matches {
+    if is_affected(changes, found) { names.extend([found.target[..], found.source[..]]) }
+  }
+
+  names
+}
+
 fn has_correction(changes: Changes, pair: Pair) -> Bool {
   changes.get(pair.0)?.change == :corrected or changes.get(pair.1)?.change == :corrected
 }
@@ -292,9 +307,10 @@ fn retest(
   claim every now in result.1.restored { now.verdict.holds() and is_current(now, sequences) }
   claim if changes_no_terms(changes) { result.1 == Retested {} }
 
+  cache = Cache.of(sequences, affected_names(matches, changes))
   var kept = Map<Pair, Match>(), retested = Retested {}
   for pair, was in matches {
-    now = updated(was, sequences, changes)
+    now = updated_from(cache, was, changes)
     if not now.verdict.holds() {
       is_known = now.verdict.repeats_break(was.verdict, prepended(changes, was.target))
       if not is_known { retested.broken.push(now) }
@@ -414,10 +430,11 @@ fn Index.discover(edit self, named: Set<Text>) -> List<Match> {
 
   proposals =
     search.find(@sequences, named, (one, other, length) => @is_open_to(pair_of(one, other), length))
+  cache = Cache.of(@sequences, proposals.flat_map(both => [both.target[..], both.source[..]]))
   var fresh = List<Match>()
   for proposal in proposals {
     search.Proposal { target, source, relation } = proposal
-    verdict = judge(@sequences, target, source, relation)
+    verdict = judge(cache, target, source, relation)
     if not verdict.holds() { panic("the search only proposes relationships that hold") }
 
     found = Match { target, source, relation, verdict }
