@@ -91,15 +91,16 @@ fn LazyProgressions.rule_out(edit self, start: Size, end: Size) -> Bool {
 // fingerprint of their opening stretch, and `whole` that of them all.
 data Tail { side: Side, start: Size, print: u64, whole: u64, is_tip: Bool }
 
-// Returns the fits in which all of another sequence's view lies in one of this one's, and the tails
-// where a view might run off the end.
+// Passes on the fits in which all of another sequence's view lies in one of this one's. Returns the
+// tails where a view might run off the end.
 fn scan(
   sketched: Sketch,
   terms: Terms,
   sequence: Size,
   openings: Openings,
-) -> (List<Fit>, List<Tail>) {
-  var found = List<Fit>(), tails = List<Tail>()
+  handle: fn(Fit),
+) -> List<Tail> {
+  var tails = List<Tail>()
   for view in View.all {
     (probe, length) = (Side { sequence, view }, sketched.length(view))
     prints = Fingerprints.of(sketched.stand_ins(view))
@@ -114,7 +115,7 @@ fn scan(
         if progressions.rule_out(start, start + count) { return }
         for opening in fitting {
           if opening.side.sequence == sequence { continue }
-          found.push(Fit { probe, start, opener: opening.side })
+          handle(Fit { probe, start, opener: opening.side })
         }
       })
 
@@ -125,21 +126,20 @@ fn scan(
     }
   }
 
-  (found, tails)
+  tails
 }
 
 // By their `whole` and `is_tip`.
 type Tails = Map<(u64, Bool), List<Tail>>
 
-// Returns the fits in which a view of this sequence begins with another's tail, and goes on past
-// it. Those that are only a tip of both sides are left out.
-fn continuing(sketched: Sketch, terms: Terms, sequence: Size, tails: Tails) -> List<Fit> {
-  var found = List<Fit>()
+// Passes on the fits in which a view of this sequence begins with another's tail, and goes on past
+// it, longest first. Those that are only a tip of both sides are left out.
+fn continuing(sketched: Sketch, terms: Terms, sequence: Size, tails: Tails, handle: fn(Fit)) {
   for view in View.all {
     (opener, length) = (Side { sequence, view }, sketched.length(view))
     prints = Fingerprints.of(sketched.stand_ins(view))
     var progressions = LazyProgressions { side: opener, terms }
-    for end in 1..length {
+    for end in reverse 1..length {
       for is_their_tip in [false, true] {
         if is_their_tip and evidence.is_tip(end, length) { continue }
         alike = tails.get((prints.between(0, end), is_their_tip)) else continue
@@ -149,41 +149,35 @@ fn continuing(sketched: Sketch, terms: Terms, sequence: Size, tails: Tails) -> L
 
         for tail in alike {
           if tail.side.sequence == sequence { continue }
-          found.push(Fit { probe: tail.side, start: tail.start, opener })
+          handle(Fit { probe: tail.side, start: tail.start, opener })
         }
       }
     }
   }
-
-  found
 }
 
-// Finds every fit that includes a sequence that `is_named`, and is informative if it's exact.
-// They're passed to `judge` in groups, each with a sequence that's in all of its fits. Returns all
-// that it returned.
-pub fn judge_all<T: Owned>(
+// Finds every fit that includes a sequence that `is_named`, and is informative if it's exact. There
+// may be far too many to hold, so `add` sums them up in groups, each starting from `empty`.
+pub fn fold_all<T: Owned + Copy>(
   sequences: Map<Text, Sequence>,
   all: [Sketch],
   is_named: [Bool],
-  judge: pure fn(Size, [Fit]) -> List<T>,
+  empty: T,
+  add: pure fn(edit T, Fit),
 ) -> List<T> {
   every_opening = Openings.of(joined(parallel.filled_by(all.size, at => openings_of(all[at], at))))
   named_openings =
     Openings.of(every_opening.sorted.filter(opening => is_named[opening.side.sequence]))
   scans = parallel.filled_by(all.size, at => {
-    terms = sequences.value_at(at).terms
-    (found, tails) = if is_named[at] {
-      scan(all[at], terms, at, every_opening)
-    } else {
-      scan(all[at], terms, at, named_openings)
-    }
-
-    (judge(at, found), tails)
+    var group = copy empty
+    openings = if is_named[at] { every_opening } else { named_openings }
+    tails = scan(all[at], sequences.value_at(at).terms, at, openings, fit => add(edit group, fit))
+    (group, tails)
   })
 
-  var judged = List<T>(), named_tails = Tails(), other_tails = Tails(), tail_prints = Set<u64>()
-  for (some_judged, some_tails) in take scans {
-    judged.append(some_judged)
+  var groups = List<T>(), named_tails = Tails(), other_tails = Tails(), tail_prints = Set<u64>()
+  for (group, some_tails) in take scans {
+    groups.push(group)
     for tail in some_tails {
       edit tails = if is_named[tail.side.sequence] { named_tails } else { other_tails }
       tails.get_or_insert((tail.whole, tail.is_tip), []).push(tail)
@@ -191,20 +185,23 @@ pub fn judge_all<T: Owned>(
     }
   }
 
-  var opens_like_a_tail = List.filled(all.size, false)
+  var open_like_a_tail = Set<Size>()
   for print in tail_prints {
-    for opening in every_opening.alike(print) { opens_like_a_tail[opening.side.sequence] = true }
+    for opening in every_opening.alike(print) { open_like_a_tail.add(opening.side.sequence) }
   }
 
-  judged.append(joined(parallel.filled_by(all.size, at => {
-    if not opens_like_a_tail[at] { return List<T>() }
+  groups.append(parallel.map(open_like_a_tail.keys(), at => {
+    var group = copy empty
     terms = sequences.value_at(at).terms
-    var found = continuing(all[at], terms, at, named_tails)
-    if is_named[at] { found.append(continuing(all[at], terms, at, other_tails)) }
-    judge(at, found)
-  })))
+    continuing(all[at], terms, at, named_tails, fit => add(edit group, fit))
+    if is_named[at] {
+      continuing(all[at], terms, at, other_tails, fit => add(edit group, fit))
+    }
 
-  judged
+    group
+  }))
+
+  groups
 }
 
 fn joined<T>(take lists: List<List<T>>) -> List<T> {

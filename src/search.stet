@@ -1,8 +1,10 @@
 // Finds the pairs of sequences that are related, and chooses each pair's relationship.
 import big { Integer }
 import parallel
+import ./cache { Cache }
 import ./fits { Fit, Side }
 import ./relation { Relation, overlap }
+import ./residue { times }
 import ./sequence { Sequence }
 import ./sketch { Sketch }
 import ./view { View }
@@ -33,45 +35,53 @@ fn Lead.order(self) -> ((Size, Size), (Int, Bool, Int), (Int, Int, Int)) {
   (@pair(), (@form.rank, @target < @source, -@length), (@shift.abs(), Int(@form.reported), @shift))
 }
 
-fn leads_between(all: [Sketch], target: Side, source: Side, shift: Int) -> List<Lead> {
+fn each_lead_between(all: [Sketch], target: Side, source: Side, shift: Int, handle: fn(Lead)) {
   // A form that reads the same both ways is always given for the newer sequence.
-  if target.view == source.view and target.sequence < source.sequence { return [] }
+  if target.view == source.view and target.sequence < source.sequence { return }
 
   (ours, theirs) = (all[target.sequence], all[source.sequence])
-  Form.all.filter_map(form => {
-    if form.target_view != target.view or form.source_view != source.view { return none }
-    span = overlap(ours.length(:terms), theirs.length(form.reported), shift)
-    Lead { target: target.sequence, source: source.sequence, form, shift, length: span.length() }
-  })
+  for form in Form.all {
+    if form.target_view != target.view or form.source_view != source.view { continue }
+    length = overlap(ours.length(:terms), theirs.length(form.reported), shift).length()
+    handle(Lead { target: target.sequence, source: source.sequence, form, shift, length })
+  }
 }
 
-fn leads_of(all: [Sketch], fit: Fit) -> List<Lead> {
-  leads_between(all, fit.probe, fit.opener, -fit.start)
-    + leads_between(all, fit.opener, fit.probe, fit.start)
+fn each_lead(all: [Sketch], fit: Fit, handle: fn(Lead)) {
+  each_lead_between(all, fit.probe, fit.opener, -fit.start, handle)
+  each_lead_between(all, fit.opener, fit.probe, fit.start, handle)
+}
+
+// Returns the first position of the overlap where the target's view isn't 0.
+fn Lead.anchor(self, all: [Sketch]) -> Size? {
+  (ours, theirs) = (all[@target], all[@source])
+  span = overlap(ours.length(@form.target_view), theirs.length(@form.source_view), @shift)
+  for n in span.start..span.end {
+    if ours.stand_in(@form.target_view, n) != 0 { return n }
+  }
+
+  none
+}
+
+// Differences fit whatever constant is added. Returns true if the lead has none, and the stand-ins
+// show that it needs one.
+fn Lead.lacks_constant(self, all: [Sketch]) -> Bool {
+  if @form is not :multiple_by_steps { return false }
+
+  n = @anchor(all) else return false
+  (ours, theirs) = (all[@target], all[@source])
+  times(ours.stand_in(:terms, n), theirs.stand_in(:differences, n + @shift))
+    != times(ours.stand_in(:differences, n), theirs.stand_in(:terms, n + @shift))
 }
 
 fn exact_quotient(n: Integer, divisor: Integer) -> Integer {
   (n.div_rem_truncated(divisor) else panic("a common divisor of nonzero values isn't 0")).quotient
 }
 
-// The two views that the lead compares, and then the two sequences' own terms.
-fn Lead.sides(self) -> [Side; 4] {
-  [
-    Side { sequence: @target, view: @form.target_view },
-    Side { sequence: @source, view: @form.source_view },
-    Side { sequence: @target, view: :terms },
-    Side { sequence: @source, view: :terms },
-  ]
-}
-
 // Works out the lead's scale and constant, and returns its relation if that holds exactly.
-// `values` has each of its sides.
-fn Lead.solve(self, values: Map<Side, List<Integer>>) -> Relation? {
-  [our_side, their_side, target_side, source_side] = @sides()
-  (ours, theirs) = (values[our_side][..], values[their_side][..])
-  (target, source) = (values[target_side][..], values[source_side][..])
-  span = overlap(ours.size, theirs.size, @shift)
-  n = span.start + try ours[span.start..span.end].find_where(value => not value.is_zero())
+fn Lead.solve(self, all: [Sketch], target: [Integer], source: [Integer]) -> Relation? {
+  n = try @anchor(all)
+  (ours, theirs) = (@form.target_view.values(target), @form.source_view.values(source))
   (our, their) = (ours[n], theirs[n + @shift])
   if their.is_zero() { return none }
 
@@ -87,34 +97,89 @@ fn Lead.solve(self, values: Map<Side, List<Integer>>) -> Relation? {
   if solved.check(target, source).holds() { solved } else { none }
 }
 
-// Keeps the best lead of each pair that turns out to be a relationship. `sequence` is in every
-// pair.
-fn best_of_each_pair(
-  sequences: Map<Text, Sequence>,
-  sequence: Size,
-  take leads: List<Lead>,
-) -> List<(Lead, Relation)> {
-  leads.sort_by(lead => lead.order())
-  var best = List<(Lead, Relation)>(), values = Map<Side, List<Integer>>()
-  for leads_of_pair in leads.chunks_by(lead => lead.pair()) {
-    values.retain((side, _) => side.sequence == sequence)
-    for lead in leads_of_pair {
-      for side in lead.sides() {
-        if values.has(side) { continue }
-        values[side] = side.view.values(sequences.value_at(side.sequence).terms.integers())
-      }
+// What's known of a pair from the leads so far.
+data Standing { best: Lead? = none, unwanted_length: Size = 0 }
 
-      solved = lead.solve(values) else continue
-      best.push((lead, solved))
-      break
-    }
+type Standings = Map<(Size, Size), Standing>
+
+// Returns each pair's best lead, in order. Two sequences that resemble themselves have thousands.
+fn best_leads(
+  sequences: Map<Text, Sequence>,
+  all: [Sketch],
+  is_named: [Bool],
+  is_wanted: pure fn(Str, Str, Size) -> Bool,
+) -> List<Lead> {
+  groups = fits.fold_all(sequences, all, is_named, Standings(), (edit standings, fit) => {
+    each_lead(all, fit, lead => {
+      edit standing = standings.get_or_insert(lead.pair(), Standing {})
+      if lead.length <= standing.unwanted_length { return }
+      if standing.best is some(best) and best.order() <= lead.order() { return }
+      if lead.lacks_constant(all) { return }
+
+      if is_wanted(sequences.key_at(lead.target), sequences.key_at(lead.source), lead.length) {
+        standing.best = lead
+      } else {
+        standing.unwanted_length = lead.length
+      }
+    })
+  })
+
+  // A pair may have been found from both of its sides.
+  var leads = groups.flat_map(standings => standings.filter_map((_, standing) => standing.best))
+  leads.sort_by(lead => lead.order())
+  leads.dedup_by(lead => lead.pair())
+  leads
+}
+
+// Returns every lead between two sequences, from best to worst.
+fn all_leads(sequences: Map<Text, Sequence>, pair: (Size, Size)) -> List<Lead> {
+  positions = [pair.1, pair.0]
+  both: Map<Text, Sequence> =
+    Map.of(positions, at => (sequences.key_at(at), sequences.value_at(at)))
+  all = positions.map(at => Sketch.of(sequences.value_at(at).terms))
+  groups = fits.fold_all(both, all, [true, true], List<Lead>(), (edit leads, fit) => {
+    each_lead(all, fit, lead => {
+      leads.push(Lead { ..lead, target: positions[lead.target], source: positions[lead.source] })
+    })
+  })
+
+  groups.join([]).sorted_by(lead => lead.order())
+}
+
+// Returns the relationship that the lead stands for, if it holds exactly.
+fn Lead.proposal(self, all: [Sketch], cache: Cache) -> Proposal? {
+  (target, source) = (cache.sequences.key_at(@target), cache.sequences.key_at(@source))
+  relation = try @solve(all, cache.get(target).value, cache.get(source).value)
+  Proposal { target, source, relation }
+}
+
+fn Lead.names(self, sequences: Map<Text, Sequence>) -> [Str; 2] {
+  [sequences.key_at(@target), sequences.key_at(@source)]
+}
+
+// A pair's best lead may only hold modulo the search's prime. Then each of the others is tried.
+fn next_best(
+  failed: Lead,
+  sequences: Map<Text, Sequence>,
+  all: [Sketch],
+  is_wanted: pure fn(Str, Str, Size) -> Bool,
+) -> Proposal? {
+  leads = all_leads(sequences, failed.pair()).filter(lead => {
+    [target, source] = lead.names(sequences)
+    is_wanted(target, source, lead.length)
+  })
+
+  cache = Cache.of(sequences, leads.flat_map(lead => lead.names(sequences)))
+  for lead in leads {
+    if lead.proposal(all, cache) is some(found) { return found }
   }
 
-  best
+  none
 }
 
 // Returns the simplest relationship of each related pair that includes a `named` sequence.
-// `is_wanted` is given two names and the length of an overlap, and may rule that overlap out.
+// `is_wanted` is given two names and the length of an overlap, and may rule that overlap out. If it
+// does, it has to rule out the pair's shorter ones too.
 pub fn find(
   sequences: Map<Text, Sequence>,
   named: Set<Text>,
@@ -124,20 +189,11 @@ pub fn find(
 
   all = parallel.filled_by(sequences.size, at => Sketch.of(sequences.value_at(at).terms))
   is_named = List.filled_by(sequences.size, at => named.has(sequences.key_at(at)))
-  var found = fits.judge_all(sequences, all, is_named, (sequence, some_fits) => {
-    leads = some_fits.flat_map(fit => leads_of(all, fit)).filter(lead => {
-      is_wanted(sequences.key_at(lead.target), sequences.key_at(lead.source), lead.length)
-    })
-
-    best_of_each_pair(sequences, sequence, leads)
+  leads = best_leads(sequences, all, is_named, is_wanted)
+  cache = Cache.of(sequences, leads.flat_map(lead => lead.names(sequences)))
+  found = parallel.map(leads, lead => {
+    lead.proposal(all, cache) else next_best(lead, sequences, all, is_wanted)
   })
 
-  // A pair may have been found from both of its sides.
-  found.sort_by(((lead, _)) => lead.order())
-  found.dedup_by(((lead, _)) => lead.pair())
-  found.map(((lead, relation)) => Proposal {
-    target: sequences.key_at(lead.target),
-    source: sequences.key_at(lead.source),
-    relation,
-  })
+  found.filter_map(proposal => proposal)
 }

@@ -85,6 +85,23 @@ test "terms that only agree modulo the prime aren't a match" {
   expect search(primes, almost).is_empty()
 }
 
+test "a match is found behind a simpler one that only holds modulo the prime" {
+  cycle = generate(60, n => primes[n % 7])
+  var flawed = copy cycle[..20]
+  flawed[0] += Int(residue.prime)
+  expect search(cycle, flawed) == new_is(relation_of(:terms, shift: -7))
+}
+
+test "an added constant that's a multiple of the prime isn't taken for none" {
+  prime = Int(residue.prime)
+  expect search(primes, primes.map(p => p + prime)) == new_is(relation_of(:terms, constant: prime))
+}
+
+test "of the shifts at which the differences fit, one that needs no constant is chosen" {
+  rising = generate(70, n => 100 * (n / 7) + primes[n % 7])
+  expect search(rising, rising[35..55]) == new_is(relation_of(:terms, shift: 35))
+}
+
 test "a scale that's a multiple of the prime is found, in either order" {
   scale = Integer.from_int(Int(residue.prime)).pow(each(1, 3))
   plain = each<List<Int>>([2, 3, 5, 7, 11, 13, 17, 19, 23], thue_morse(50))

@@ -75,6 +75,11 @@ fn Sketch.exact(self, view: View) -> read ExactView? {
   @exact_views.first_where(exact => exact.view == view)
 }
 
+pub fn Sketch.stand_in(self, view: View, k: Int) -> Residue {
+  exact = @exact(view) else return @residues.value(view, k)
+  exact.stand_ins[k]
+}
+
 pub fn Sketch.stand_ins(self, view: View) -> List<Residue> {
   exact = @exact(view) else return @residues.values(view)
   exact.stand_ins

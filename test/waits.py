@@ -50,18 +50,19 @@ def expect(label, run, candidates, control_seconds):
         failures.append(label)
 
 
-def seconds_to_check(one, other):
-    """Returns how long Python takes to check that two lists are multiples of each other."""
+def seconds_to_check(terms):
+    """Returns how long Python takes to check that a multiple of these terms is one."""
+    double = [2 * x for x in terms]
     start = time.process_time()
     for _ in range(20):
-        assert all(one[0] * b == other[0] * a for a, b in zip(one, other))
+        assert all(6 * a == 3 * b for a, b in zip(terms, double))
     return (time.process_time() - start) / 20
 
 
 def near_misses_of_powers():
     start_again()
     powers = {f"g{k}": [k * 2**n for n in range(3000)] for k in range(1, 101)}
-    checking = 4950 * seconds_to_check(powers["g99"], powers["g100"])
+    checking = 4950 * seconds_to_check(powers["g100"])
     expect("100 multiples of the powers of 2", submit(powers), 4950, checking)
 
     def parting(name, ratio):
@@ -104,7 +105,7 @@ def families_that_fit_at_many_shifts():
         for constant in 0, 1:
             start_again()
             family = multiples("f", 40, terms, constant)
-            checking = 780 * seconds_to_check(terms, terms)
+            checking = 780 * seconds_to_check(terms)
             label = f"a family of {shape}" + ", plus constants" * constant
             expect(label, submit(family), 780, checking)
             expect(f"{label}, again", submit(family), 0, checking)
