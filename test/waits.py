@@ -130,7 +130,22 @@ def crowds_that_only_share_a_progression():
             expect(f"{shape}, by {ratio[0]}/{ratio[1]}", submit(sent), candidates, control_seconds)
 
 
+def last_term_of_the_naturals():
+    naturals = list(range(1, 500_001))
+    versions = {"sent": naturals, "mistyped": naturals + [500_002], "corrected": naturals + [500_001]}
+    start_again()
+    controls = [submit({"naturals": terms}).seconds for terms in versions.values()]
+
+    start_again()
+    submit({f"m{k}": [k * x for x in naturals[:40]] for k in range(2, 502)})
+    others = submit({"unrelated": [1]}).seconds
+    for (step, terms), control in zip(versions.items(), controls):
+        run = submit({"naturals": terms})
+        expect(f"the naturals {step}, with 500 multiples", run, 500 * (step == "sent"), control + others)
+
+
 near_misses_of_powers()
 families_that_fit_at_many_shifts()
 crowds_that_only_share_a_progression()
+last_term_of_the_naturals()
 assert not failures, failures
