@@ -5,6 +5,7 @@ Other editors wait for a run. Each one here is held to a control that has as muc
 speed of the machine doesn't matter.
 """
 import collections
+import itertools
 import os
 import random
 import re
@@ -144,8 +145,59 @@ def last_term_of_the_naturals():
         expect(f"the naturals {step}, with 500 multiples", run, 500 * (step == "sent"), control + others)
 
 
+def short_relatives(terms, count):
+    """Returns 40 terms in each disguise, from anywhere in a sequence."""
+    views = [
+        terms,
+        [x + 7 for x in terms],
+        [b - a for a, b in zip(terms, terms[1:])],
+        list(itertools.accumulate(terms)),
+        terms[::2],
+        terms[1::2],
+    ]
+    relatives = {}
+    for k, values in zip(range(1, count + 1), itertools.cycle(views)):
+        start = rng.randrange(len(values) - 40)
+        relatives[f"r{k}"] = [k * x for x in values[start : start + 40]]
+    return relatives
+
+
+def expect_relatives_cost_little(label, versions, relatives):
+    """Sends each version of a long sequence after its relatives, and the relatives after it."""
+    start_again()
+    controls = [submit({"long": terms}).seconds for terms in versions.values()]
+    after_long = submit(relatives)
+
+    start_again()
+    alone = submit(relatives)
+    count = len(relatives)
+    expect(f"{label}, before", after_long, alone.candidates + count, alone.seconds + controls[0])
+    for (step, terms), control in zip(versions.items(), controls):
+        run = submit({"long": terms})
+        expect(f"{label}, {step}", run, count * (step == "sent"), alone.seconds + control)
+
+
+def long_sequences_with_short_relatives():
+    fibonacci = [1, 2]
+    while len(fibonacci) < 3000:
+        fibonacci.append(fibonacci[-2] + fibonacci[-1])
+    noise = [rng.getrandbits(30) for _ in range(100_000)]
+    for shape, terms in {"noise": noise, "Fibonacci": fibonacci}.items():
+        versions = {"sent": terms[:-1], "mistyped": terms[:-1] + [0], "corrected": terms}
+        expect_relatives_cost_little(shape, versions, short_relatives(terms[:-1], 200))
+
+    terms = progression(3, 1, 3000)
+    versions = {"sent": terms[:-1], "mistyped": terms[:-1] + [0], "corrected": terms}
+    expect_relatives_cost_little("powers", versions, multiples("r", 200, terms[:40]))
+
+    continuing = parted(multiples("r", 200, noise[-20:] + noise[:20]), 20)
+    versions = {"sent": noise, "corrected": [1] + noise[1:]}
+    expect_relatives_cost_little("noise that others continue", versions, continuing)
+
+
 near_misses_of_powers()
 families_that_fit_at_many_shifts()
 crowds_that_only_share_a_progression()
 last_term_of_the_naturals()
+long_sequences_with_short_relatives()
 assert not failures, failures
