@@ -165,7 +165,7 @@ spec fn is_replaced(known: Match, successor: Match?, fresh: [Match]) -> Bool {
 fn judge(cache: Cache, target: Str, source: Str, relation: Relation) -> Verdict {
   claim is_current(Match { target, source, relation, verdict: result }, cache.sequences)
 
-  relation.check(cache.get(target).value, cache.get(source).value)
+  relation.check(cache.get(target).terms, cache.get(source).value)
 }
 
 spec fn was_corrected(before: Map<Text, Sequence>, after: Map<Text, Sequence>, name: Str) -> Bool {

@@ -1,6 +1,7 @@
 // A relationship between two sequences, and the exact test of it. The search only proposes
 // relationships. `check` alone decides whether one holds.
 import big { Integer }
+import ./exact { ExactTerms }
 import ./view { View, has_value, value_of }
 
 // Says that, wherever both sides exist,
@@ -87,13 +88,24 @@ pub fn Verdict.repeats_break(self, earlier: Verdict, prepended: Size) -> Bool {
     and now == Disagreement { ..was, position: was.position + prepended }
 }
 
-pub fn Relation.check(self, target: [Integer], source: [Integer]) -> Verdict {
-  claim is_true_verdict(result, self, target, source)
+// Takes time for the overlap alone, however long the two sequences are.
+pub fn Relation.check(self, target: [Integer], source: ExactTerms) -> Verdict {
+  claim is_true_verdict(result, self, target, source.terms)
 
-  values = @source_values(source)
-  shared = overlap(target.size, values.size, @shift)
+  skipped = min(@skipped, source.terms.size)
+  shared = overlap(target.size, @view.length(source.terms.size - skipped), @shift)
+  var value = Integer.from_int(0)
   for n in shared.start..shared.end {
-    predicted = @multiplier.mul(values[n + @shift]).add(@constant)
+    invariant n == shared.start
+      or value.value() == value_of(@view, source.terms[skipped..], n - 1 + @shift)
+
+    value = if @view is :totals and n > shared.start {
+      value.add(source.terms[skipped + n + @shift])
+    } else {
+      source.view_value(@view, n + @shift, skipped)
+    }
+
+    predicted = @multiplier.mul(value).add(@constant)
     if @divisor.mul(target[n]).compare(predicted) != 0 {
       return Verdict {
         agreed: Span { start: shared.start, end: n },

@@ -2,6 +2,7 @@
 import big { Integer }
 import parallel
 import ./cache { Cache }
+import ./exact { ExactTerms }
 import ./fits { Fit, Side }
 import ./relation { Relation, overlap }
 import ./residue { times }
@@ -79,22 +80,22 @@ fn exact_quotient(n: Integer, divisor: Integer) -> Integer {
 }
 
 // Works out the lead's scale and constant, and returns its relation if that holds exactly.
-fn Lead.solve(self, all: [Sketch], target: [Integer], source: [Integer]) -> Relation? {
+fn Lead.solve(self, all: [Sketch], target: ExactTerms, source: ExactTerms) -> Relation? {
   n = try @anchor(all)
-  (ours, theirs) = (@form.target_view.values(target), @form.source_view.values(source))
-  (our, their) = (ours[n], theirs[n + @shift])
+  our = target.view_value(@form.target_view, n)
+  their = source.view_value(@form.source_view, n + @shift)
   if their.is_zero() { return none }
 
   common = Integer.from_sign_and_magnitude(their.negative, our.magnitude.gcd(their.magnitude))
   (multiplier, divisor) = (exact_quotient(our, common), exact_quotient(their, common))
   var constant = Integer.from_int(0)
   if @form.target_view is :differences {
-    constant = divisor.mul(target[n]).sub(multiplier.mul(source[n + @shift]))
+    constant = divisor.mul(target.terms[n]).sub(multiplier.mul(source.terms[n + @shift]))
     if constant.is_zero() != (@form is :multiple_by_steps) { return none }
   }
 
   solved = Relation { view: @form.reported, shift: @shift, multiplier, constant, divisor }
-  if solved.check(target, source).holds() { solved } else { none }
+  if solved.check(target.terms, source).holds() { solved } else { none }
 }
 
 // What's known of a pair from the leads so far.
