@@ -2,6 +2,7 @@
 // None of them depends on scale, which lets the search compare sequences before it knows theirs.
 import big { Integer }
 import ./relation { Relation, overlap }
+import ./sequence { Sequence }
 import ./terms { Terms }
 import ./view { View }
 
@@ -163,10 +164,7 @@ pub fn Progressions.rule_out(self, start: Size, end: Size) -> Bool {
 type Profile { length: Size, varied_ends: List<Size>, progressions: Progressions }
 
 fn Profile.of(terms: Terms, view: View) -> Profile {
-  Profile.of_values(view.values(terms.integers()))
-}
-
-fn Profile.of_values(values: [Integer]) -> Profile {
+  values = view.values(terms.integers())
   Profile {
     length: values.size,
     varied_ends: varied_stretch_ends(keys_of(values)),
@@ -185,17 +183,39 @@ fn is_informative(ours: Profile, theirs: Profile, shift: Int) -> Bool {
     and not theirs.progressions.rule_out(span.start + shift, span.end + shift)
 }
 
+// A view of a named sequence's terms, after the `skipped` ones.
+data Subject { name: Text, view: View, skipped: Size = 0 }
+
+// Judges remembered matches. A view is profiled only once, however many of them it's in.
+pub type Assessor { sequences: read Map<Text, Sequence>, profiles: Map<Subject, Profile> = Map() }
+
+pub fn Assessor.new(sequences: Map<Text, Sequence>) -> Assessor { Assessor { sequences } }
+
+fn Assessor.passes(edit self, ours: Subject, theirs: Subject, shift: Int) -> Bool {
+  for subject in [ours, theirs] {
+    if @profiles.has(subject) { continue }
+    terms = @sequences[subject.name].terms
+    @profiles[subject] = Profile.of(terms.after(min(subject.skipped, terms.count())), subject.view)
+  }
+
+  is_informative(@profiles[ours], @profiles[theirs], shift)
+}
+
 // Judges a relation that holds. An added constant could make any run of equal steps fit any other,
 // so a relation that has one is judged only by the differences. A plain multiple may be too.
-pub fn supports(relation: Relation, target: Terms, source: Terms) -> Bool {
-  shift = relation.shift
+pub fn Assessor.supports(edit self, target: Str, source: Str, relation: Relation) -> Bool {
+  Relation { view, shift, skipped, .. } = relation
   by_terms = relation.constant.is_zero()
-    and is_informative(
-      Profile.of(target, :terms),
-      Profile.of_values(relation.source_values(source.integers())),
+    and @passes(
+      Subject { name: target, view: :terms },
+      Subject { name: source, view, skipped },
       shift,
     )
-  by_differences = relation.view is :terms
-    and is_informative(Profile.of(target, :differences), Profile.of(source, :differences), shift)
-  by_terms or by_differences
+  by_terms
+    or (view is :terms
+      and @passes(
+        Subject { name: target, view: :differences },
+        Subject { name: source, view: :differences },
+        shift,
+      ))
 }

@@ -1,7 +1,7 @@
 // All that's remembered between runs, and the rules for changing it.
 import bytes { Bytes }
 import ./cache { Cache }
-import ./evidence
+import ./evidence { Assessor }
 import ./relation { Relation, Verdict, follows_terms, is_true_verdict }
 import ./search
 import ./sequence { Revision, Sequence, Version }
@@ -268,10 +268,6 @@ fn has_correction(changes: Changes, pair: Pair) -> Bool {
   changes.get(pair.0)?.change == :corrected or changes.get(pair.1)?.change == :corrected
 }
 
-fn has_evidence(found: Match, sequences: Map<Text, Sequence>) -> Bool {
-  evidence.supports(found.relation, sequences[found.target].terms, sequences[found.source].terms)
-}
-
 // Tests each match of a changed sequence again, and returns the matches that are still remembered.
 fn retest(
   matches: Map<Pair, Match>,
@@ -308,13 +304,14 @@ fn retest(
   claim if changes_no_terms(changes) { result.1 == Retested {} }
 
   cache = Cache.of(sequences, affected_names(matches, changes))
-  var kept = Map<Pair, Match>(), retested = Retested {}
+  var kept = Map<Pair, Match>(), retested = Retested {}, assessor = Assessor(sequences)
   for pair, was in matches {
     now = updated_from(cache, was, changes)
     if not now.verdict.holds() {
       is_known = now.verdict.repeats_break(was.verdict, prepended(changes, was.target))
       if not is_known { retested.broken.push(now) }
-    } else if has_correction(changes, pair) and not has_evidence(now, sequences) {
+    } else if has_correction(changes, pair)
+        and not assessor.supports(now.target, now.source, now.relation) {
       retested.withdrawn.push(now)
       continue
     } else if not was.verdict.holds() {

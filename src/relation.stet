@@ -18,10 +18,6 @@ pub data Relation {
   skipped: Size = 0,  // how many of the source's terms come before a running total's first
 } where not divisor.is_zero()
 
-pub fn Relation.source_values(self, source: [Integer]) -> List<Integer> {
-  @view.values(source[min(@skipped, source.size)..])
-}
-
 // The position of the source's term that's given for the target's first, if it had such a term.
 // Differences begin at that term, and a running total ends there.
 spec fn paired_position(relation: Relation) -> Int {

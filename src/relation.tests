@@ -45,6 +45,6 @@ test "a relation pairs the same terms once others are added in front" {
   wider = integers(List.filled(to_source, 100)) + source
   relation = relation_of(view).after_prepending(to_target, to_source)
   for n, value in view.values(source) {
-    expect relation.source_values(wider)[to_target + n + relation.shift] == value
+    expect relation.view.values(wider[relation.skipped..])[to_target + n + relation.shift] == value
   }
 }

@@ -93,9 +93,7 @@ fn classify_from(earlier: Terms, start: Size, later: Terms) -> Change? {
   }
 
   if start >= earlier.count() { return none }
-  var rest = Terms.empty()
-  rest.add_from(earlier, start)
-  terms.classify(rest, later)
+  terms.classify(earlier.after(start), later)
 }
 
 // Compares the terms that have the same n, if there are any. The other's first is at `start`.

@@ -85,6 +85,17 @@ pub fn Terms.add_from(edit self, other: Terms, start: Size) {
   }
 }
 
+// Returns the terms from position `start` on.
+pub fn Terms.after(self, start: Size) -> Terms {
+  require start <= @count()
+  claim result.values() == @values()[start..]
+
+  if start == 0 { return self }
+  var rest = Terms.empty()
+  rest.add_from(self, start)
+  rest
+}
+
 fn integer_of(word: Str) -> Integer {
   proved require parsed_int(word) is not none and not word.starts_with("+")
   claim parsed_int(word) == result.value()
