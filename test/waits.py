@@ -195,9 +195,29 @@ def long_sequences_with_short_relatives():
     expect_relatives_cost_little("noise that others continue", versions, continuing)
 
 
+HUGE = int("7" * 30_000)
+
+
+def totals_of_a_sequence_with_a_huge_term():
+    small = [rng.randint(1, 9) for _ in range(100_000)]
+    start_again()
+    submit({"cf": small[:50] + [HUGE] + small[50:]})
+    control = submit({"unrelated": [1]})
+    expect("a copy of 40 terms before a huge one", submit({"copy": small[:40]}), 1, control.seconds)
+    run = submit({"sums": itertools.accumulate(small[:40])})
+    expect("its first 40 running totals", run, 2, control.seconds)
+
+    start_again()
+    control = submit({"line": [HUGE] + small})
+    start_again()
+    run = submit({"line": [HUGE] + small + [10**19, -(10**19)]})
+    expect("two large terms that cancel, after a huge one", run, 0, control.seconds)
+
+
 near_misses_of_powers()
 families_that_fit_at_many_shifts()
 crowds_that_only_share_a_progression()
 last_term_of_the_naturals()
 long_sequences_with_short_relatives()
+totals_of_a_sequence_with_a_huge_term()
 assert not failures, failures
