@@ -64,6 +64,25 @@ test "one huge term doesn't have all the running totals after it worked out" {
   expect_values_told_apart(terms)
 }
 
+// Each of these is added to the total, or taken away from it.
+data Step { size: Magnitude, is_down: Bool }
+
+table Magnitude | base: Int | power: Size {
+  nothing       | 0         | 1
+  small         | 3         | 1
+  large         | 10        | 19
+  huge          | 7         | 500
+}
+
+test "totals are only worked out if two differ by a multiple of the prime" (steps: List<Step>) {
+  terms = steps.map(step => {
+    Integer.from_int(step.size.base).pow(step.size.power).mul_int(if step.is_down { -1 } else { 1 })
+  })
+
+  expect Sketch.of(terms_of_integers(terms)).exact(:totals) is none
+  expect_values_told_apart(terms)
+}
+
 test "after a huge term, totals that differ by the prime are told apart" {
   half = Int(residue.prime / 2)
   steps = each<List<Int>>([half, half + 1], [-half, half, half, 1], [half + 1, -half, -half - 1])

@@ -214,10 +214,38 @@ def totals_of_a_sequence_with_a_huge_term():
     expect("two large terms that cancel, after a huge one", run, 0, control.seconds)
 
 
+def huge_terms_anywhere():
+    """Each shape is held to the same runs with a small term in the place of the huge one."""
+    huge, count = int("7" * 3000), 60_000
+    head = [rng.randint(1, 999) for _ in range(60)]
+    digits = [rng.randint(1, 9) for _ in range(count)]
+    shapes = {
+        "digits": lambda big: [big] + digits,
+        "zeros": lambda big: [big] + [0] * count + [1],
+        "a walk, with large steps that cancel": lambda big: [big]
+        + [x for at, d in enumerate(digits) for x in ([10**19, -(10**19)] if at % 99 == 0 else [d - 5])],
+        "digits that are then taken back": lambda big: [big, *digits, -big, big]
+        + [-d for d in reversed(digits)],
+        "large terms, and then its negative": lambda big: [big, *(d * 10**20 for d in digits), -big]
+        + [-sum(digits) * 10**20],
+    }
+    relatives = short_relatives(head, 4)
+    for shape, make in shapes.items():
+        seconds = {}
+        for big in 10**19, huge:
+            start_again()
+            terms = head + make(big)
+            runs = [submit(sent) for sent in ({"long": terms}, relatives, {"long": terms[:-1] + [77]})]
+            seconds[big] = Run(sum(run.seconds for run in runs), runs[1].candidates)
+        control = seconds[10**19]
+        expect(f"a huge term, and {shape}", seconds[huge], control.candidates, control.seconds)
+
+
 near_misses_of_powers()
 families_that_fit_at_many_shifts()
 crowds_that_only_share_a_progression()
 last_term_of_the_naturals()
 long_sequences_with_short_relatives()
 totals_of_a_sequence_with_a_huge_term()
+huge_terms_anywhere()
 assert not failures, failures
