@@ -1,8 +1,11 @@
 // Decides whether an overlap says enough to be worth an editor's time. README.md gives the rules.
 // None of them depends on scale, which lets the search compare sequences before it knows theirs.
 import big { Integer }
+import ./exact { ExactTerms }
 import ./relation { Relation, overlap }
+import ./residue { times }
 import ./sequence { Sequence }
+import ./sketch { Sketch }
 import ./terms { Terms }
 import ./view { View }
 
@@ -136,21 +139,28 @@ pub fn is_tip(overlap_length: Size, side_length: Size) -> Bool {
   overlap_length < long_overlap and 3 * overlap_length < side_length
 }
 
-// Where a view's values are geometric progressions.
+// Where a view's values are geometric progressions. A run of one value isn't counted, since it's
+// never varied.
 pub type Progressions { ends: List<Size> }  // of the longest one from each start
 
-pub fn Progressions.of(terms: Terms, view: View) -> Progressions {
-  Progressions.of_values(view.values(terms.integers()))
-}
-
-fn Progressions.of_values(values: [Integer]) -> Progressions {
+// Exact values are only worked out where the stand-ins make a progression.
+pub fn Progressions.of(sketched: Sketch, exact: ExactTerms, view: View) -> Progressions {
+  (keys, stand_ins) = (sketched.keys(view), sketched.stand_ins(view))
   var ends = List<Size>()
-  for k in 2..values.size {
-    if values[k - 2].mul(values[k]) != values[k - 1].mul(values[k - 1]) { ends.grow_to(k - 1, k) }
+  for k in 1..keys.size - 1 {
+    is_geometric = keys[k] != keys[k + 1]
+      and times(stand_ins[k - 1], stand_ins[k + 1]) == times(stand_ins[k], stand_ins[k])
+      and is_geometric_mean(exact, view, k)
+    if not is_geometric { ends.grow_to(k, k + 1) }
   }
 
-  ends.grow_to(values.size, values.size)
+  ends.grow_to(keys.size, keys.size)
   Progressions { ends }
+}
+
+fn is_geometric_mean(exact: ExactTerms, view: View, k: Int) -> Bool {
+  middle = exact.view_value(view, k)
+  exact.view_value(view, k - 1).mul(exact.view_value(view, k + 1)) == middle.mul(middle)
 }
 
 // Returns true if this varied stretch is geometric, and the view goes on to leave that progression.
@@ -164,11 +174,11 @@ pub fn Progressions.rule_out(self, start: Size, end: Size) -> Bool {
 type Profile { length: Size, varied_ends: List<Size>, progressions: Progressions }
 
 fn Profile.of(terms: Terms, view: View) -> Profile {
-  values = view.values(terms.integers())
+  sketched = Sketch.of(terms)
   Profile {
-    length: values.size,
-    varied_ends: varied_stretch_ends(keys_of(values)),
-    progressions: Progressions.of_values(values),
+    length: sketched.length(view),
+    varied_ends: varied_stretch_ends(sketched.keys(view)),
+    progressions: Progressions.of(sketched, ExactTerms.of(terms.integers()), view),
   }
 }
 
@@ -184,18 +194,18 @@ fn is_informative(ours: Profile, theirs: Profile, shift: Int) -> Bool {
 }
 
 // A view of a named sequence's terms, after the `skipped` ones.
-data Subject { name: Text, view: View, skipped: Size = 0 }
+data NamedView { name: Text, view: View, skipped: Size = 0 }
 
 // Judges remembered matches. A view is profiled only once, however many of them it's in.
-pub type Assessor { sequences: read Map<Text, Sequence>, profiles: Map<Subject, Profile> = Map() }
+pub type Assessor { sequences: read Map<Text, Sequence>, profiles: Map<NamedView, Profile> = Map() }
 
 pub fn Assessor.new(sequences: Map<Text, Sequence>) -> Assessor { Assessor { sequences } }
 
-fn Assessor.passes(edit self, ours: Subject, theirs: Subject, shift: Int) -> Bool {
-  for subject in [ours, theirs] {
-    if @profiles.has(subject) { continue }
-    terms = @sequences[subject.name].terms
-    @profiles[subject] = Profile.of(terms.after(min(subject.skipped, terms.count())), subject.view)
+fn Assessor.passes(edit self, ours: NamedView, theirs: NamedView, shift: Int) -> Bool {
+  for named in [ours, theirs] {
+    if @profiles.has(named) { continue }
+    terms = @sequences[named.name].terms
+    @profiles[named] = Profile.of(terms.after(min(named.skipped, terms.count())), named.view)
   }
 
   is_informative(@profiles[ours], @profiles[theirs], shift)
@@ -207,15 +217,15 @@ pub fn Assessor.supports(edit self, target: Str, source: Str, relation: Relation
   Relation { view, shift, skipped, .. } = relation
   by_terms = relation.constant.is_zero()
     and @passes(
-      Subject { name: target, view: :terms },
-      Subject { name: source, view, skipped },
+      NamedView { name: target, view: :terms },
+      NamedView { name: source, view, skipped },
       shift,
     )
   by_terms
     or (view is :terms
       and @passes(
-        Subject { name: target, view: :differences },
-        Subject { name: source, view: :differences },
+        NamedView { name: target, view: :differences },
+        NamedView { name: source, view: :differences },
         shift,
       ))
 }

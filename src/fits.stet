@@ -13,6 +13,7 @@
 // such fits at once, whatever it's paired with.
 import parallel
 import ./evidence { Progressions }
+import ./exact { ExactTerms }
 import ./fingerprint { Fingerprints }
 import ./sequence { Sequence }
 import ./sketch { Sketch }
@@ -79,12 +80,24 @@ fn each_fitting_whole(
   }
 }
 
-// A side's progressions take exact arithmetic, so they're only found once it has a fit.
-type LazyProgressions { side: Side, terms: read Terms, found: Progressions? = none }
+// The sequence whose fits are being found. Its progressions take exact arithmetic, so a view's are
+// only worked out once it has a fit.
+type Subject {
+  sequence: Size,
+  sketched: read Sketch,
+  terms: read Terms,
+  exact: ExactTerms? = none,
+  progressions: Map<View, Progressions> = Map(),
+}
 
-fn LazyProgressions.rule_out(edit self, start: Size, end: Size) -> Bool {
-  if @found is none { @found = Progressions.of(@terms, @side.view) }
-  @found is some(known) and known.rule_out(start, end)
+fn Subject.rules_out(edit self, view: View, start: Size, end: Size) -> Bool {
+  if not @progressions.has(view) {
+    exact = @exact.take() else ExactTerms.of(@terms.integers())
+    @progressions[view] = Progressions.of(@sketched, exact, view)
+    @exact = exact
+  }
+
+  @progressions[view].rule_out(start, end)
 }
 
 // A side's values from `start` to its end, which begin as some side does. `print` is the
@@ -93,18 +106,12 @@ data Tail { side: Side, start: Size, print: u64, whole: u64, is_tip: Bool }
 
 // Passes on the fits in which all of another sequence's view lies in one of this one's. Returns the
 // tails where a view might run off the end.
-fn scan(
-  sketched: Sketch,
-  terms: Terms,
-  sequence: Size,
-  openings: Openings,
-  handle: fn(Fit),
-) -> List<Tail> {
+fn Subject.scan(edit self, openings: Openings, handle: fn(Fit)) -> List<Tail> {
+  (sequence, sketched) = (@sequence, @sketched)
   var tails = List<Tail>()
   for view in View.all {
     (probe, length) = (Side { sequence, view }, sketched.length(view))
     prints = Fingerprints.of(sketched.stand_ins(view))
-    var progressions = LazyProgressions { side: probe, terms }
     for start, end in evidence.varied_stretch_ends(sketched.keys(view)) {
       print = prints.between(start, end)
       alike = openings.alike(print)
@@ -112,7 +119,7 @@ fn scan(
 
       each_fitting_whole(alike, prints, start, length - start, (count, fitting) => {
         if fitting.all(opening => opening.side.sequence == sequence) { return }
-        if progressions.rule_out(start, start + count) { return }
+        if @rules_out(view, start, start + count) { return }
         for opening in fitting {
           if opening.side.sequence == sequence { continue }
           handle(Fit { probe, start, opener: opening.side })
@@ -134,16 +141,16 @@ type Tails = Map<(u64, Bool), List<Tail>>
 
 // Passes on the fits in which a view of this sequence begins with another's tail, and goes on past
 // it, longest first. Those that are only a tip of both sides are left out.
-fn continuing(sketched: Sketch, terms: Terms, sequence: Size, tails: Tails, handle: fn(Fit)) {
+fn Subject.continuing(edit self, tails: Tails, handle: fn(Fit)) {
+  (sequence, sketched) = (@sequence, @sketched)
   for view in View.all {
     (opener, length) = (Side { sequence, view }, sketched.length(view))
     prints = Fingerprints.of(sketched.stand_ins(view))
-    var progressions = LazyProgressions { side: opener, terms }
     for end in reverse 1..length {
       for is_their_tip in [false, true] {
         if is_their_tip and evidence.is_tip(end, length) { continue }
         alike = tails.get((prints.between(0, end), is_their_tip)) else continue
-        if alike.all(tail => tail.side.sequence == sequence) or progressions.rule_out(0, end) {
+        if alike.all(tail => tail.side.sequence == sequence) or @rules_out(view, 0, end) {
           continue
         }
 
@@ -171,7 +178,8 @@ pub fn fold_all<T: Owned + Copy>(
   scans = parallel.filled_by(all.size, at => {
     var group = copy empty
     openings = if is_named[at] { every_opening } else { named_openings }
-    tails = scan(all[at], sequences.value_at(at).terms, at, openings, fit => add(edit group, fit))
+    var subject = Subject { sequence: at, sketched: all[at], terms: sequences.value_at(at).terms }
+    tails = subject.scan(openings, fit => add(edit group, fit))
     (group, tails)
   })
 
@@ -192,12 +200,9 @@ pub fn fold_all<T: Owned + Copy>(
 
   groups.append(parallel.map(open_like_a_tail.keys(), at => {
     var group = copy empty
-    terms = sequences.value_at(at).terms
-    continuing(all[at], terms, at, named_tails, fit => add(edit group, fit))
-    if is_named[at] {
-      continuing(all[at], terms, at, other_tails, fit => add(edit group, fit))
-    }
-
+    var subject = Subject { sequence: at, sketched: all[at], terms: sequences.value_at(at).terms }
+    subject.continuing(named_tails, fit => add(edit group, fit))
+    if is_named[at] { subject.continuing(other_tails, fit => add(edit group, fit)) }
     group
   }))
 
