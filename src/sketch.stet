@@ -7,6 +7,7 @@
 // zeros, and values that differ by such a multiple for a run.
 import big { Integer }
 import ./evidence
+import ./exact { ExactTerms }
 import ./residue { Residue, Residues }
 import ./terms { Terms }
 import ./view { View }
@@ -33,21 +34,25 @@ fn stand_in(value: Integer) -> Residue {
   }
 }
 
-// Returns true only if running totals that share a residue are equal, counting the empty total. It
+// Returns true if running totals that share a residue are equal, counting the empty total. It
 // doesn't work them out, since after one huge term they're all huge. It puts them in groups whose
-// totals are too close together to share a residue, unless they're equal.
-fn tell_totals_apart(residues: Residues, terms: [Integer]) -> Bool {
+// totals are too close together to share a residue, unless they're equal. Two in different groups
+// are equal if the terms between them add up to 0.
+fn tell_totals_apart(residues: Residues, exact: ExactTerms) -> Bool {
   reach = Int(residue.prime / 2)
-  var group_of = Map<Residue, Int>(), group = 0, from_groups_first = 0
-  group_of[0] = group
-  for k, term in terms {
+  var group_start = 0, from_groups_first = 0
+  var latest = Map<Residue, Size>()  // how many terms the last total with this residue had
+  latest[0] = 0
+  for k, term in exact.terms {
+    count = k + 1
     if term.add_int(from_groups_first).to_int() is some(distance) and -reach <= distance <= reach {
       from_groups_first = distance
     } else {
-      (group, from_groups_first) = (group + 1, 0)
+      (group_start, from_groups_first) = (count, 0)
     }
 
-    if group_of.get_or_insert(residues.value(:totals, k), group) != group { return false }
+    earlier = replace(edit latest.get_or_insert(residues.value(:totals, k), count), count)
+    if earlier < group_start and not exact.sum(earlier, count).is_zero() { return false }
   }
 
   true
@@ -58,10 +63,10 @@ pub fn Sketch.of(terms: Terms) -> Sketch {
   doubtful = View.all.filter(view => not residues.tell_values_apart(view))
   if doubtful.is_empty() { return Sketch { residues, exact_views: [] } }
 
-  integers = terms.integers()
+  exact = ExactTerms.of(terms.integers())
   exact_views = doubtful.filter_map(view => {
-    if view is :totals and tell_totals_apart(residues, integers) { return none }
-    values = view.values(integers)
+    if view is :totals and tell_totals_apart(residues, exact) { return none }
+    values = view.values(exact.terms)
     stand_ins = values.map(value => stand_in(value))
     ExactView { view, stand_ins, keys: evidence.keys_of(values) }
   })
