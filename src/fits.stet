@@ -24,8 +24,8 @@ import ./view { View }
 pub data Side { sequence: Size, view: View }
 
 // Going by their fingerprints, `probe` from `start` on is a multiple of `opener`, as far as both
-// go.
-pub data Fit { probe: Side, start: Size, opener: Side }
+// go, which is `length` values.
+pub data Fit { probe: Side, start: Size, opener: Side, length: Size }
 
 // `print` is the fingerprint of the side's opening stretch, and `whole` that of all its values.
 data Opening { side: Side, length: Size, print: u64, whole: u64 }
@@ -122,7 +122,7 @@ fn Subject.scan(edit self, openings: Openings, handle: fn(Fit)) -> List<Tail> {
         if @rules_out(view, start, start + count) { return }
         for opening in fitting {
           if opening.side.sequence == sequence { continue }
-          handle(Fit { probe, start, opener: opening.side })
+          handle(Fit { probe, start, opener: opening.side, length: count })
         }
       })
 
@@ -156,7 +156,7 @@ fn Subject.continuing(edit self, tails: Tails, handle: fn(Fit)) {
 
         for tail in alike {
           if tail.side.sequence == sequence { continue }
-          handle(Fit { probe: tail.side, start: tail.start, opener })
+          handle(Fit { probe: tail.side, start: tail.start, opener, length: end })
         }
       }
     }

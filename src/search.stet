@@ -28,7 +28,10 @@ table Form          | target_view: View | source_view: View | reported: View | r
 // A relationship that holds on `length` terms of the target, going by their fingerprints.
 data Lead { target: Size, source: Size, form: Form, shift: Int, length: Size }
 
-fn Lead.pair(self) -> (Size, Size) { (max(@target, @source), min(@target, @source)) }
+// The newer sequence comes first.
+fn pair_of(one: Size, other: Size) -> (Size, Size) { (max(one, other), min(one, other)) }
+
+fn Lead.pair(self) -> (Size, Size) { pair_of(@target, @source) }
 
 // Orders the leads of each pair from best to worst: the simplest form, then one that explains the
 // newer sequence by the older, then the longest overlap, then the smallest shift.
@@ -101,6 +104,15 @@ fn Lead.solve(self, all: [Sketch], target: ExactTerms, source: ExactTerms) -> Re
 // What's known of a pair from the leads so far.
 data Standing { best: Lead? = none, unwanted_length: Size = 0 }
 
+// Returns true if none of the fit's leads could be the best, which is quicker than trying them.
+fn Standing.outranks(self, fit: Fit) -> Bool {
+  longest = fit.length + Int(fit.probe.view is :differences and fit.opener.view is :differences)
+  longest <= @unwanted_length
+    or (@best is some(best)
+      and best.form.rank == 0
+      and (-best.length, best.shift.abs()) < (-longest, fit.start))
+}
+
 type Standings = Map<(Size, Size), Standing>
 
 // Returns each pair's best lead, in order. Two sequences that resemble themselves have thousands.
@@ -111,8 +123,11 @@ fn best_leads(
   is_wanted: pure fn(Str, Str, Size) -> Bool,
 ) -> List<Lead> {
   groups = fits.fold_all(sequences, all, is_named, Standings(), (edit standings, fit) => {
+    edit standing =
+      standings.get_or_insert(pair_of(fit.probe.sequence, fit.opener.sequence), Standing {})
+    if standing.outranks(fit) { return }
+
     each_lead(all, fit, lead => {
-      edit standing = standings.get_or_insert(lead.pair(), Standing {})
       if lead.length <= standing.unwanted_length { return }
       if standing.best is some(best) and best.order() <= lead.order() { return }
       if lead.lacks_constant(all) { return }
