@@ -1,5 +1,6 @@
 // All that's remembered between runs, and the rules for changing it.
 import bytes { Bytes }
+import parallel
 import ./cache { Cache }
 import ./evidence { Assessor }
 import ./relation { Relation, Verdict, follows_terms, is_true_verdict }
@@ -406,6 +407,16 @@ fn Index.is_open_to(self, pair: Pair, overlap_length: Size) -> Bool {
   not known.verdict.holds() and overlap_length > known.verdict.agreed.length()
 }
 
+fn judge_all(proposals: [search.Proposal], sequences: Map<Text, Sequence>) -> List<Match> {
+  claim every found in result { is_current(found, sequences) and not found.is_confirmed }
+
+  cache = Cache.of(sequences, proposals.flat_map(both => [both.target[..], both.source[..]]))
+  parallel.map(proposals, proposal => {
+    search.Proposal { target, source, relation } = proposal
+    Match { target, source, relation, verdict: judge(cache, target, source, relation) }
+  })
+}
+
 // Searches for matches of the named sequences, and remembers and returns them.
 fn Index.discover(edit self, named: Set<Text>) -> List<Match> {
   claim identical(@dismissed, old @dismissed) and identical(@sequences, old @sequences)
@@ -427,15 +438,11 @@ fn Index.discover(edit self, named: Set<Text>) -> List<Match> {
 
   proposals =
     search.find(@sequences, named, (one, other, length) => @is_open_to(pair_of(one, other), length))
-  cache = Cache.of(@sequences, proposals.flat_map(both => [both.target[..], both.source[..]]))
+  judged = judge_all(proposals, @sequences)
   var fresh = List<Match>()
-  for proposal in proposals {
-    search.Proposal { target, source, relation } = proposal
-    verdict = judge(cache, target, source, relation)
-    if not verdict.holds() { panic("the search only proposes relationships that hold") }
-
-    found = Match { target, source, relation, verdict }
-    if not @is_open_to(found.pair(), verdict.agreed.length()) {
+  for found in judged {
+    if not found.verdict.holds() { panic("the search only proposes relationships that hold") }
+    if not @is_open_to(found.pair(), found.verdict.agreed.length()) {
       panic("the search only proposes what's wanted, and once for each pair")
     }
 
