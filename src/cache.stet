@@ -6,7 +6,7 @@ import ./sequence { Sequence }
 
 // Exact terms take many times the memory of their text. So a sequence that's needed no more often
 // than this is read each time, and not kept.
-const few_uses = 3
+const few_uses = 8
 
 pub fn exact_terms(stored: Sequence) -> ExactTerms { ExactTerms.of(stored.terms.integers()) }
 
