@@ -8,14 +8,12 @@ import ./sequence { Sequence }
 // than this is read each time, and not kept.
 const few_uses = 8
 
-pub fn exact_terms(stored: Sequence) -> ExactTerms { ExactTerms.of(stored.terms.integers()) }
-
 pub type Cache {
   pub readonly sequences: read Map<Text, Sequence>,
   kept: Map<Text, Frozen<ExactTerms>>,
 }
   claim every name, kept in @kept {
-    @sequences.get(name) is some(stored) and kept.value == exact_terms(stored)
+    @sequences.get(name) is some(stored) and kept.terms == stored.terms.integers()
   }
 
 // `needed` has a sequence's name once for each time that it will be asked for.
@@ -26,14 +24,14 @@ pub fn Cache.of(sequences: Map<Text, Sequence>, needed: [Str]) -> Cache {
   for name in needed { uses.increment(name) }
 
   names = uses.keys().filter(name => uses[name] > few_uses)
-  all = parallel.map(names, name => exact_terms(sequences[name]))
+  all = parallel.map(names, name => ExactTerms.of(sequences[name].terms.integers()))
   var kept = Map<Text, Frozen<ExactTerms>>()
   for at, terms in take all { kept[names[at]] = Frozen.of(terms) }
   Cache { sequences, kept }
 }
 
 pub fn Cache.get(self, name: Str) -> Frozen<ExactTerms> {
-  claim @sequences.get(name) is some(stored) and result.value == exact_terms(stored)
+  claim @sequences.get(name) is some(stored) and result.terms == stored.terms.integers()
 
-  @kept.get(name) else Frozen.of(exact_terms(@sequences[name]))
+  @kept.get(name) else Frozen.of(ExactTerms.of(@sequences[name].terms.integers()))
 }

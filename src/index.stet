@@ -121,14 +121,10 @@ spec fn is_same_match(now: Match, was: Match, changes: Changes) -> Bool {
 }
 
 // How a remembered match stands after these changes.
-fn updated(was: Match, sequences: Map<Text, Sequence>, changes: Changes) -> Match {
+fn updated(was: Match, cache: Cache, changes: Changes) -> Match {
   claim is_same_match(result, was, changes)
-  claim if is_affected(changes, was) { is_current(result, sequences) } else { result == was }
+  claim if is_affected(changes, was) { is_current(result, cache.sequences) } else { result == was }
 
-  updated_from(Cache.of(sequences, []), was, changes)
-}
-
-fn updated_from(cache: Cache, was: Match, changes: Changes) -> Match {
   if not is_affected(changes, was) { return was }
   relation =
     was.relation.after_prepending(prepended(changes, was.target), prepended(changes, was.source))
@@ -255,14 +251,16 @@ fn is_affected(changes: Changes, found: Match) -> Bool {
   is_changed(changes, found.target) or is_changed(changes, found.source)
 }
 
-// Returns both names of each match that has to be tested again.
-fn affected_names(matches: Map<Pair, Match>, changes: Changes) -> List<Str> {
+// Returns a cache for testing again the matches that these changes affect.
+fn cache_for(matches: Map<Pair, Match>, sequences: Map<Text, Sequence>, changes: Changes) -> Cache {
+  claim identical(result.sequences, sequences)
+
   var names = List<Str>()
   for _, found in matches {
     if is_affected(changes, found) { names.extend([found.target[..], found.source[..]]) }
   }
 
-  names
+  Cache.of(sequences, names)
 }
 
 fn has_correction(changes: Changes, pair: Pair) -> Bool {
@@ -272,7 +270,7 @@ fn has_correction(changes: Changes, pair: Pair) -> Bool {
 // Tests each match of a changed sequence again, and returns the matches that are still remembered.
 fn retest(
   matches: Map<Pair, Match>,
-  sequences: Map<Text, Sequence>,
+  cache: Cache,
   changes: Changes,
 ) -> (Map<Pair, Match>, Retested) {
   proved require every pair, was in matches { pair == was.pair() }
@@ -281,33 +279,34 @@ fn retest(
   }
 
   claim every pair, now in result.0 {
-    matches.get(pair) is some(was) and now == updated(was, sequences, changes)
+    matches.get(pair) is some(was) and now == updated(was, cache, changes)
   }
 
   claim every pair, was in matches {
     result.0.has(pair)
-      or (has_correction(changes, pair)
-        and result.1.withdrawn.has(updated(was, sequences, changes)))
+      or (has_correction(changes, pair) and result.1.withdrawn.has(updated(was, cache, changes)))
   }
 
   claim every _, was in matches {
-    is_reported(was, updated(was, sequences, changes), changes, result.1)
+    is_reported(was, updated(was, cache, changes), changes, result.1)
   }
 
-  claim every now in result.1.broken { not now.verdict.holds() and is_current(now, sequences) }
+  claim every now in result.1.broken {
+    not now.verdict.holds() and is_current(now, cache.sequences)
+  }
+
   claim every now in result.1.broken {
     matches.get(now.pair()) is some(was) and not is_same_break(now, was, changes)
   }
 
   claim every now in result.1.withdrawn { has_correction(changes, now.pair()) }
   claim every now in result.1.withdrawn { now.verdict.holds() }
-  claim every now in result.1.restored { now.verdict.holds() and is_current(now, sequences) }
+  claim every now in result.1.restored { now.verdict.holds() and is_current(now, cache.sequences) }
   claim if changes_no_terms(changes) { result.1 == Retested {} }
 
-  cache = Cache.of(sequences, affected_names(matches, changes))
-  var kept = Map<Pair, Match>(), retested = Retested {}, assessor = Assessor(sequences)
+  var kept = Map<Pair, Match>(), retested = Retested {}, assessor = Assessor(cache.sequences)
   for pair, was in matches {
-    now = updated_from(cache, was, changes)
+    now = updated(was, cache, changes)
     if not now.verdict.holds() {
       is_known = now.verdict.repeats_break(was.verdict, prepended(changes, was.target))
       if not is_known { retested.broken.push(now) }
@@ -535,7 +534,8 @@ pub fn Index.submit(edit self, batch: Batch) -> Outcome {
 
   // No break goes unreported, and no repair either.
   claim every _, was in old @matches {
-    is_reported(was, updated(was, @sequences, result.changes), result.changes, result.retested)
+    now = updated(was, cache_for(old @matches, @sequences, result.changes), result.changes)
+    is_reported(was, now, result.changes, result.retested)
   }
 
   // No break is reported again.
@@ -548,14 +548,14 @@ pub fn Index.submit(edit self, batch: Batch) -> Outcome {
 
   // Whatever the reason, a match or its confirmation is only dropped if the report names it.
   claim every pair, was in old @matches {
-    now = updated(was, @sequences, result.changes)
+    now = updated(was, cache_for(old @matches, @sequences, result.changes), result.changes)
     @matches.get(pair) == now or result.retested.withdrawn.has(now) or result.replaced.has(now)
   }
 
   // A match is kept, with its confirmation, unless the report says that it's withdrawn after a
   // correction, or it's broken and the report has a better one.
   claim every pair, was in old @matches {
-    now = updated(was, @sequences, result.changes)
+    now = updated(was, cache_for(old @matches, @sequences, result.changes), result.changes)
     @matches.get(pair) == now
       or (has_correction(result.changes, pair) and result.retested.withdrawn.has(now))
       or is_replaced(now, @matches.get(pair), result.fresh)
@@ -616,13 +616,22 @@ pub fn Index.submit(edit self, batch: Batch) -> Outcome {
   }
 
   changes = store(edit @sequences, batch)
-  (kept, retested) = retest(@matches, @sequences, changes)
+  prove every name, revision in changes {
+    if revision.change is :corrected { was_corrected(old @sequences, @sequences, name) }
+  }
+
+  cache = cache_for(@matches, @sequences, changes)
+  (kept, retested) = retest(@matches, cache, changes)
   prove every pair, was in @matches {
-    now = updated(was, @sequences, changes)
+    now = updated(was, cache, changes)
     kept.get(pair) == now or (has_correction(changes, pair) and retested.withdrawn.has(now))
   }
 
   prove if all_current(@matches, old @sequences) { all_current(kept, @sequences) }
+  prove if changes_no_terms(changes) {
+    every pair, was in @matches { kept.get(pair) == was }
+  }
+
   @matches = kept
 
   back_corrected = corrected_on_return(@removed, batch)
@@ -633,7 +642,12 @@ pub fn Index.submit(edit self, batch: Batch) -> Outcome {
 
   // Even a sequence that hasn't changed is searched, since an older release may have missed a pair.
   fresh = @discover(Set.of(batch.keys()))
-  Outcome { changes, retested, lifted, fresh, replaced: replaced_by(fresh, kept) }
+  replaced = replaced_by(fresh, kept)
+  prove every pair, now in kept {
+    @matches.get(pair) == now or (is_replaced(now, @matches.get(pair), fresh) and replaced.has(now))
+  }
+
+  Outcome { changes, retested, lifted, fresh, replaced }
 }
 
 pub type Refusal = no_match(Pair) | dismissed(Pair) | broken(Pair) | no_sequence(name: Text)
