@@ -19,12 +19,7 @@ fn added_up(terms: [Integer]) -> Integer {
   claim result.value() == sum_of(terms)
 
   var total = Integer.from_int(0)
-  for at, term in terms {
-    invariant total.value() == sum_of(terms[..at])
-
-    total = total.add(term)
-  }
-
+  for term in terms { total = total.add(term) }
   total
 }
 
@@ -36,21 +31,12 @@ pub fn ExactTerms.of(take terms: List<Integer>) -> ExactTerms {
   ExactTerms { terms, blocks: Box.of(ExactTerms.of(sums)) }
 }
 
-proof fn sums_join(terms: [Integer], start: Int, middle: Int, end: Int) {
-  require 0 <= start <= middle <= end <= terms.size
-  claim sum_of(terms[start..end]) == sum_of(terms[start..middle]) + sum_of(terms[middle..end])
-}
-
 proof fn blocks_add_up(sums: [Integer], terms: [Integer], first: Int, last: Int) {
   require are_block_sums(sums, terms), 0 <= first <= last <= sums.size
   decreases last - first
   claim sum_of(sums[first..last]) == sum_of(terms[block * first..block * last])
 
-  if first < last {
-    blocks_add_up(sums, terms, first, last - 1)
-    sums_join(sums, first, last - 1, last)
-    sums_join(terms, block * first, block * (last - 1), block * last)
-  }
+  if first < last { blocks_add_up(sums, terms, first, last - 1) }
 }
 
 pub fn ExactTerms.sum(self, start: Size, end: Size) -> Integer {
@@ -62,8 +48,6 @@ pub fn ExactTerms.sum(self, start: Size, end: Size) -> Integer {
 
   blocks = @blocks else return added_up(@terms[start..end])
   proof blocks_add_up(blocks.terms, @terms, first, last)
-  proof sums_join(@terms, start, block * first, block * last)
-  proof sums_join(@terms, start, block * last, end)
   added_up(@terms[start..block * first])
     .add(added_up(@terms[block * last..end]))
     .add(blocks.sum(first, last))

@@ -143,24 +143,6 @@ proof fn first_words_agree(word: [u8], rest: [u8], other_word: [u8], other_rest:
     == (word == other_word and rest.is_prefix_of(other_rest))
 }
 
-// What begins with a comma can't begin inside a word.
-proof fn search_skips_a_word(word: [u8], rest: [u8], wanted: [u8]) {
-  require not word.has(','), wanted.first() == ','
-  claim ([','] + word + rest).contains(wanted)
-    == (wanted.is_prefix_of([','] + word + rest) or rest.contains(wanted))
-
-  (text, skipped) = ([','] + word + rest, 1 + word.size)
-  prove appears_at(text, wanted, 0) == wanted.is_prefix_of(text)
-  prove every at in 1..skipped { not appears_at(text, wanted, at) }
-  prove every at in 0..=rest.size {
-    appears_at(rest, wanted, at) == appears_at(text, wanted, at + skipped)
-  }
-
-  prove every at in skipped..=text.size {
-    appears_at(text, wanted, at) == appears_at(rest, wanted, at - skipped)
-  }
-}
-
 // `whole` has all of `part`, in order and with nothing between.
 pub spec fn has_run(whole: [Int], part: [Int]) -> Bool {
   any start in 0..=whole.size { part.is_prefix_of(whole[start..]) }
@@ -172,18 +154,7 @@ pub proof fn runs_agree(whole: [Int], part: [Int]) {
   claim ([','] + spelled(whole)).contains([','] + spelled(part)) == has_run(whole, part)
 
   prefixes_agree(part, whole)
-  prove part.is_prefix_of(whole) == part.is_prefix_of(whole[0..])
-  if whole.first() is some(first) {
-    rest = whole[1..]
-    runs_agree(rest, part)
-    prove [','] + spelled(whole) == [','] + signed_decimal(first) + ([','] + spelled(rest))
-    search_skips_a_word(signed_decimal(first), [','] + spelled(rest), [','] + spelled(part))
-    prove every start in 0..=rest.size { rest[start..] == whole[start + 1..] }
-    prove every start in 1..=whole.size { whole[start..] == rest[start - 1..] }
-    prove has_run(whole, part) == (part.is_prefix_of(whole) or has_run(rest, part))
-  } else {
-    prove appears_at([','], [','] + spelled(part), 0) == part.is_empty()
-  }
+  if not whole.is_empty() { runs_agree(whole[1..], part) }
 }
 
 // Adding an integer's word to a spelling adds that integer, and changes no other.

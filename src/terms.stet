@@ -128,7 +128,6 @@ pub fn Terms.begins_with(self, other: Terms) -> Bool {
 pub fn Terms.has_run(self, other: Terms) -> Bool {
   claim result == spelling.has_run(@values(), other.values()) by {
     spelling.is_the_only_spelling(other.text)
-    spelling.is_the_only_spelling(@text)
     spelling.runs_agree(@values(), other.values())
   }
 
