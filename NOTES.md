@@ -1,17 +1,14 @@
 # Notes
 
 ## Open questions about the spec
-- **Should a dismissal outlast the removal of one of its sequences?** It does. A draft that's sent
-  again is to be "searched like any other", but SPEC.md and rule 3 let only a correction end a
-  dismissal. So the dismissal is hidden while the draft is out, and applies again if it comes back
-  uncorrected. To tell, the index file keeps a removed sequence's terms for as long as it has a
-  dismissal.
+None.
 
 ## Rules that must always hold
 1. A relationship that's reported as holding holds exactly on every overlapping term, however large.
 2. When new terms break a remembered match I'm told, and the term that's named is the first that
    disagrees.
 3. A pair that I dismissed never comes back unless an existing term of one of the two is corrected.
+   A dismissal outlasts a removal.
 4. A lookalike with an informative overlap isn't missed, in whichever order the two arrive. That
    includes a sparse pattern with enough different distances. There are two exceptions, where I've
    already been shown the pair: it's dismissed, or it has a broken match that held on as many terms
@@ -37,7 +34,8 @@
 - A b-file's digits are kept as they are, so `b45.txt` is for A45. A filename that gives no valid name
   exits 2 before any file is read.
 - A stretch that agrees both from the first terms and by its numbers is a renumbering.
-- A stretch that begins just after the last stored term has no n in common, and is refused.
+- A stretch that begins just after the last stored term has no n in common, and is refused. But
+  renumbering comes first: if it agrees from the first terms, it renumbers the sequence.
 - A running total has no value before the term where it starts. The search only looks for totals from
   a sequence's first term.
 - In a sparse pattern, neighbors are at distance 1. Only terms inside the overlap count, and zeros
@@ -59,7 +57,7 @@
 - A correction gives another value to any term that the index holds, even one that was added after a
   dismissal, or that lies outside the overlap. It drops the terms that it lacks, at either end.
 - A shorter version that agrees as far as it goes isn't a correction, and the longer one is kept. So
-  a last term can be corrected, but not simply taken away.
+  a last term can be corrected, but not simply taken away. Taking a first term away needs an offset.
 - A correction that makes a broken match hold restores it, with its confirmation if it had one.
 - A correction that leaves a match too little evidence withdraws it, even if it was confirmed.
 - Only a pair with a remembered match can be ruled on. A broken match can be dismissed, but not

@@ -202,6 +202,13 @@ test "evenly spaced ones among zeros aren't a match, however many there are" {
   expect search(spaced, spaced.map(bit => 3 * bit + constant)).is_empty()
 }
 
+test "the Fibonacci word is never varied, nor is floor(n * phi) plus a constant" {
+  floors = generate(2000, n => (n + (5 * n * n).isqrt()) / 2)
+  word = generate(1999, n => floors[n + 1] - floors[n] - 1)
+  expect search(word, word).is_empty()
+  expect search(floors, floors.map(value => value - 1)).is_empty()
+}
+
 test "a huge scale is found exactly" {
   scale = Integer.from_int(7).pow(3000)
   scaled = helpers.terms_from(primes.map(p => scale.mul_int(p).decimal()).join(" "))

@@ -50,6 +50,11 @@ test "agreeing from the first terms comes before agreeing by number" {
   expect stored == sequence_of([1, 2, 1, 2, 9], 2)
 }
 
+test "a next term that equals the first renumbers the sequence, and isn't refused" {
+  expect revised([2], 5)
+    == (Revision { change: :shorter, former_offset: 1 }, sequence_of([2, 3, 5, 7], 5))
+}
+
 test "a correction has the submitted offset and terms" {
   expect revised([1, 2, 4], 0)
     == (Revision { change: :corrected, former_offset: 1 }, sequence_of([1, 2, 4], 0))
