@@ -27,6 +27,7 @@ None.
 13. No match is shown with a sequence that isn't in the index.
 14. A version that begins two or more after the stored offset never loses a stored term.
 15. Resending stored terms with no offset never loses a term or lifts a dismissal.
+16. Making a run faster never changes the matches and breaks that it reports.
 
 ## Other rules that a user would notice
 - An offset or an n may have a plus sign or leading zeros, as a term may. The 15 digits are its
