@@ -137,6 +137,61 @@ test "a match is broken by new terms, restored by a correction and withdrawn by 
   })
 }
 
+test "huge terms are matched, confirmed, broken in their last digit, restored and withdrawn"
+    with scenarios {
+  zeros = "0".repeat(20)
+  big = "big " + primes[1..8].map(prime => "{prime}{zeros}").join(" ")
+  (right, wrong) = ("23{zeros}", "23{zeros[1..]}1")
+  formula = "big(n) = 1{zeros} * primes(n + 1)"
+  scenarios.run(main, autostart: false, () => {
+    expect submit_lines([
+      "primes +2 03 5 7 11 13 17 19 23 29\n",
+      "{big}\n",
+      "powers 1 2 4 8 16 32 64 128 255\n",
+      "thrice 3 6 12 24 48 96\n",
+    ]) == offers("Read 4 sequences: 4 added.", formula, 7)
+    expect run_command("confirm primes big") == prints("Confirmed big and primes.")
+
+    expect submit_lines([line_of("primes", primes[..10]), "{big} {wrong}\n"]) == prints("""
+      Read 2 sequences: 1 extended, 1 unchanged.
+
+      Broken matches (1):
+        {formula}
+          first disagrees at big(7) = {wrong}, where the formula gives {right} (was confirmed)
+      """)
+    expect run_command("confirm primes big")
+      == refuses(1, "the match between big and primes is broken, so it can't be confirmed")
+
+    expect submit_lines(["{big} {right}"]) == refuses(
+      1,
+      "line 1: it would change big, but has no line ending, so it may have been cut short",
+    )
+    expect submit_lines(["{big} {right}\n"]) == prints("""
+      Read 1 sequence: 1 corrected.
+        big is corrected, so its new terms replace all the old ones.
+
+      Restored by a correction (1):
+        {formula}
+          holds on all 8 overlapping terms, n = 0 to 7
+      """)
+    expect run_command("list") == prints("""
+      The index has 4 sequences.
+
+      Confirmed matches (1):
+        {formula}
+          holds on all 8 overlapping terms, n = 0 to 7
+      """)
+
+    expect submit_lines(["primes 1 3 5 7\n"]) == prints("""
+      Read 1 sequence: 1 corrected.
+        primes is corrected, so its new terms replace all the old ones.
+
+      Withdrawn, as a correction leaves too little evidence (1):
+        big and primes
+      """)
+  })
+}
+
 test "a confirmed match that broke earlier isn't replaced without a word" with scenarios {
   with_tool(() => {
     turn = "1 4 2 8 5 7"
@@ -694,6 +749,22 @@ test "a removed sequence needs a line ending only to lift a dismissal" with scen
     } else {
       expect answer.stdout.starts_with("Read 1 sequence: 1 added.\n")
     }
+  })
+}
+
+test "a stored sequence's refusal comes before that of a removed one in an earlier b-file"
+    with scenarios {
+  with_tool(() => {
+    expect submit_lines(["twice 2 4 6 10 16 26\n"]).exit_code == 0
+    expect run_command("dismiss fib twice").exit_code == 0
+    expect run_command("remove twice").exit_code == 0
+
+    write_file("twice.txt", "0 2\n1 5")
+    write_file("odd.txt", "8 17\n")
+    expect run_command("bfiles twice.txt odd.txt") == refuses(
+      1,
+      "odd.txt: line 1: this version of odd shares no n with the stored one, and begins differently",
+    )
   })
 }
 
