@@ -120,15 +120,48 @@ spec fn is_same_match(now: Match, was: Match, changes: Changes) -> Bool {
     and follows_terms(now.relation, was.relation, to_target, to_source)
 }
 
-// How a remembered match stands after these changes.
-fn updated(was: Match, cache: Cache, changes: Changes) -> Match {
-  claim is_same_match(result, was, changes)
-  claim if is_affected(changes, was) { is_current(result, cache.sequences) } else { result == was }
+// It's the same match, and it has been judged again if either sequence has other terms.
+spec fn is_up_to_date(
+  now: Match,
+  was: Match,
+  sequences: Map<Text, Sequence>,
+  changes: Changes,
+) -> Bool {
+  is_same_match(now, was, changes)
+    and if is_affected(changes, was) { is_current(now, sequences) } else { now == was }
+}
 
-  if not is_affected(changes, was) { return was }
-  relation =
-    was.relation.after_prepending(prepended(changes, was.target), prepended(changes, was.source))
-  Match { ..was, relation, verdict: judge(cache, was.target, was.source, relation) }
+// Returns how each remembered match stands after these changes, before any is dropped.
+fn brought_up_to_date(
+  matches: Map<Pair, Match>,
+  sequences: Map<Text, Sequence>,
+  changes: Changes,
+) -> Map<Pair, Match> {
+  claim every pair: Pair { result.has(pair) == matches.has(pair) }
+  claim every pair, was in matches {
+    result.get(pair) is some(now) and is_up_to_date(now, was, sequences, changes)
+  }
+
+  cache = cache_for(matches, sequences, changes)
+  var updated = copy matches
+  for pair, edit found in updated {
+    invariant every other, was in matches {
+      updated.get(other) is some(now)
+        and if _rest.has(other) { now == was } else { is_up_to_date(now, was, sequences, changes) }
+    }
+
+    if is_affected(changes, found) { judge_again(edit found, cache, changes) }
+  }
+
+  updated
+}
+
+fn judge_again(edit found: Match, cache: Cache, changes: Changes) {
+  claim is_same_match(found, old found, changes) and is_current(found, cache.sequences)
+
+  (to_target, to_source) = (prepended(changes, found.target), prepended(changes, found.source))
+  found.relation = found.relation.after_prepending(to_target, to_source)
+  found.verdict = judge(cache, found.target, found.source, found.relation)
 }
 
 // Both are broken, and the same term disagrees first with the same values, whatever its number.
@@ -267,60 +300,92 @@ fn has_correction(changes: Changes, pair: Pair) -> Bool {
   changes.get(pair.0)?.change == :corrected or changes.get(pair.1)?.change == :corrected
 }
 
-// Tests each match of a changed sequence again, and returns the matches that are still remembered.
-fn retest(
-  matches: Map<Pair, Match>,
-  cache: Cache,
+// Returns what to report of the matches, given each as it was and as it is now.
+fn differences(
+  before: Map<Pair, Match>,
+  after: Map<Pair, Match>,
+  sequences: Map<Text, Sequence>,
   changes: Changes,
-) -> (Map<Pair, Match>, Retested) {
-  proved require every pair, was in matches { pair == was.pair() }
-  claim every pair, now in result.0 {
-    matches.get(pair) is some(was) and is_same_match(now, was, changes)
+) -> Retested {
+  proved require every pair, was in before {
+    pair == was.pair()
+      and after.get(pair) is some(now)
+      and is_up_to_date(now, was, sequences, changes)
   }
 
-  claim every pair, now in result.0 {
-    matches.get(pair) is some(was) and now == updated(was, cache, changes)
+  claim every pair, was in before { is_reported(was, after[pair], changes, result) }
+  claim every now in result.broken {
+    after.get(now.pair()) == now
+      and not now.verdict.holds()
+      and before.get(now.pair()) is some(was)
+      and not is_same_break(now, was, changes)
   }
 
-  claim every pair, was in matches {
-    result.0.has(pair)
-      or (has_correction(changes, pair) and result.1.withdrawn.has(updated(was, cache, changes)))
+  claim every now in result.restored {
+    after.get(now.pair()) == now
+      and now.verdict.holds()
+      and before.get(now.pair()) is some(was)
+      and not was.verdict.holds()
   }
 
-  claim every _, was in matches {
-    is_reported(was, updated(was, cache, changes), changes, result.1)
+  claim every now in result.withdrawn {
+    after.get(now.pair()) == now and now.verdict.holds() and has_correction(changes, now.pair())
   }
 
-  claim every now in result.1.broken {
-    not now.verdict.holds() and is_current(now, cache.sequences)
-  }
+  var retested = Retested {}, assessor = Assessor(sequences)
+  for pair, was in before {
+    if not is_affected(changes, was) { continue }
 
-  claim every now in result.1.broken {
-    matches.get(now.pair()) is some(was) and not is_same_break(now, was, changes)
-  }
-
-  claim every now in result.1.withdrawn { has_correction(changes, now.pair()) }
-  claim every now in result.1.withdrawn { now.verdict.holds() }
-  claim every now in result.1.restored { now.verdict.holds() and is_current(now, cache.sequences) }
-  claim if changes_no_terms(changes) { result.1 == Retested {} }
-
-  var kept = Map<Pair, Match>(), retested = Retested {}, assessor = Assessor(cache.sequences)
-  for pair, was in matches {
-    now = updated(was, cache, changes)
+    now = after[pair]
     if not now.verdict.holds() {
       is_known = now.verdict.repeats_break(was.verdict, prepended(changes, was.target))
       if not is_known { retested.broken.push(now) }
     } else if has_correction(changes, pair)
         and not assessor.supports(now.target, now.source, now.relation) {
       retested.withdrawn.push(now)
-      continue
     } else if not was.verdict.holds() {
       retested.restored.push(now)
     }
-
-    kept[pair] = now
   }
 
+  retested
+}
+
+// Tests each match of a changed sequence again, and returns the matches that are still remembered.
+fn retest(
+  matches: Map<Pair, Match>,
+  sequences: Map<Text, Sequence>,
+  changes: Changes,
+) -> (Map<Pair, Match>, Retested) {
+  proved require every pair, was in matches { pair == was.pair() }
+  claim every pair, now in result.0 {
+    matches.get(pair) is some(was) and is_up_to_date(now, was, sequences, changes)
+  }
+
+  claim every pair, now in brought_up_to_date(matches, sequences, changes) {
+    result.0.get(pair) == now or (has_correction(changes, pair) and result.1.withdrawn.has(now))
+  }
+
+  claim every pair, now in brought_up_to_date(matches, sequences, changes) {
+    matches.get(pair) is some(was) and is_reported(was, now, changes, result.1)
+  }
+
+  claim every now in result.1.broken { not now.verdict.holds() and is_current(now, sequences) }
+  claim every now in result.1.broken {
+    matches.get(now.pair()) is some(was) and not is_same_break(now, was, changes)
+  }
+
+  claim every now in result.1.withdrawn {
+    now.verdict.holds() and has_correction(changes, now.pair())
+  }
+
+  claim every now in result.1.restored { now.verdict.holds() and is_current(now, sequences) }
+  claim if changes_no_terms(changes) { result.0 == matches and result.1 == Retested {} }
+
+  var kept = brought_up_to_date(matches, sequences, changes)
+  retested = differences(matches, kept, sequences, changes)
+  withdrawn = Set.of(retested.withdrawn.map(found => found.pair()))
+  if not withdrawn.is_empty() { kept.retain((pair, _) => not withdrawn.has(pair)) }
   (kept, retested)
 }
 
@@ -491,27 +556,95 @@ spec fn is_at_most_resent(name: Str, batch: Batch, index: Index) -> Bool {
 }
 
 pub fn Index.submit(edit self, batch: Batch) -> Outcome {
-  // Each named sequence is added or revised as README.md says. Any other is left alone.
+  // Sequences. Each named one is added or revised as README.md says, and any other is left alone.
   claim every name: Text {
     result.changes.get(name) == change_to(name, batch, old @sequences)
   }
 
   claim every name: Text { is_stored(@sequences.get(name), name, batch, old @sequences) }
 
-  // No submitted term is left out, and no stored term is lost except to a correction.
+  // No submitted term is left out, and no stored term is lost except to a correction. A version
+  // that begins two or more after the stored offset loses none, whatever its terms.
   claim every name, submitted in batch { has_version(@sequences, name, submitted) }
   claim every name, stored in old @sequences {
     keeps_terms(@sequences, name, stored) or corrects(batch, old @sequences, name)
   }
 
-  // A version that begins two or more after the stored offset loses none, whatever its terms.
   claim every name, stored in old @sequences {
     if batch.get(name)?.offset is some(offset) and offset >= stored.offset + 2 {
       keeps_terms(@sequences, name, stored)
     }
   }
 
-  // Resending stored terms with no offset changes no sequence, and lifts no dismissal.
+  // A removed sequence's terms are kept just while it's out and has a dismissal.
+  claim every name: Text {
+    is_kept = has_dismissal(@dismissed, name) and not batch.has(name)
+    @removed.get(name) == if is_kept { (old @removed).get(name) } else { none }
+  }
+
+  // Breaks and repairs. None goes unreported, each that's reported is true of the terms that the
+  // index now has, and no break is reported again.
+  claim every pair, now in brought_up_to_date(old @matches, @sequences, result.changes) {
+    (old @matches).get(pair) is some(was) and is_reported(was, now, result.changes, result.retested)
+  }
+
+  claim every now in result.retested.restored {
+    now.verdict.holds() and is_current(now, @sequences)
+  }
+
+  claim every now in result.retested.broken {
+    not now.verdict.holds()
+      and is_current(now, @sequences)
+      and (old @matches).get(now.pair()) is some(was)
+      and not is_same_break(now, was, result.changes)
+  }
+
+  // Dropped matches. A match is kept, with its confirmation, unless the report names it: as
+  // withdrawn after a correction, or as broken and replaced by a better one.
+  claim every pair, now in brought_up_to_date(old @matches, @sequences, result.changes) {
+    @matches.get(pair) == now
+      or (result.retested.withdrawn.has(now) and has_correction(result.changes, pair))
+      or (result.replaced.has(now) and is_replaced(now, @matches.get(pair), result.fresh))
+  }
+
+  claim every now in result.retested.withdrawn {
+    now.verdict.holds() and has_correction(result.changes, now.pair())
+  }
+
+  // Fresh candidates. Each holds, is remembered, and awaits a ruling. No other match or
+  // confirmation appears.
+  claim every found in result.fresh {
+    found.verdict.holds()
+      and is_current(found, @sequences)
+      and @matches.get(found.pair()) == found
+      and not found.is_confirmed
+  }
+
+  claim every pair, now in @matches {
+    result.fresh.has(now)
+      or ((old @matches).get(pair) is some(was) and is_same_match(now, was, result.changes))
+  }
+
+  // Dismissals. One is lifted exactly when one of the pair's existing terms is corrected. The
+  // report names just those that were, apart from those of a removed sequence.
+  claim every pair: Pair {
+    @dismissed.has(pair)
+      == ((old @dismissed).has(pair)
+        and not corrects(batch, old @sequences, pair.0)
+        and not corrects(batch, old @sequences, pair.1)
+        and not corrects_removed(batch, old @removed, pair.0)
+        and not corrects_removed(batch, old @removed, pair.1))
+  }
+
+  claim every pair: Pair {
+    result.lifted.has(pair)
+      == ((old @dismissed).has(pair)
+        and not @dismissed.has(pair)
+        and @sequences.has(pair.0)
+        and @sequences.has(pair.1))
+  }
+
+  // Terms that are sent again. With no offset, they change no sequence and lift no dismissal.
   claim every name, stored in old @sequences {
     if is_at_most_resent(name, batch, old self) { @sequences.get(name) == stored }
   }
@@ -522,94 +655,10 @@ pub fn Index.submit(edit self, batch: Batch) -> Outcome {
     }
   }
 
-  // What's reported is true of the terms that the index now has.
-  claim every found in result.fresh { found.verdict.holds() and is_current(found, @sequences) }
-  claim every found in result.retested.restored {
-    found.verdict.holds() and is_current(found, @sequences)
-  }
-
-  claim every found in result.retested.broken {
-    not found.verdict.holds() and is_current(found, @sequences)
-  }
-
-  // No break goes unreported, and no repair either.
-  claim every _, was in old @matches {
-    now = updated(was, cache_for(old @matches, @sequences, result.changes), result.changes)
-    is_reported(was, now, result.changes, result.retested)
-  }
-
-  // No break is reported again.
-  claim every now in result.retested.broken {
-    (old @matches).get(now.pair()) is some(was) and not is_same_break(now, was, result.changes)
-  }
-
-  // Only a correction withdraws a match.
-  claim every found in result.retested.withdrawn { has_correction(result.changes, found.pair()) }
-
-  // Whatever the reason, a match or its confirmation is only dropped if the report names it.
-  claim every pair, was in old @matches {
-    now = updated(was, cache_for(old @matches, @sequences, result.changes), result.changes)
-    @matches.get(pair) == now or result.retested.withdrawn.has(now) or result.replaced.has(now)
-  }
-
-  // A match is kept, with its confirmation, unless the report says that it's withdrawn after a
-  // correction, or it's broken and the report has a better one.
-  claim every pair, was in old @matches {
-    now = updated(was, cache_for(old @matches, @sequences, result.changes), result.changes)
-    @matches.get(pair) == now
-      or (has_correction(result.changes, pair) and result.retested.withdrawn.has(now))
-      or is_replaced(now, @matches.get(pair), result.fresh)
-  }
-
-  claim every found in result.retested.withdrawn { found.verdict.holds() }
-
-  // Each fresh candidate is remembered, and awaits a ruling. No other match or confirmation
-  // appears.
-  claim every found in result.fresh {
-    not found.is_confirmed and @matches.get(found.pair()) == found
-  }
-
-  claim every pair, now in @matches {
-    result.fresh.has(now)
-      or ((old @matches).get(pair) is some(was) and is_same_match(now, was, result.changes))
-  }
-
-  // A dismissal is lifted exactly when one of the pair's existing terms is corrected.
-  claim every pair: Pair {
-    @dismissed.has(pair)
-      == ((old @dismissed).has(pair)
-        and not corrects(batch, old @sequences, pair.0)
-        and not corrects(batch, old @sequences, pair.1)
-        and not corrects_removed(batch, old @removed, pair.0)
-        and not corrects_removed(batch, old @removed, pair.1))
-  }
-
-  // The report names just the dismissals that were lifted, apart from those of a removed sequence.
-  claim every pair: Pair {
-    result.lifted.has(pair)
-      == ((old @dismissed).has(pair)
-        and not @dismissed.has(pair)
-        and @sequences.has(pair.0)
-        and @sequences.has(pair.1))
-  }
-
-  claim every found in result.fresh { not @dismissed.has(found.pair()) }
-
-  // A removed sequence's terms are kept just while it's out and has a dismissal.
-  claim every name: Text {
-    is_kept = has_dismissal(@dismissed, name) and not batch.has(name)
-    @removed.get(name) == if is_kept { (old @removed).get(name) } else { none }
-  }
-
-  // Resubmitting or renumbering terms that the index has reports no break, and lifts no dismissal.
-  // Its only news is a candidate for a pair that had no match, or a broken one that held on fewer
-  // terms.
+  // If a batch only resubmits or renumbers, its only news is a candidate for a pair that had no
+  // match or dismissal, or a broken match that held on fewer terms.
   claim if is_resubmission(batch, old @sequences) {
-    result.retested == Retested {} and result.lifted.is_empty()
-  }
-
-  claim if is_resubmission(batch, old @sequences) {
-    every found in result.fresh {
+    result.retested == Retested {} and result.lifted.is_empty() and every found in result.fresh {
       not (old @dismissed).has(found.pair())
         and if (old @matches).get(found.pair()) is some(was) { outdoes(found, was) }
     }
@@ -620,18 +669,8 @@ pub fn Index.submit(edit self, batch: Batch) -> Outcome {
     if revision.change is :corrected { was_corrected(old @sequences, @sequences, name) }
   }
 
-  cache = cache_for(@matches, @sequences, changes)
-  (kept, retested) = retest(@matches, cache, changes)
-  prove every pair, was in @matches {
-    now = updated(was, cache, changes)
-    kept.get(pair) == now or (has_correction(changes, pair) and retested.withdrawn.has(now))
-  }
-
+  (kept, retested) = retest(@matches, @sequences, changes)
   prove if all_current(@matches, old @sequences) { all_current(kept, @sequences) }
-  prove if changes_no_terms(changes) {
-    every pair, was in @matches { kept.get(pair) == was }
-  }
-
   @matches = kept
 
   back_corrected = corrected_on_return(@removed, batch)

@@ -39,8 +39,8 @@ pub spec fn follows_terms(now: Relation, was: Relation, to_target: Int, to_sourc
 }
 
 // Returns the relation that pairs the same terms, once others are added in front of the two.
-pub fn Relation.after_prepending(self, to_target: Size, to_source: Size) -> Relation {
-  claim follows_terms(result, self, to_target, to_source)
+pub fn Relation.after_prepending(take self, to_target: Size, to_source: Size) -> Relation {
+  claim follows_terms(result, old self, to_target, to_source)
 
   shift = @shift - to_target
   match @view {
