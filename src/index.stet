@@ -1,41 +1,13 @@
 // All that's remembered between runs, and the rules for changing it.
 import bytes { Bytes }
-import parallel
 import ./cache { Cache }
 import ./evidence { Assessor }
+import ./pairs { Pair, has_both, includes, pair_of }
 import ./relation { Relation, Verdict, follows_terms, is_true_verdict }
+import ./remembered { Match, all_current, is_current, is_replaced, judge, outdoes }
 import ./search
 import ./sequence { Revision, Sequence, Version }
 import ./submission { Batch }
-
-// Two names in order, so that it's the same pair whichever is named first.
-pub type Pair = (Text, Text)
-
-pub fn pair_of(one: Str, other: Str) -> Pair {
-  claim (result.0 == one and result.1 == other) or (result.0 == other and result.1 == one)
-
-  if one <= other { (one, other) } else { (other, one) }
-}
-
-// A ruling finds its pair whichever name is given first.
-pub proof fn names_may_come_in_either_order(one: Str, other: Str) {
-  claim pair_of(one, other) == pair_of(other, one)
-}
-
-// A relationship that has been reported, and how it stands on the terms that the index has now.
-pub data Match {
-  target: Text,
-  source: Text,
-  relation: Relation,
-  verdict: Verdict,
-  is_confirmed: Bool = false,
-}
-
-pub fn Match.pair(self) -> Pair {
-  claim result == (@target, @source) or result == (@source, @target)
-
-  pair_of(@target, @source)
-}
 
 pub type Index {
   pub readonly sequences: Map<Text, Sequence>,  // oldest first
@@ -73,10 +45,6 @@ pub Index is Bytes { is_saved = true }
 
 pub fn Index.empty() -> Index { Index { sequences: Map(), matches: Map(), dismissed: Set() } }
 
-pub fn has_both(sequences: Map<Text, Sequence>, pair: Pair) -> Bool {
-  sequences.has(pair.0) and sequences.has(pair.1)
-}
-
 // What a submission did to each sequence that it named.
 pub type Changes = Map<Text, Revision>
 
@@ -94,22 +62,6 @@ pub data Retested {
   broken: List<Match> = [],
   restored: List<Match> = [],   // These were broken, and a correction has made them hold.
   withdrawn: List<Match> = [],  // These hold, but a correction has left too little evidence.
-}
-
-// The match's verdict is true of these sequences.
-spec fn is_current(found: Match, sequences: Map<Text, Sequence>) -> Bool {
-  sequences.get(found.target) is some(target)
-    and sequences.get(found.source) is some(source)
-    and is_true_verdict(
-      found.verdict,
-      found.relation,
-      target.terms.integers(),
-      source.terms.integers(),
-    )
-}
-
-spec fn all_current(matches: Map<Pair, Match>, sequences: Map<Text, Sequence>) -> Bool {
-  every _, found in matches { is_current(found, sequences) }
 }
 
 // It's the same relationship between the same terms, with the same ruling.
@@ -180,22 +132,6 @@ spec fn is_reported(was: Match, now: Match, changes: Changes, retested: Retested
     (false, false) => is_same_break(now, was, changes) or retested.broken.has(now)
     (true, true) => true
   }
-}
-
-// The known match is broken, and the other holds on more terms than it did.
-spec fn outdoes(better: Match, known: Match) -> Bool {
-  not known.verdict.holds() and better.verdict.agreed.length() > known.verdict.agreed.length()
-}
-
-// The match is broken, and its place has gone to a fresh one that holds on more terms.
-spec fn is_replaced(known: Match, successor: Match?, fresh: [Match]) -> Bool {
-  successor is some(better) and fresh.has(better) and outdoes(better, known)
-}
-
-fn judge(cache: Cache, target: Str, source: Str, relation: Relation) -> Verdict {
-  claim is_current(Match { target, source, relation, verdict: result }, cache.sequences)
-
-  relation.check(cache.get(target).terms, cache.get(source).value)
 }
 
 spec fn was_corrected(before: Map<Text, Sequence>, after: Map<Text, Sequence>, name: Str) -> Bool {
@@ -471,16 +407,6 @@ fn Index.is_open_to(self, pair: Pair, overlap_length: Size) -> Bool {
   not known.verdict.holds() and overlap_length > known.verdict.agreed.length()
 }
 
-fn judge_all(proposals: [search.Proposal], sequences: Map<Text, Sequence>) -> List<Match> {
-  claim every found in result { is_current(found, sequences) and not found.is_confirmed }
-
-  cache = Cache.of(sequences, proposals.flat_map(both => [both.target[..], both.source[..]]))
-  parallel.map(proposals, proposal => {
-    search.Proposal { target, source, relation } = proposal
-    Match { target, source, relation, verdict: judge(cache, target, source, relation) }
-  })
-}
-
 // Searches for matches of the named sequences, and remembers and returns them.
 fn Index.discover(edit self, named: Set<Text>) -> List<Match> {
   claim identical(@dismissed, old @dismissed) and identical(@sequences, old @sequences)
@@ -502,7 +428,7 @@ fn Index.discover(edit self, named: Set<Text>) -> List<Match> {
 
   proposals =
     search.find(@sequences, named, (one, other, length) => @is_open_to(pair_of(one, other), length))
-  judged = judge_all(proposals, @sequences)
+  judged = remembered.judge_all(proposals, @sequences)
   var fresh = List<Match>()
   for found in judged {
     if not found.verdict.holds() { panic("the search only proposes relationships that hold") }
@@ -515,15 +441,6 @@ fn Index.discover(edit self, named: Set<Text>) -> List<Match> {
   }
 
   fresh
-}
-
-// Returns the known matches whose pairs have a fresh one.
-fn replaced_by(fresh: [Match], known: Map<Pair, Match>) -> List<Match> {
-  claim every found in fresh {
-    if known.get(found.pair()) is some(was) { result.has(was) }
-  }
-
-  fresh.filter_map(found => known.get(found.pair()))
 }
 
 // The sequence has all of the version's terms, with any numbers that it gives them.
@@ -681,7 +598,7 @@ pub fn Index.submit(edit self, batch: Batch) -> Outcome {
 
   // Even a sequence that hasn't changed is searched, since an older release may have missed a pair.
   fresh = @discover(Set.of(batch.keys()))
-  replaced = replaced_by(fresh, kept)
+  replaced = remembered.replaced_by(fresh, kept)
   prove every pair, now in kept {
     @matches.get(pair) == now or (is_replaced(now, @matches.get(pair), fresh) and replaced.has(now))
   }
@@ -728,8 +645,6 @@ pub fn Index.dismiss(edit self, pair: Pair) {
   @matches.retain((other, _) => other != pair)
   @dismissed.add(pair)
 }
-
-fn includes(pair: Pair, name: Str) -> Bool { pair.0 == name or pair.1 == name }
 
 // Takes a sequence out with its matches, and returns their pairs in order of the other name.
 pub fn Index.remove(edit self, name: Str) -> List<Pair> {

@@ -1,4 +1,6 @@
 import ./helpers { generate, is_square, primes, relation_of, sequence_of, version_of }
+import ./pairs { Pair, pair_of }
+import ./remembered { Match }
 import ./sequence { Offset }
 
 fn Index.put(edit self, name: Str, values: [Int], offset: Offset? = none) -> ignorable Outcome {
@@ -39,7 +41,7 @@ fn matched() -> Index {
   index
 }
 
-fn Match.breaks_at(self) -> Size? { @verdict.disagreement?.position }
+fn break_position(found: Match) -> Size? { found.verdict.disagreement?.position }
 
 test "terms that agree lengthen a match, without a report" {
   var index = matched()
@@ -49,22 +51,23 @@ test "terms that agree lengthen a match, without a report" {
 
 test "a break is reported once, at its first term" {
   var index = matched()
-  expect index.put("b", primes[..12] + [0, 0]).retested.broken.map(m => m.breaks_at()) == [12]
+  expect index.put("b", primes[..12] + [0, 0]).retested.broken.map(m => break_position(m)) == [12]
   expect index.put("b", primes[..12] + [0, 0, 0]).retested == Retested {}
 }
 
 test "terms that are added to the source can break a match too" {
   var index = matched()
   expect index.put("b", primes + [1]).retested == Retested {}
-  expect index.put("a", primes + [2]).retested.broken.map(m => m.breaks_at()) == [primes.size]
+  expect index.put("a", primes + [2]).retested.broken.map(m => break_position(m)) == [primes.size]
 }
 
 test "a correction can break a match, move its break, or restore it" {
   var index = matched()
-  expect index.put("b", [2, 3, 0, 7, 11, 13, 0]).retested.broken.map(m => m.breaks_at()) == [2]
-  expect index.put("b", [2, 3, 5, 7, 11, 13, 0]).retested.broken.map(m => m.breaks_at()) == [6]
+  expect index.put("b", [2, 3, 0, 7, 11, 13, 0]).retested.broken.map(m => break_position(m)) == [2]
+  expect index.put("b", [2, 3, 5, 7, 11, 13, 0]).retested.broken.map(m => break_position(m)) == [6]
   outcome = index.put("b", primes[..7])
-  expect outcome.retested.restored.map(m => m.breaks_at()) == [none] and outcome.fresh.is_empty()
+  expect outcome.retested.restored.map(m => break_position(m)) == [none]
+    and outcome.fresh.is_empty()
 }
 
 test "a match is withdrawn if a correction leaves too little of it" {
@@ -87,7 +90,7 @@ test "a correction withdraws a sparse match just if it leaves too few distances"
 test "a broken pair comes back by a relationship that holds on more terms" {
   var index = matched()
   outcome = index.put("b", primes[..10].map(p => 2 * p))
-  expect outcome.retested.broken.map(m => m.breaks_at()) == [0]
+  expect outcome.retested.broken.map(m => break_position(m)) == [0]
   expect outcome.fresh.map(m => m.relation) == [relation_of(:terms, multiplier: 2)]
 }
 
@@ -189,11 +192,11 @@ test "terms that are added at either end keep a confirmation or a dismissal" {
 
 test "a break is reported again only if a term that's added in front disagrees first" {
   var index = matched()
-  expect index.put("b", primes[..10] + [0]).retested.broken.map(m => m.breaks_at()) == [10]
+  expect index.put("b", primes[..10] + [0]).retested.broken.map(m => break_position(m)) == [10]
   expect index.put("b", [9, 1, 2], -2).retested == Retested {}
   expect index.put("a", [1, 2], -1).retested == Retested {}
-  expect index.matches[("a", "b")].breaks_at() == 12
-  expect index.put("a", [8, 1], -2).retested.broken.map(m => m.breaks_at()) == [0]
+  expect break_position(index.matches[("a", "b")]) == 12
+  expect index.put("a", [8, 1], -2).retested.broken.map(m => break_position(m)) == [0]
 }
 
 test "a correction judges a running total from the term where it starts" {

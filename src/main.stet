@@ -2,8 +2,9 @@
 import cli
 import io
 import system
-import ./index { pair_of }
+import ./index
 import ./index_file
+import ./pairs { pair_of }
 import ./report
 import ./submission { Submission }
 

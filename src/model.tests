@@ -4,8 +4,10 @@
 import big { Integer }
 import random
 import ./helpers { generate, integers, is_varied, terms_of_integers }
-import ./index { Index, Match, Outcome, Pair, Refusal, Retested, overlook }
+import ./index { Index, Outcome, Refusal, Retested, overlook }
+import ./pairs { Pair }
 import ./relation { Disagreement, Relation, Span, Verdict }
+import ./remembered { Match }
 import ./report
 import ./residue
 import ./sequence { Offset, Revision, Version }

@@ -1,7 +1,9 @@
 // Words relationships and the outcome of a run for the editors.
 import big { Integer }
-import ./index { Index, Match, Outcome, Pair, Refusal }
+import ./index { Index, Outcome, Refusal }
+import ./pairs { Pair, has_both }
 import ./relation { Relation }
+import ./remembered { Match }
 import ./sequence { Offset, Revision, Sequence }
 import ./terms { Change }
 import ./view { View }
@@ -138,7 +140,7 @@ pub fn of_index(known: Index) -> Text {
     }
   }
 
-  dismissed = known.dismissed.keys().filter(pair => index.has_both(known.sequences, pair))
+  dismissed = known.dismissed.keys().filter(pair => has_both(known.sequences, pair))
   "The index has {known.sequences.size.with_noun("sequence", "sequences")}.\n"
     + section("Candidates awaiting a ruling", candidates)
     + section("Confirmed matches", confirmed)
