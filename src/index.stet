@@ -1,13 +1,14 @@
 // All that's remembered between runs, and the rules for changing it.
 import bytes { Bytes }
-import ./cache { Cache }
-import ./evidence { Assessor }
+import ./batches {
+  Batch, Changes, change_to, changes_no_terms, corrects, has_correction, has_version,
+  is_resubmission, is_stored, keeps_terms, was_corrected,
+}
 import ./pairs { Pair, has_both, includes, pair_of }
-import ./relation { Relation, Verdict, follows_terms, is_true_verdict }
-import ./remembered { Match, all_current, is_current, is_replaced, judge, outdoes }
+import ./remembered { Match, all_current, is_current, is_replaced, outdoes }
+import ./retesting { Retested, brought_up_to_date, is_reported, is_same_break, is_same_match }
 import ./search
-import ./sequence { Revision, Sequence, Version }
-import ./submission { Batch }
+import ./sequence { Sequence }
 
 pub type Index {
   pub readonly sequences: Map<Text, Sequence>,  // oldest first
@@ -45,9 +46,6 @@ pub Index is Bytes { is_saved = true }
 
 pub fn Index.empty() -> Index { Index { sequences: Map(), matches: Map(), dismissed: Set() } }
 
-// What a submission did to each sequence that it named.
-pub type Changes = Map<Text, Revision>
-
 // What a submission did, for the report.
 pub data Outcome {
   changes: Changes,
@@ -57,272 +55,12 @@ pub data Outcome {
   replaced: List<Match>,  // These are broken, and each has lost its place to a fresh one.
 }
 
-// The remembered matches that no longer stand as they did.
-pub data Retested {
-  broken: List<Match> = [],
-  restored: List<Match> = [],   // These were broken, and a correction has made them hold.
-  withdrawn: List<Match> = [],  // These hold, but a correction has left too little evidence.
-}
-
-// It's the same relationship between the same terms, with the same ruling.
-spec fn is_same_match(now: Match, was: Match, changes: Changes) -> Bool {
-  (to_target, to_source) =
-    (gained_in_front(changes, was.target), gained_in_front(changes, was.source))
-  now == (Match { ..was, relation: now.relation, verdict: now.verdict })
-    and follows_terms(now.relation, was.relation, to_target, to_source)
-}
-
-// It's the same match, and it has been judged again if either sequence has other terms.
-spec fn is_up_to_date(
-  now: Match,
-  was: Match,
-  sequences: Map<Text, Sequence>,
-  changes: Changes,
-) -> Bool {
-  is_same_match(now, was, changes)
-    and if is_affected(changes, was) { is_current(now, sequences) } else { now == was }
-}
-
-// Returns how each remembered match stands after these changes, before any is dropped.
-fn brought_up_to_date(
-  matches: Map<Pair, Match>,
-  sequences: Map<Text, Sequence>,
-  changes: Changes,
-) -> Map<Pair, Match> {
-  claim every pair: Pair { result.has(pair) == matches.has(pair) }
-  claim every pair, was in matches {
-    result.get(pair) is some(now) and is_up_to_date(now, was, sequences, changes)
-  }
-
-  cache = cache_for(matches, sequences, changes)
-  var updated = copy matches
-  for pair, edit found in updated {
-    invariant every other, was in matches {
-      updated.get(other) is some(now)
-        and if _rest.has(other) { now == was } else { is_up_to_date(now, was, sequences, changes) }
-    }
-
-    if is_affected(changes, found) { judge_again(edit found, cache, changes) }
-  }
-
-  updated
-}
-
-fn judge_again(edit found: Match, cache: Cache, changes: Changes) {
-  claim is_same_match(found, old found, changes) and is_current(found, cache.sequences)
-
-  (to_target, to_source) = (prepended(changes, found.target), prepended(changes, found.source))
-  found.relation = found.relation.after_prepending(to_target, to_source)
-  found.verdict = judge(cache, found.target, found.source, found.relation)
-}
-
-// Both are broken, and the same term disagrees first with the same values, whatever its number.
-spec fn is_same_break(now: Match, was: Match, changes: Changes) -> Bool {
-  now.verdict.disagreement is some(first)
-    and was.verdict.disagreement is some(known)
-    and first.position == known.position + gained_in_front(changes, was.target)
-    and (first.actual, first.predicted) == (known.actual, known.predicted)
-}
-
-// If the match has broken, breaks differently or has come to hold again, the report says so.
-spec fn is_reported(was: Match, now: Match, changes: Changes, retested: Retested) -> Bool {
-  match (was.verdict.holds(), now.verdict.holds()) {
-    (true, false) => retested.broken.has(now)
-    (false, true) => retested.restored.has(now) or retested.withdrawn.has(now)
-    (false, false) => is_same_break(now, was, changes) or retested.broken.has(now)
-    (true, true) => true
-  }
-}
-
-spec fn was_corrected(before: Map<Text, Sequence>, after: Map<Text, Sequence>, name: Str) -> Bool {
-  before.get(name) is some(was)
-    and after.get(name) is some(now)
-    and sequence.contradicts(was, now.offset, now.terms)
-}
-
-spec fn corrects(batch: Batch, sequences: Map<Text, Sequence>, name: Str) -> Bool {
-  batch.get(name) is some(submitted)
-    and sequences.get(name) is some(stored)
-    and sequence.contradicts(stored, submitted.offset else stored.offset, submitted.terms)
-    and not sequence.is_excerpt(submitted, stored.terms)
-}
-
 // The batch brings a removed sequence back, with another value for one of the terms that it had.
 spec fn corrects_removed(batch: Batch, removed: Map<Text, Sequence>, name: Str) -> Bool {
   batch.get(name) is some(submitted)
     and removed.get(name) is some(was)
     and sequence.contradicts(was, submitted.offset else 0, submitted.terms)
     and not sequence.is_excerpt(submitted, was.terms)
-}
-
-// What the batch does to the sequence with this name, going by the integers alone.
-spec fn change_to(name: Str, batch: Batch, sequences: Map<Text, Sequence>) -> Revision? {
-  submitted = batch.get(name) else return none
-  stored = sequences.get(name) else return Revision { change: :added }
-  sequence.expected_revision(stored, submitted)
-}
-
-// `now` is what the batch makes of the sequence with this name.
-spec fn is_stored(now: Sequence?, name: Str, batch: Batch, before: Map<Text, Sequence>) -> Bool {
-  submitted = batch.get(name) else return now == before.get(name)
-  revised = now else return false
-  stored = before.get(name)
-    else return revised.offset == (submitted.offset else 0) and revised.terms == submitted.terms
-  sequence.is_revised(revised, stored, submitted)
-}
-
-fn store(edit sequences: Map<Text, Sequence>, batch: Batch) -> Changes {
-  claim every name: Text { result.get(name) == change_to(name, batch, old sequences) }
-  claim every name: Text { is_stored(sequences.get(name), name, batch, old sequences) }
-  claim if is_resubmission(batch, old sequences) { changes_no_terms(result) }
-
-  var changes = Changes()
-  for name, submitted in batch {
-    invariant every other: Text {
-      changes.get(other)
-        == if _rest.has(other) { none } else { change_to(other, batch, old sequences) }
-    }
-
-    invariant every other: Text {
-      if _rest.has(other) {
-        sequences.get(other) == (old sequences).get(other)
-      } else {
-        is_stored(sequences.get(other), other, batch, old sequences)
-      }
-    }
-
-    if edit sequences.get(name) is some(stored) {
-      changes[name] = stored.revise(submitted)
-    } else {
-      sequences[name] = Sequence.of(submitted)
-      changes[name] = Revision { change: :added }
-    }
-  }
-
-  changes
-}
-
-fn is_changed(changes: Changes, name: Str) -> Bool {
-  changes.get(name) is some(revision) and revision.change.alters_terms()
-}
-
-spec fn changes_no_terms(changes: Changes) -> Bool {
-  every _, revision in changes { revision.change is :unchanged | :shorter | :renumbered }
-}
-
-fn prepended(changes: Changes, name: Str) -> Size { changes.get(name)?.prepended() else 0 }
-
-spec fn gained_in_front(changes: Changes, name: Str) -> Int {
-  max(-(changes.get(name)?.start else 0), 0)
-}
-
-fn is_affected(changes: Changes, found: Match) -> Bool {
-  is_changed(changes, found.target) or is_changed(changes, found.source)
-}
-
-// Returns a cache for testing again the matches that these changes affect.
-fn cache_for(matches: Map<Pair, Match>, sequences: Map<Text, Sequence>, changes: Changes) -> Cache {
-  claim identical(result.sequences, sequences)
-
-  var names = List<Str>()
-  for _, found in matches {
-    if is_affected(changes, found) { names.extend([found.target[..], found.source[..]]) }
-  }
-
-  Cache.of(sequences, names)
-}
-
-fn has_correction(changes: Changes, pair: Pair) -> Bool {
-  changes.get(pair.0)?.change == :corrected or changes.get(pair.1)?.change == :corrected
-}
-
-// Returns what to report of the matches, given each as it was and as it is now.
-fn differences(
-  before: Map<Pair, Match>,
-  after: Map<Pair, Match>,
-  sequences: Map<Text, Sequence>,
-  changes: Changes,
-) -> Retested {
-  proved require every pair, was in before {
-    pair == was.pair()
-      and after.get(pair) is some(now)
-      and is_up_to_date(now, was, sequences, changes)
-  }
-
-  claim every pair, was in before { is_reported(was, after[pair], changes, result) }
-  claim every now in result.broken {
-    after.get(now.pair()) == now
-      and not now.verdict.holds()
-      and before.get(now.pair()) is some(was)
-      and not is_same_break(now, was, changes)
-  }
-
-  claim every now in result.restored {
-    after.get(now.pair()) == now
-      and now.verdict.holds()
-      and before.get(now.pair()) is some(was)
-      and not was.verdict.holds()
-  }
-
-  claim every now in result.withdrawn {
-    after.get(now.pair()) == now and now.verdict.holds() and has_correction(changes, now.pair())
-  }
-
-  var retested = Retested {}, assessor = Assessor(sequences)
-  for pair, was in before {
-    if not is_affected(changes, was) { continue }
-
-    now = after[pair]
-    if not now.verdict.holds() {
-      is_known = now.verdict.repeats_break(was.verdict, prepended(changes, was.target))
-      if not is_known { retested.broken.push(now) }
-    } else if has_correction(changes, pair)
-        and not assessor.supports(now.target, now.source, now.relation) {
-      retested.withdrawn.push(now)
-    } else if not was.verdict.holds() {
-      retested.restored.push(now)
-    }
-  }
-
-  retested
-}
-
-// Tests each match of a changed sequence again, and returns the matches that are still remembered.
-fn retest(
-  matches: Map<Pair, Match>,
-  sequences: Map<Text, Sequence>,
-  changes: Changes,
-) -> (Map<Pair, Match>, Retested) {
-  proved require every pair, was in matches { pair == was.pair() }
-  claim every pair, now in result.0 {
-    matches.get(pair) is some(was) and is_up_to_date(now, was, sequences, changes)
-  }
-
-  claim every pair, now in brought_up_to_date(matches, sequences, changes) {
-    result.0.get(pair) == now or (has_correction(changes, pair) and result.1.withdrawn.has(now))
-  }
-
-  claim every pair, now in brought_up_to_date(matches, sequences, changes) {
-    matches.get(pair) is some(was) and is_reported(was, now, changes, result.1)
-  }
-
-  claim every now in result.1.broken { not now.verdict.holds() and is_current(now, sequences) }
-  claim every now in result.1.broken {
-    matches.get(now.pair()) is some(was) and not is_same_break(now, was, changes)
-  }
-
-  claim every now in result.1.withdrawn {
-    now.verdict.holds() and has_correction(changes, now.pair())
-  }
-
-  claim every now in result.1.restored { now.verdict.holds() and is_current(now, sequences) }
-  claim if changes_no_terms(changes) { result.0 == matches and result.1 == Retested {} }
-
-  var kept = brought_up_to_date(matches, sequences, changes)
-  retested = differences(matches, kept, sequences, changes)
-  withdrawn = Set.of(retested.withdrawn.map(found => found.pair()))
-  if not withdrawn.is_empty() { kept.retain((pair, _) => not withdrawn.has(pair)) }
-  (kept, retested)
 }
 
 fn corrected_on_return(removed: Map<Text, Sequence>, batch: Batch) -> Set<Text> {
@@ -443,28 +181,6 @@ fn Index.discover(edit self, named: Set<Text>) -> List<Match> {
   fresh
 }
 
-// The sequence has all of the version's terms, with any numbers that it gives them.
-spec fn has_version(sequences: Map<Text, Sequence>, name: Str, wanted: Version) -> Bool {
-  sequences.get(name) is some(now)
-    and (sequence.is_excerpt(wanted, now.terms)
-      or sequence.has_at(now.terms, (wanted.offset else now.offset) - now.offset, wanted.terms))
-}
-
-// The sequence has all of its old terms, either first or with the numbers that they had.
-spec fn keeps_terms(sequences: Map<Text, Sequence>, name: Str, was: Sequence) -> Bool {
-  sequences.get(name) is some(now)
-    and (sequence.has_at(now.terms, 0, was.terms)
-      or sequence.has_at(now.terms, was.offset - now.offset, was.terms))
-}
-
-// Each version is a stretch of the stored terms, or it's their beginning with any offset.
-spec fn is_resubmission(batch: Batch, sequences: Map<Text, Sequence>) -> Bool {
-  every name, submitted in batch {
-    has_version(sequences, name, submitted)
-      or (sequences.get(name) is some(stored) and sequence.has_at(stored.terms, 0, submitted.terms))
-  }
-}
-
 // The batch leaves this sequence out, or resends terms that it has or had, with no offset.
 spec fn is_at_most_resent(name: Str, batch: Batch, index: Index) -> Bool {
   submitted = batch.get(name) else return true
@@ -581,12 +297,12 @@ pub fn Index.submit(edit self, batch: Batch) -> Outcome {
     }
   }
 
-  changes = store(edit @sequences, batch)
+  changes = batches.store(edit @sequences, batch)
   prove every name, revision in changes {
     if revision.change is :corrected { was_corrected(old @sequences, @sequences, name) }
   }
 
-  (kept, retested) = retest(@matches, @sequences, changes)
+  (kept, retested) = retesting.retest(@matches, @sequences, changes)
   prove if all_current(@matches, old @sequences) { all_current(kept, @sequences) }
   @matches = kept
 

@@ -1,7 +1,8 @@
 import ./helpers { generate, is_square, primes, relation_of, sequence_of, version_of }
 import ./pairs { Pair, pair_of }
 import ./remembered { Match }
-import ./sequence { Offset }
+import ./retesting { Retested }
+import ./sequence { Offset, Revision }
 
 fn Index.put(edit self, name: Str, values: [Int], offset: Offset? = none) -> ignorable Outcome {
   @submit(Map.of_pairs([(name, version_of(values, offset))]))

@@ -4,12 +4,13 @@
 import big { Integer }
 import random
 import ./helpers { generate, integers, is_varied, terms_of_integers }
-import ./index { Index, Outcome, Refusal, Retested, overlook }
+import ./index { Index, Outcome, Refusal, overlook }
 import ./pairs { Pair }
 import ./relation { Disagreement, Relation, Span, Verdict }
 import ./remembered { Match }
 import ./report
 import ./residue
+import ./retesting { Retested }
 import ./sequence { Offset, Revision, Version }
 import ./terms { Change }
 import ./view { View }

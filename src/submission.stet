@@ -5,11 +5,9 @@
 //     lucas: 2, 1, 3, 4, 7
 //
 // A b-file is for one sequence, and each of its lines has an n and a term.
+import ./batches { Batch }
 import ./sequence { Offset, Sequence, Version }
 import ./terms { Terms }
-
-// The sequences of one run, by name, in the order that they were written.
-pub type Batch = Map<Text, Version>
 
 // `origins` has an entry for each sequence of the batch, in the same order.
 pub data Submission { batch: Batch, origins: List<Origin> }
