@@ -1,9 +1,13 @@
-// All that's remembered between runs, and the rules for changing it.
+// All that's remembered between runs, and the rules for changing it. Submissions are here, and the
+// other commands are in the two parts.
+part rulings, removal
+
 import bytes { Bytes }
 import ./batches {
-  Batch, Changes, change_to, changes_no_terms, corrects, has_correction, has_version,
-  is_resubmission, is_stored, keeps_terms, was_corrected,
+  Batch, Changes, change_to, corrects, has_correction, has_version, is_resubmission, is_stored,
+  keeps_terms, was_corrected,
 }
+import ./dismissals { corrects_removed, has_dismissal }
 import ./pairs { Pair, has_both, includes, pair_of }
 import ./remembered { Match, all_current, is_current, is_replaced, outdoes }
 import ./retesting { Retested, brought_up_to_date, is_reported, is_same_break, is_same_match }
@@ -46,6 +50,9 @@ pub Index is Bytes { is_saved = true }
 
 pub fn Index.empty() -> Index { Index { sequences: Map(), matches: Map(), dismissed: Set() } }
 
+// Why a ruling or a removal is refused.
+pub type Refusal = no_match(Pair) | dismissed(Pair) | broken(Pair) | no_sequence(name: Text)
+
 // What a submission did, for the report.
 pub data Outcome {
   changes: Changes,
@@ -53,87 +60,6 @@ pub data Outcome {
   lifted: List<Pair>,  // These were dismissed, until a correction to one of the two.
   fresh: List<Match>,
   replaced: List<Match>,  // These are broken, and each has lost its place to a fresh one.
-}
-
-// The batch brings a removed sequence back, with another value for one of the terms that it had.
-spec fn corrects_removed(batch: Batch, removed: Map<Text, Sequence>, name: Str) -> Bool {
-  batch.get(name) is some(submitted)
-    and removed.get(name) is some(was)
-    and sequence.contradicts(was, submitted.offset else 0, submitted.terms)
-    and not sequence.is_excerpt(submitted, was.terms)
-}
-
-fn corrected_on_return(removed: Map<Text, Sequence>, batch: Batch) -> Set<Text> {
-  claim every name: Text { result.has(name) == corrects_removed(batch, removed, name) }
-
-  var corrected = Set<Text>()
-  for name, was in removed {
-    invariant every other: Text {
-      corrected.has(other) == (not _rest.has(other) and corrects_removed(batch, removed, other))
-    }
-
-    submitted = batch.get(name) else continue
-    if was.is_corrected_by(submitted) { corrected.add(name) }
-  }
-
-  corrected
-}
-
-// A sequence that comes back corrected counts as added, so `changes` doesn't show its correction.
-fn is_lifted(pair: Pair, changes: Changes, back_corrected: Set<Text>) -> Bool {
-  has_correction(changes, pair) or back_corrected.has(pair.0) or back_corrected.has(pair.1)
-}
-
-// Returns the lifted dismissals that may be reported, since both sequences are in the index.
-fn lift_dismissals(
-  edit dismissed: Set<Pair>,
-  sequences: Map<Text, Sequence>,
-  changes: Changes,
-  back_corrected: Set<Text>,
-) -> List<Pair> {
-  claim every pair: Pair {
-    dismissed.has(pair)
-      == ((old dismissed).has(pair) and not is_lifted(pair, changes, back_corrected))
-  }
-
-  claim every pair: Pair {
-    result.has(pair)
-      == ((old dismissed).has(pair) and not dismissed.has(pair) and has_both(sequences, pair))
-  }
-
-  claim if changes_no_terms(changes) and back_corrected.is_empty() { result.is_empty() }
-
-  lifted = dismissed.keys().filter(pair => {
-    is_lifted(pair, changes, back_corrected) and has_both(sequences, pair)
-  })
-
-  dismissed.retain(pair => not is_lifted(pair, changes, back_corrected))
-  lifted
-}
-
-spec fn has_dismissal(dismissed: Set<Pair>, name: Str) -> Bool {
-  any pair in dismissed { pair.0 == name or pair.1 == name }
-}
-
-// Forgets each removed sequence that the batch brings back, or that has no dismissal left.
-fn forget_removed(edit removed: Map<Text, Sequence>, batch: Batch, dismissed: Set<Pair>) {
-  claim every name: Text {
-    is_kept = has_dismissal(dismissed, name) and not batch.has(name)
-    removed.get(name) == if is_kept { (old removed).get(name) } else { none }
-  }
-
-  var needed = Set<Text>()
-  for pair in dismissed {
-    invariant every name in needed { has_dismissal(dismissed, name) }
-    invariant every done in dismissed {
-      _rest.has(done) or (needed.has(done.0) and needed.has(done.1))
-    }
-
-    needed.add(pair.0)
-    needed.add(pair.1)
-  }
-
-  removed.retain((name, _) => needed.has(name) and not batch.has(name))
 }
 
 // A pair has one match at most. A broken one only gives way to a relationship that holds on more
@@ -291,7 +217,11 @@ pub fn Index.submit(edit self, batch: Batch) -> Outcome {
   // If a batch only resubmits or renumbers, its only news is a candidate for a pair that had no
   // match or dismissal, or a broken match that held on fewer terms.
   claim if is_resubmission(batch, old @sequences) {
-    result.retested == Retested {} and result.lifted.is_empty() and every found in result.fresh {
+    result.retested == Retested {} and result.lifted.is_empty()
+  }
+
+  claim if is_resubmission(batch, old @sequences) {
+    every found in result.fresh {
       not (old @dismissed).has(found.pair())
         and if (old @matches).get(found.pair()) is some(was) { outdoes(found, was) }
     }
@@ -306,11 +236,11 @@ pub fn Index.submit(edit self, batch: Batch) -> Outcome {
   prove if all_current(@matches, old @sequences) { all_current(kept, @sequences) }
   @matches = kept
 
-  back_corrected = corrected_on_return(@removed, batch)
+  back_corrected = dismissals.corrected_on_return(@removed, batch)
   prove every name in back_corrected { was_corrected(@removed, @sequences, name) }
   prove if is_resubmission(batch, old @sequences) { back_corrected.is_empty() }
-  lifted = lift_dismissals(edit @dismissed, @sequences, changes, back_corrected)
-  forget_removed(edit @removed, batch, @dismissed)
+  lifted = dismissals.lift_dismissals(edit @dismissed, @sequences, changes, back_corrected)
+  dismissals.forget_removed(edit @removed, batch, @dismissed)
 
   // Even a sequence that hasn't changed is searched, since an older release may have missed a pair.
   fresh = @discover(Set.of(batch.keys()))
@@ -320,91 +250,4 @@ pub fn Index.submit(edit self, batch: Batch) -> Outcome {
   }
 
   Outcome { changes, retested, lifted, fresh, replaced }
-}
-
-pub type Refusal = no_match(Pair) | dismissed(Pair) | broken(Pair) | no_sequence(name: Text)
-
-// A confirmed match is still retested, since it was only ever known to hold on the terms so far.
-pub fn Index.confirm(edit self, pair: Pair) {
-  claim identical(@dismissed, old @dismissed) and identical(@sequences, old @sequences)
-  claim succeeds == ((old @matches).get(pair) is some(was) and was.verdict.holds())
-  claim if succeeds {
-    @matches.get(pair) == Match { ..(old @matches)[pair], is_confirmed: true }
-  }
-
-  claim every other: Pair {
-    (succeeds and other == pair) or @matches.get(other) == (old @matches).get(other)
-  }
-
-  if @dismissed.has(pair) and has_both(@sequences, pair) { fail Refusal.dismissed(pair) }
-  edit known = @matches.get(pair) else fail Refusal.no_match(pair)
-  if not known.verdict.holds() { fail Refusal.broken(pair) }
-  known.is_confirmed = true
-}
-
-// Only a pair that has been reported can be dismissed, so that a mistyped name is noticed.
-pub fn Index.dismiss(edit self, pair: Pair) {
-  claim identical(@sequences, old @sequences)
-  claim succeeds
-    == ((old @matches).has(pair)
-      or ((old @dismissed).has(pair) and @sequences.has(pair.0) and @sequences.has(pair.1)))
-  claim every other: Pair {
-    @dismissed.has(other) == ((old @dismissed).has(other) or (succeeds and other == pair))
-  }
-
-  claim every other: Pair {
-    other == pair or @matches.get(other) == (old @matches).get(other)
-  }
-
-  is_repeat = @dismissed.has(pair) and has_both(@sequences, pair)
-  if not @matches.has(pair) and not is_repeat { fail Refusal.no_match(pair) }
-  @matches.retain((other, _) => other != pair)
-  @dismissed.add(pair)
-}
-
-// Takes a sequence out with its matches, and returns their pairs in order of the other name.
-pub fn Index.remove(edit self, name: Str) -> List<Pair> {
-  claim succeeds == (old @sequences).has(name)
-  claim if fails { identical(self, old self) }
-  claim not @sequences.has(name)
-
-  // No other sequence changes, or its place in the order, and no dismissal does.
-  claim every other: Text {
-    other == name or @sequences.get(other) == (old @sequences).get(other)
-  }
-
-  claim @sequences.keys() == (old @sequences).keys().filter(other => other != name)
-  claim identical(@dismissed, old @dismissed)
-
-  // No match is left with it, and no match between two others changes.
-  claim if succeeds {
-    every _, found in @matches { found.target != name and found.source != name }
-  }
-
-  claim every pair: Pair {
-    pair.0 == name or pair.1 == name or @matches.get(pair) == (old @matches).get(pair)
-  }
-
-  // The report names just the matches that went.
-  claim if succeeds {
-    every pair: Pair {
-      result.has(pair) == ((old @matches).has(pair) and not @matches.has(pair))
-    }
-  }
-
-  // Its terms are kept just if it has a dismissal.
-  claim every other: Text {
-    is_kept = succeeds and other == name and has_dismissal(@dismissed, name)
-    @removed.get(other)
-      == if is_kept { (old @sequences).get(name) } else { (old @removed).get(other) }
-  }
-
-  stored = @sequences.get(name) else fail Refusal.no_sequence(name)
-  if @dismissed.any(pair => includes(pair, name)) { @removed[name] = stored }
-
-  // The search goes by which of two sequences is newer, so the rest keep their order.
-  @sequences.retain((other, _) => other != name)
-  lost = @matches.keys().filter(pair => includes(pair, name))
-  @matches.retain((pair, _) => not includes(pair, name))
-  lost.sorted()
 }
