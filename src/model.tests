@@ -11,8 +11,7 @@ import ./remembered { Match }
 import ./report
 import ./residue
 import ./retesting { Retested }
-import ./sequence { Offset, Revision, Version }
-import ./terms { Change }
+import ./sequence { Change, Offset, Revision, Version }
 import ./view { View }
 
 const zero = Integer.from_int(0)

@@ -4,8 +4,7 @@ import ./index { Index, Outcome, Refusal }
 import ./pairs { Pair, has_both }
 import ./relation { Relation }
 import ./remembered { Match }
-import ./sequence { Offset, Revision, Sequence }
-import ./terms { Change }
+import ./sequence { Change, Offset, Revision, Sequence }
 import ./view { View }
 
 // Returns what to append to an expression to add `n` to it.

@@ -1,7 +1,7 @@
 // A sequence's terms with their numbering, and what a submitted version does to them.
 import bytes { Bytes }
 import ./spelling
-import ./terms { Change, Terms }
+import ./terms { Comparison, Terms }
 
 // The n of a sequence's first term, which has at most 15 digits.
 pub type Offset = Int where -999_999_999_999_999 <= it <= 999_999_999_999_999
@@ -21,6 +21,12 @@ pub data Version { offset: Offset?, terms: Terms }
 pub fn Sequence.of(submitted: Version) -> Sequence {
   Sequence { offset: submitted.offset else 0, terms: submitted.terms }
 }
+
+// What a submission does to a sequence.
+pub type Change = added | extended | corrected | unchanged | shorter | renumbered
+
+// A shorter version that agrees as far as it goes takes nothing away from the stored one.
+pub fn Change.alters_terms(self) -> Bool { self is :added | :extended | :corrected }
 
 // What a version does to the stored sequence.
 pub data Revision {
@@ -82,27 +88,23 @@ pub spec fn expected_revision(stored: Sequence, submitted: Version) -> Revision?
 }
 
 // Compares `later` with the terms of `earlier` from position `start` on, if there are any.
-fn classify_from(earlier: Terms, start: Size, later: Terms) -> Change? {
+fn compare_from(earlier: Terms, start: Size, later: Terms) -> Comparison? {
   claim (result is none) == (start >= earlier.values().size)
-  claim if result is some(change) {
-    (change is :corrected) == not agree(earlier.values(), later.values(), start)
+  claim if result is some(compared) {
+    (compared is :conflicting) == not agree(earlier.values(), later.values(), start)
   }
 
-  claim if result is some(change) and change is not :corrected {
-    (change is :extended) == (start + later.values().size > earlier.values().size)
+  claim if result is some(compared) and compared is not :conflicting {
+    (compared is :longer) == (start + later.values().size > earlier.values().size)
   }
 
   if start >= earlier.count() { return none }
-  terms.classify(earlier.after(start), later)
+  terms.compare(earlier.after(start), later)
 }
 
 // Compares the terms that have the same n, if there are any. The other's first is at `start`.
-fn Sequence.classify_by_number(self, start: Int, other: Terms) -> Change? {
-  if start >= 0 {
-    classify_from(@terms, start, other)
-  } else {
-    classify_from(other, -start, @terms)
-  }
+fn Sequence.compare_by_number(self, start: Int, other: Terms) -> Comparison? {
+  if start >= 0 { compare_from(@terms, start, other) } else { compare_from(other, -start, @terms) }
 }
 
 // An old line that's sent again, after terms were added in front, is one such excerpt.
@@ -122,28 +124,25 @@ pub fn Sequence.revision(self, submitted: Version) -> Revision? {
   claim result == expected_revision(self, submitted)
 
   start = (submitted.offset else @offset) - @offset
-  by_position = terms.classify(@terms, submitted.terms)
-  if by_position is :corrected and @has_excerpt(submitted) { return Revision { change: :shorter } }
-  if start == 0 { return Revision { change: by_position } }
-  if by_position is :unchanged {
-    return Revision { change: :renumbered, former_offset: @offset }
+  former_offset: Offset? = if start == 0 { none } else { @offset }
+  match terms.compare(@terms, submitted.terms) {
+    :same if start == 0 => return Revision { change: :unchanged }
+    :same => return Revision { change: :renumbered, former_offset }
+    :longer => return Revision { change: :extended, former_offset }
+    :shorter => return Revision { change: :shorter, former_offset }
+    :conflicting if @has_excerpt(submitted) => return Revision { change: :shorter }
+    :conflicting if start == 0 => return Revision { change: :corrected }
+    :conflicting => {}
   }
 
-  if by_position is not :corrected {
-    return Revision { change: by_position, former_offset: @offset }
-  }
-
-  by_number = try @classify_by_number(start, submitted.terms)
-  if by_number is :corrected {
+  by_number = try @compare_by_number(start, submitted.terms)
+  if by_number is :conflicting {
     if start >= late_start { return none }
-    return Revision { change: :corrected, former_offset: @offset }
+    return Revision { change: :corrected, former_offset }
   }
 
-  if start < 0 {
-    return Revision { change: :extended, former_offset: @offset, start }
-  }
-
-  Revision { change: if by_number is :extended { :extended } else { :shorter }, start }
+  if start < 0 { return Revision { change: :extended, former_offset, start } }
+  Revision { change: if by_number is :longer { :extended } else { :shorter }, start }
 }
 
 // Returns true if the version gives a term another value, however late it begins. With no offset
@@ -153,8 +152,8 @@ pub fn Sequence.is_corrected_by(self, submitted: Version) -> Bool {
     == (contradicts(self, submitted.offset else 0, submitted.terms)
       and not is_excerpt(submitted, @terms))
 
-  terms.classify(@terms, submitted.terms) is :corrected
-    and @classify_by_number((submitted.offset else 0) - @offset, submitted.terms) == :corrected
+  terms.compare(@terms, submitted.terms) is :conflicting
+    and @compare_by_number((submitted.offset else 0) - @offset, submitted.terms) == :conflicting
     and not @has_excerpt(submitted)
 }
 

@@ -134,29 +134,26 @@ pub fn Terms.has_run(self, other: Terms) -> Bool {
   ",{@text}".contains(",{other.text}")
 }
 
-// What a submission does to a sequence.
-pub type Change = added | extended | corrected | unchanged | shorter | renumbered
-
-// A shorter version that agrees as far as it goes takes nothing away from the stored one.
-pub fn Change.alters_terms(self) -> Bool { self is :added | :extended | :corrected }
-
 // The two versions have different integers at a position that both reach.
 pub spec fn conflict(one: Terms, other: Terms) -> Bool {
   (ours, theirs) = (one.values(), other.values())
   any n in 0..min(ours.size, theirs.size) { ours[n] != theirs[n] }
 }
 
-pub fn classify(stored: Terms, submitted: Terms) -> Change {
-  claim (result is :corrected) == conflict(stored, submitted)
-  claim if result is :extended { submitted.values().size > stored.values().size }
+// How one version compares with another, term by term from their first terms.
+pub type Comparison = same | longer | shorter | conflicting
+
+// Returns how `submitted` compares with `stored`.
+pub fn compare(stored: Terms, submitted: Terms) -> Comparison {
+  claim (result is :conflicting) == conflict(stored, submitted)
+  claim if result is :longer { submitted.values().size > stored.values().size }
   claim if result is :shorter { submitted.values().size < stored.values().size }
-  claim if result is :unchanged { submitted.values() == stored.values() }
-  claim result is not :added | :renumbered
+  claim if result is :same { submitted.values() == stored.values() }
 
   match (submitted.begins_with(stored), stored.begins_with(submitted)) {
-    (true, true) => :unchanged
-    (true, false) => :extended
+    (true, true) => :same
+    (true, false) => :longer
     (false, true) => :shorter
-    (false, false) => :corrected
+    (false, false) => :conflicting
   }
 }

@@ -37,17 +37,19 @@ test "a correction is a difference in a term that both have" (
   stored: List<Tricky>,
   submitted: List<Tricky>,
 ) {
-  expected: Change = if any n in 0..min(stored.size, submitted.size) { stored[n] != submitted[n] } {
-    :corrected
+  expected: Comparison = if any n in 0..min(stored.size, submitted.size) {
+    stored[n] != submitted[n]
+  } {
+    :conflicting
   } else if submitted.size == stored.size {
-    :unchanged
+    :same
   } else if submitted.size > stored.size {
-    :extended
+    :longer
   } else {
     :shorter
   }
 
-  expect classify(terms_of(stored), terms_of(submitted)) == expected
+  expect compare(terms_of(stored), terms_of(submitted)) == expected
 }
 
 test "a run is made of whole terms" (whole: List<Tricky>, part: List<Tricky>) {
@@ -56,4 +58,4 @@ test "a run is made of whole terms" (whole: List<Tricky>, part: List<Tricky>) {
 }
 
 expect not terms_of([12, -2, 3]).has_run(terms_of(each<List<Int>>([2], [2, 3], [1], [12, 3])))
-expect classify(terms_of([1, 1]), terms_of([1, 12])) == :corrected
+expect compare(terms_of([1, 1]), terms_of([1, 12])) == :conflicting
