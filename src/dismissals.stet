@@ -21,7 +21,7 @@ pub fn corrected_on_return(removed: Map<Text, Sequence>, batch: Batch) -> Set<Te
     }
 
     submitted = batch.get(name) else continue
-    if was.is_corrected_by(submitted) { corrected.add(name) }
+    if was.comes_back_corrected(submitted) { corrected.add(name) }
   }
 
   corrected

@@ -32,8 +32,7 @@ Options is cli.Cli { index as "-i --index FILE", command as "COMMAND" }
 
 fn record(index_path: Path, submitted: Submission) -> Text {
   index_file.update(index_path, (edit known) => {
-    submitted.refuse_bad_revisions(known.sequences)
-    submitted.refuse_cut_returns(known.removed)
+    submitted.refuse_bad_versions(known.sequences, known.removed)
     outcome = known.submit(submitted.batch)
     report.of_submission(outcome, known.sequences)
   })

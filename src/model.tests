@@ -453,7 +453,12 @@ fn is_refused(real: Index, model: Model, name: Str, sent: Sent) -> Bool {
   stored = real.sequences.get(name) else return false
   var trial = copy model
   expected = trial.store(name, sent)
-  expect stored.revision(sent.version()) == expected
+  if expected is some(revision) {
+    expect stored.revision(sent.version()) == revision
+  } else {
+    expect stored.revision(sent.version()) fails _
+  }
+
   expected is none
 }
 

@@ -37,6 +37,10 @@ pub data Revision {
   start: Int = 0,
 } where start >= 0 or change is :extended
 
+pub fn Revision.alters_sequence(self) -> Bool {
+  @change.alters_terms() or @former_offset is not none
+}
+
 // Returns how many terms are added in front of the stored ones.
 pub fn Revision.prepended(self) -> Size { max(-@start, 0) }
 
@@ -118,10 +122,17 @@ fn Sequence.has_excerpt(self, submitted: Version) -> Bool {
 // offset is as likely to be wrong as a term.
 const late_start = 2
 
-// Returns none if the version is refused: it doesn't renumber this sequence, and either has no n in
-// common with it, or is a correction that begins late.
-pub fn Sequence.revision(self, submitted: Version) -> Revision? {
-  claim result == expected_revision(self, submitted)
+// Why a version that doesn't renumber the stored sequence can't be placed among its terms either.
+pub type Misfit = no_common_term | late_correction(stored_offset: Offset)
+
+// Works out what a version would do to this sequence, or fails with the reason that it's refused.
+pub fn Sequence.revision(self, submitted: Version) -> Revision {
+  claim succeeds == (expected_revision(self, submitted) is not none)
+  claim if succeeds { expected_revision(self, submitted) == result }
+  claim if fails {
+    submitted.offset is some(offset)
+      and (fails :late_correction(_)) == contradicts(self, offset, submitted.terms)
+  }
 
   start = (submitted.offset else @offset) - @offset
   former_offset: Offset? = if start == 0 { none } else { @offset }
@@ -135,9 +146,9 @@ pub fn Sequence.revision(self, submitted: Version) -> Revision? {
     :conflicting => {}
   }
 
-  by_number = try @compare_by_number(start, submitted.terms)
+  by_number = @compare_by_number(start, submitted.terms) else fail Misfit.no_common_term
   if by_number is :conflicting {
-    if start >= late_start { return none }
+    if start >= late_start { fail Misfit.late_correction(@offset) }
     return Revision { change: :corrected, former_offset }
   }
 
@@ -145,9 +156,10 @@ pub fn Sequence.revision(self, submitted: Version) -> Revision? {
   Revision { change: if by_number is :longer { :extended } else { :shorter }, start }
 }
 
-// Returns true if the version gives a term another value, however late it begins. With no offset
-// it's numbered from 0, as a removed sequence is when it comes back.
-pub fn Sequence.is_corrected_by(self, submitted: Version) -> Bool {
+// For a removed sequence, returns true if the version that brings it back gives a term another
+// value. That's added like a new sequence, so with no offset it's numbered from 0, and it may begin
+// however late.
+pub fn Sequence.comes_back_corrected(self, submitted: Version) -> Bool {
   claim result
     == (contradicts(self, submitted.offset else 0, submitted.terms)
       and not is_excerpt(submitted, @terms))
@@ -189,7 +201,10 @@ pub fn Sequence.revise(edit self, submitted: Version) -> Revision {
   claim expected_revision(old self, submitted) == result
   claim is_revised(self, old self, submitted)
 
-  revision = @revision(submitted) else panic("a version that can't be placed has been refused")
+  revision = @revision(submitted) catch _ {
+    panic("a version that can't be placed has been refused")
+  }
+
   if revision.former_offset is not none and submitted.offset is some(offset) { @offset = offset }
   if revision.change.alters_terms() {
     @terms = match revision.start.sign() {

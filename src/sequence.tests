@@ -27,7 +27,7 @@ test "versions that agree from their first terms give the new offset, and the lo
 test "versions with no n in common can't be placed" {
   (values, offset) =
     each<(List<Int>, Offset)>(([11, 13], 5), ([0, 1], -1), ([9], 999_999_999_999_999))
-  expect sequence_of([2, 3, 5, 7], 1).revision(version_of(values, offset)) is none
+  expect sequence_of([2, 3, 5, 7], 1).revision(version_of(values, offset)) fails :no_common_term
 }
 
 test "terms are added in front, and at both ends at once" {
@@ -63,5 +63,6 @@ test "a correction has the submitted offset and terms" {
 }
 
 test "a correction can't begin two or more after the stored offset" {
-  expect sequence_of([2, 3, 5, 7], 1).revision(version_of([5, 8], each<Offset>(3, 4))) is none
+  expect sequence_of([2, 3, 5, 7], 1)
+    .revision(version_of([5, 8], each<Offset>(3, 4))) fails :late_correction(1)
 }

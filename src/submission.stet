@@ -6,17 +6,27 @@
 //
 // A b-file is for one sequence, and each of its lines has an n and a term.
 import ./batches { Batch }
-import ./sequence { Offset, Sequence, Version }
+import ./sequence { Misfit, Offset, Sequence, Version }
 import ./terms { Terms }
 
-// `origins` has an entry for each sequence of the batch, in the same order.
-pub data Submission { batch: Batch, origins: List<Origin> }
+pub type Submission {
+  pub readonly batch: Batch,
+  doubtful: Map<Text, Origin>,  // the versions that the index might refuse, by name
+}
 
 // Where a sequence was written.
-pub data Origin {
+data Origin {
   file: Text?,  // if it's a b-file
   line_number: Int,
   unended_line: Int?,  // if the input stops among its terms, with no line ending
+}
+
+pub fn Submission.empty() -> Submission { Submission { batch: Batch(), doubtful: Map() } }
+
+fn Submission.add(edit self, name: Str, take version: Version, take origin: Origin) {
+  // A version with no offset can always be placed, and one with a line ending wasn't cut short.
+  if version.offset is not none or origin.unended_line is not none { @doubtful[name] = origin }
+  @batch[name] = version
 }
 
 pub type Problem =
@@ -27,8 +37,7 @@ pub type Problem =
   | bad_term(position: Int)
   | repeated_name(Text)
   | maybe_cut(name: Text)
-  | no_common_term(name: Text)
-  | late_correction(name: Text, stored_offset: Offset)
+  | misfit(name: Text, Misfit)
   | not_n_and_term
   | wrong_n(expected: Int)
   | repeated_file(name: Text)
@@ -47,10 +56,10 @@ pub fn BadInput.message(self) -> Text {
     :maybe_cut(name) => {
       "it would change {name}, but has no line ending, so it may have been cut short"
     }
-    :no_common_term(name) => {
+    :misfit(name, :no_common_term) => {
       "this version of {name} shares no n with the stored one, and begins differently"
     }
-    :late_correction(name, stored_offset) => {
+    :misfit(name, :late_correction(stored_offset)) => {
       "this version of {name} disagrees with the stored one, and begins later. To correct it, "
         + "send the whole sequence at its stored offset, {stored_offset}, and renumber it afterwards"
     }
@@ -92,43 +101,50 @@ fn parse_terms(text: Str) -> Terms {
   parsed
 }
 
-fn add_line(edit batch: Batch, text: Str) {
+// `is_ended` is false if the input stops in this line.
+data Line { number: Int, text: Str, is_ended: Bool }
+
+fn Line.unended_number(self) -> Int? {
+  if @is_ended { none } else { @number }
+}
+
+fn Submission.add_line(edit self, line: Line) {
+  text = line.text
   end = text.find_in(name_end) else text.size
   (name, given_offset) = text[..end].cut('@')
   if not is_name(name) { fail Problem.bad_name }
-  if batch.has(name) { fail Problem.repeated_name(name) }
+  if @batch.has(name) { fail Problem.repeated_name(name) }
   offset = if given_offset is some(word) { parse_offset(word) } else { none }
-  batch[name] = Version { offset, terms: parse_terms(text[end..]) }
+  version = Version { offset, terms: parse_terms(text[end..]) }
+  @add(name, version, Origin {
+    file: none,
+    line_number: line.number,
+    unended_line: line.unended_number(),
+  })
 }
 
 const byte_order_mark = "\u{feff}"
 
-// Passes on each line with its number. Blank lines, and those that begin with #, are skipped.
-// Returns the number of the last one that was passed on, if it has no line ending.
-fn each_line(file: Text?, input: [u8], handle: fn(Int, Str) fails Problem) -> Int? {
-  var line_number = 0, last_handled: Int? = none
-  for whole_line in (input.strip_prefix(byte_order_mark) else input).split('\n') {
+// Passes on each line, apart from blank ones and those that begin with #.
+fn each_line(file: Text?, input: [u8], handle: fn(Line) fails Problem) {
+  body = input.strip_prefix(byte_order_mark) else input
+  var line_number = 0, next_start = 0
+  for whole_line in body.split('\n') {
     line_number += 1
-    line = whole_line.trim()
-    if line.is_empty() or line.starts_with("#") { continue }
+    next_start += whole_line.size + 1
+    trimmed = whole_line.trim()
+    if trimmed.is_empty() or trimmed.starts_with("#") { continue }
 
-    text = line.utf8() else fail BadInput { file, line_number, problem: :not_utf8 }
-    handle(line_number, text) catch problem { fail BadInput { file, line_number, problem } }
-    last_handled = line_number
+    text = trimmed.utf8() else fail BadInput { file, line_number, problem: :not_utf8 }
+    line = Line { number: line_number, text, is_ended: next_start <= body.size }
+    handle(line) catch problem { fail BadInput { file, line_number, problem } }
   }
-
-  if last_handled == line_number { line_number } else { none }
 }
 
 pub fn parse(input: [u8]) -> Submission {
-  var batch = Batch(), origins = List<Origin>()
-  unended_line = each_line(none, input, (line_number, text) => {
-    add_line(edit batch, text)
-    origins.push(Origin { file: none, line_number, unended_line: none })
-  })
-
-  if edit origins.last() is some(last) { last.unended_line = unended_line }
-  Submission { batch, origins }
+  var submitted = Submission.empty()
+  each_line(none, input, line => submitted.add_line(line))
+  submitted
 }
 
 pub data BadFileName { file: Text }
@@ -150,16 +166,15 @@ pub fn name_for_bfile(file: Str) -> Text {
 
 const blanks = ascii_set(" \t")
 
-pub fn Submission.empty() -> Submission { Submission { batch: Batch(), origins: [] } }
-
 pub fn Submission.add_bfile(edit self, file: Str, input: [u8]) {
   name = name_for_bfile(file)
   if @batch.has(name) {
     fail BadInput { file, line_number: none, problem: :repeated_file(name) }
   }
 
-  var parsed = Terms.empty(), count = 0, first: (Int, Offset)? = none
-  unended_line = each_line(file, input, (line_number, text) => {
+  var parsed = Terms.empty(), count = 0, first: (Int, Offset)? = none, unended_line: Int? = none
+  each_line(file, input, line => {
+    text = line.text
     n_end = text.find_in(blanks) else fail Problem.not_n_and_term
     (n, term) = (text[..n_end], text[text.skip(n_end, blanks)..])
     if not parsed.push(term) { fail Problem.not_n_and_term }
@@ -167,51 +182,48 @@ pub fn Submission.add_bfile(edit self, file: Str, input: [u8]) {
     if first is some((_, offset)) {
       if n.to_int() != offset + count { fail Problem.wrong_n(offset + count) }
     } else {
-      first = (line_number, parse_offset(n))
+      first = (line.number, parse_offset(n))
     }
 
     count += 1
+    unended_line = line.unended_number()
   })
 
   (line_number, offset) = first else fail BadInput { file, line_number: none, problem: :no_terms }
-  @batch[name] = Version { offset, terms: parsed }
-  @origins.push(Origin { file, line_number, unended_line })
+  @add(name, Version { offset, terms: parsed }, Origin { file, line_number, unended_line })
 }
 
-// Refuses a version that can't be placed among the stored terms, or that may have been cut short.
-pub fn Submission.refuse_bad_revisions(self, sequences: Map<Text, Sequence>) {
-  for at, origin in @origins {
-    (name, submitted) = (@batch.key_at(at), @batch.value_at(at))
-    if submitted.offset is none and origin.unended_line is none { continue }
-
-    stored = sequences.get(name) else continue
-    revision = stored.revision(submitted) else fail BadInput {
-      file: origin.file,
-      line_number: origin.line_number,
-      problem: if stored.is_corrected_by(submitted) {
-        :late_correction(name, stored.offset)
-      } else {
-        :no_common_term(name)
-      },
-    }
-
-    // Input that's cut short looks finished, and its last term, 1 for 13, would pass for a
-    // correction. So a line that has no ending may add a sequence, but may not change a stored one.
-    is_change = revision.change.alters_terms() or revision.former_offset is not none
-    if is_change and origin.unended_line is some(line_number) {
-      fail BadInput { file: origin.file, line_number, problem: :maybe_cut(name) }
-    }
+// Input that's cut short looks finished, and its last term, 1 for 13, would pass for a correction.
+// So a line that has no ending may add a sequence, but may not change what the index has of one.
+fn Origin.require_line_ending(self, name: Str) {
+  if @unended_line is some(line_number) {
+    fail BadInput { file: @file, line_number, problem: :maybe_cut(name) }
   }
 }
 
-// A removed sequence is added like a new one, but a line that's cut short mustn't pass for a
-// correction of it, and lift its dismissals. `removed` has just the sequences that have any.
-pub fn Submission.refuse_cut_returns(self, removed: Map<Text, Sequence>) {
-  for at, origin in @origins {
-    line_number = origin.unended_line else continue
-    (name, submitted) = (@batch.key_at(at), @batch.value_at(at))
-    if removed.get(name) is some(was) and was.is_corrected_by(submitted) {
-      fail BadInput { file: origin.file, line_number, problem: :maybe_cut(name) }
+// Refuses a version that can't be placed among the stored terms, or that may have been cut short.
+// `removed` has just the removed sequences that have a dismissal for a correction to lift.
+pub fn Submission.refuse_bad_versions(
+  self,
+  sequences: Map<Text, Sequence>,
+  removed: Map<Text, Sequence>,
+) {
+  for name, origin in @doubtful {
+    stored = sequences.get(name) else continue
+    revision = stored.revision(@batch[name]) catch misfit {
+      fail BadInput {
+        file: origin.file,
+        line_number: origin.line_number,
+        problem: :misfit(name, misfit),
+      }
+    }
+
+    if revision.alters_sequence() { origin.require_line_ending(name) }
+  }
+
+  for name, origin in @doubtful {
+    if removed.get(name) is some(was) and was.comes_back_corrected(@batch[name]) {
+      origin.require_line_ending(name)
     }
   }
 }
