@@ -12,15 +12,15 @@
 // only the side that goes on past it can leave a geometric progression. So that side rules out all
 // such fits at once, whatever it's paired with.
 import parallel
+import ./catalog { Catalog }
 import ./evidence { Progressions }
 import ./exact { ExactTerms }
 import ./fingerprint { Fingerprints }
-import ./sequence { Sequence }
 import ./sketch { Sketch }
 import ./terms { Terms }
 import ./view { View }
 
-// A view of a sequence. Here a sequence is named by its position in the index, oldest first.
+// A view of the sequence that has this position in the catalog.
 pub data Side { sequence: Size, view: View }
 
 // Going by their fingerprints, `probe` from `start` on is a multiple of `opener`, as far as both
@@ -88,6 +88,10 @@ type Subject {
   terms: read Terms,
   exact: ExactTerms? = none,
   progressions: Map<View, Progressions> = Map(),
+}
+
+fn Subject.of(catalog: Catalog, sequence: Size) -> Subject {
+  Subject { sequence, sketched: catalog.sketches[sequence], terms: catalog.terms(sequence) }
 }
 
 fn Subject.rules_out(edit self, view: View, start: Size, end: Size) -> Bool {
@@ -163,22 +167,18 @@ fn Subject.continuing(edit self, tails: Tails, handle: fn(Fit)) {
   }
 }
 
-// Finds every fit that includes a sequence that `is_named`, and is informative if it's exact. There
+// Finds every fit that includes a named sequence, and is informative if it's exact. There
 // may be far too many to hold, so `add` sums them up in groups, each starting from `empty`.
-pub fn fold_all<T: Owned + Copy>(
-  sequences: Map<Text, Sequence>,
-  all: [Sketch],
-  is_named: [Bool],
-  empty: T,
-  add: pure fn(edit T, Fit),
-) -> List<T> {
-  every_opening = Openings.of(joined(parallel.filled_by(all.size, at => openings_of(all[at], at))))
+pub fn fold_all<T: Owned + Copy>(catalog: Catalog, empty: T, add: pure fn(edit T, Fit)) -> List<T> {
+  every_opening = Openings.of(
+    joined(parallel.filled_by(catalog.size(), at => openings_of(catalog.sketches[at], at)))
+  )
   named_openings =
-    Openings.of(every_opening.sorted.filter(opening => is_named[opening.side.sequence]))
-  scans = parallel.filled_by(all.size, at => {
+    Openings.of(every_opening.sorted.filter(opening => catalog.is_named[opening.side.sequence]))
+  scans = parallel.filled_by(catalog.size(), at => {
     var group = copy empty
-    openings = if is_named[at] { every_opening } else { named_openings }
-    var subject = Subject { sequence: at, sketched: all[at], terms: sequences.value_at(at).terms }
+    openings = if catalog.is_named[at] { every_opening } else { named_openings }
+    var subject = Subject.of(catalog, at)
     tails = subject.scan(openings, fit => add(edit group, fit))
     (group, tails)
   })
@@ -187,7 +187,7 @@ pub fn fold_all<T: Owned + Copy>(
   for (group, some_tails) in take scans {
     groups.push(group)
     for tail in some_tails {
-      edit tails = if is_named[tail.side.sequence] { named_tails } else { other_tails }
+      edit tails = if catalog.is_named[tail.side.sequence] { named_tails } else { other_tails }
       tails.get_or_insert((tail.whole, tail.is_tip), []).push(tail)
       tail_prints.add(tail.print)
     }
@@ -200,9 +200,9 @@ pub fn fold_all<T: Owned + Copy>(
 
   groups.append(parallel.map(open_like_a_tail.keys(), at => {
     var group = copy empty
-    var subject = Subject { sequence: at, sketched: all[at], terms: sequences.value_at(at).terms }
+    var subject = Subject.of(catalog, at)
     subject.continuing(named_tails, fit => add(edit group, fit))
-    if is_named[at] { subject.continuing(other_tails, fit => add(edit group, fit)) }
+    if catalog.is_named[at] { subject.continuing(other_tails, fit => add(edit group, fit)) }
     group
   }))
 

@@ -71,8 +71,8 @@ fn Index.is_open_to(self, pair: Pair, overlap_length: Size) -> Bool {
   not known.verdict.holds() and overlap_length > known.verdict.agreed.length()
 }
 
-// Searches for matches of the named sequences, and remembers and returns them.
-fn Index.discover(edit self, named: Set<Text>) -> List<Match> {
+// Searches for matches of the batch's sequences, and remembers and returns them.
+fn Index.discover(edit self, batch: Batch) -> List<Match> {
   claim identical(@dismissed, old @dismissed) and identical(@sequences, old @sequences)
   claim identical(@removed, old @removed)
   claim if all_current(old @matches, @sequences) { all_current(@matches, @sequences) }
@@ -90,8 +90,13 @@ fn Index.discover(edit self, named: Set<Text>) -> List<Match> {
     if (old @matches).get(found.pair()) is some(was) { outdoes(found, was) }
   }
 
-  proposals =
-    search.find(@sequences, named, (one, other, length) => @is_open_to(pair_of(one, other), length))
+  if batch.is_empty() { return [] }
+
+  proposals = search.find(
+    @sequences,
+    is_named: name => batch.has(name),
+    is_wanted: (one, other, length) => @is_open_to(pair_of(one, other), length),
+  )
   judged = remembered.judge_all(proposals, @sequences)
   var fresh = List<Match>()
   for found in judged {
@@ -243,7 +248,7 @@ pub fn Index.submit(edit self, batch: Batch) -> Outcome {
   dismissals.forget_removed(edit @removed, batch, @dismissed)
 
   // Even a sequence that hasn't changed is searched, since an older release may have missed a pair.
-  fresh = @discover(Set.of(batch.keys()))
+  fresh = @discover(batch)
   replaced = remembered.replaced_by(fresh, kept)
   prove every pair, now in kept {
     @matches.get(pair) == now or (is_replaced(now, @matches.get(pair), fresh) and replaced.has(now))

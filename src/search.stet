@@ -2,12 +2,12 @@
 import big { Integer }
 import parallel
 import ./cache { Cache }
+import ./catalog { Catalog }
 import ./exact { ExactTerms }
 import ./fits { Fit, Side }
 import ./relation { Relation, overlap }
 import ./residue { times }
 import ./sequence { Sequence }
-import ./sketch { Sketch }
 import ./view { View }
 
 pub data Proposal { target: Text, source: Text, relation: Relation }
@@ -28,22 +28,26 @@ table Form          | target_view: View | source_view: View | reported: View | r
 // A relationship that holds on `length` terms of the target, going by their fingerprints.
 data Lead { target: Size, source: Size, form: Form, shift: Int, length: Size }
 
-// The newer sequence comes first.
-fn pair_of(one: Size, other: Size) -> (Size, Size) { (max(one, other), min(one, other)) }
+// A pair of sequences, by their positions in the catalog.
+type Positions = (Size, Size)
 
-fn Lead.pair(self) -> (Size, Size) { pair_of(@target, @source) }
+fn newer_first(one: Size, other: Size) -> Positions { (max(one, other), min(one, other)) }
+
+fn Lead.pair(self) -> Positions { newer_first(@target, @source) }
+
+fn Lead.names(self, catalog: Catalog) -> [Str; 2] { [catalog.name(@target), catalog.name(@source)] }
 
 // Orders the leads of each pair from best to worst: the simplest form, then one that explains the
 // newer sequence by the older, then the longest overlap, then the smallest shift.
-fn Lead.order(self) -> ((Size, Size), (Int, Bool, Int), (Int, Int, Int)) {
+fn Lead.order(self) -> (Positions, (Int, Bool, Int), (Int, Int, Int)) {
   (@pair(), (@form.rank, @target < @source, -@length), (@shift.abs(), Int(@form.reported), @shift))
 }
 
-fn each_lead_between(all: [Sketch], target: Side, source: Side, shift: Int, handle: fn(Lead)) {
+fn each_lead_between(catalog: Catalog, target: Side, source: Side, shift: Int, handle: fn(Lead)) {
   // A form that reads the same both ways is always given for the newer sequence.
   if target.view == source.view and target.sequence < source.sequence { return }
 
-  (ours, theirs) = (all[target.sequence], all[source.sequence])
+  (ours, theirs) = (catalog.sketches[target.sequence], catalog.sketches[source.sequence])
   for form in Form.all {
     if form.target_view != target.view or form.source_view != source.view { continue }
     length = overlap(ours.length(:terms), theirs.length(form.reported), shift).length()
@@ -51,14 +55,14 @@ fn each_lead_between(all: [Sketch], target: Side, source: Side, shift: Int, hand
   }
 }
 
-fn each_lead(all: [Sketch], fit: Fit, handle: fn(Lead)) {
-  each_lead_between(all, fit.probe, fit.opener, -fit.start, handle)
-  each_lead_between(all, fit.opener, fit.probe, fit.start, handle)
+fn each_lead(catalog: Catalog, fit: Fit, handle: fn(Lead)) {
+  each_lead_between(catalog, fit.probe, fit.opener, -fit.start, handle)
+  each_lead_between(catalog, fit.opener, fit.probe, fit.start, handle)
 }
 
 // Returns the first position of the overlap where the target's view isn't 0.
-fn Lead.anchor(self, all: [Sketch]) -> Size? {
-  (ours, theirs) = (all[@target], all[@source])
+fn Lead.anchor(self, catalog: Catalog) -> Size? {
+  (ours, theirs) = (catalog.sketches[@target], catalog.sketches[@source])
   span = overlap(ours.length(@form.target_view), theirs.length(@form.source_view), @shift)
   for n in span.start..span.end {
     if ours.stand_in(@form.target_view, n) != 0 { return n }
@@ -69,11 +73,11 @@ fn Lead.anchor(self, all: [Sketch]) -> Size? {
 
 // Differences fit whatever constant is added. Returns true if the lead has none, and the stand-ins
 // show that it needs one.
-fn Lead.lacks_constant(self, all: [Sketch]) -> Bool {
+fn Lead.lacks_constant(self, catalog: Catalog) -> Bool {
   if @form is not :multiple_by_steps { return false }
 
-  n = @anchor(all) else return false
-  (ours, theirs) = (all[@target], all[@source])
+  n = @anchor(catalog) else return false
+  (ours, theirs) = (catalog.sketches[@target], catalog.sketches[@source])
   times(ours.stand_in(:terms, n), theirs.stand_in(:differences, n + @shift))
     != times(ours.stand_in(:differences, n), theirs.stand_in(:terms, n + @shift))
 }
@@ -83,8 +87,8 @@ fn exact_quotient(n: Integer, divisor: Integer) -> Integer {
 }
 
 // Works out the lead's scale and constant, and returns its relation if that holds exactly.
-fn Lead.solve(self, all: [Sketch], target: ExactTerms, source: ExactTerms) -> Relation? {
-  n = try @anchor(all)
+fn Lead.solve(self, catalog: Catalog, target: ExactTerms, source: ExactTerms) -> Relation? {
+  n = try @anchor(catalog)
   our = target.view_value(@form.target_view, n)
   their = source.view_value(@form.source_view, n + @shift)
   if their.is_zero() { return none }
@@ -101,38 +105,54 @@ fn Lead.solve(self, all: [Sketch], target: ExactTerms, source: ExactTerms) -> Re
   if solved.check(target.terms, source).holds() { solved } else { none }
 }
 
+// Returns the relationship that the lead stands for, if it holds exactly.
+fn Lead.proposal(self, catalog: Catalog, cache: Cache) -> Proposal? {
+  [target, source] = @names(catalog)
+  relation = try @solve(catalog, cache.get(target).value, cache.get(source).value)
+  Proposal { target, source, relation }
+}
+
 // What's known of a pair from the leads so far.
-data Standing { best: Lead? = none, unwanted_length: Size = 0 }
+data Standing {
+  best: Lead? = none,
+  unwanted_length: Size = 0,  // No overlap this long, or shorter, is wanted.
+}
+
+// Returns the `length` that every lead of this fit has. Where differences fit differences, the lead
+// is about the terms themselves, and there's one more of those.
+fn lead_length(fit: Fit) -> Size {
+  fit.length + Int(fit.probe.view is :differences and fit.opener.view is :differences)
+}
 
 // Returns true if none of the fit's leads could be the best, which is quicker than trying them.
 fn Standing.outranks(self, fit: Fit) -> Bool {
-  longest = fit.length + Int(fit.probe.view is :differences and fit.opener.view is :differences)
-  longest <= @unwanted_length
-    or (@best is some(best)
-      and best.form.rank == 0
-      and (-best.length, best.shift.abs()) < (-longest, fit.start))
+  // A lead's shift is the fit's start, or its negative, depending on which side is the target.
+  (length, shift_size) = (lead_length(fit), fit.start)
+  if length <= @unwanted_length { return true }
+
+  // A plain multiple is the simplest form, and is always given for the newer sequence. So the first
+  // things in `Lead.order` that could put another lead before it are the length and the shift.
+  @best is some(best)
+    and best.form.rank == 0
+    and (-best.length, best.shift.abs()) < (-length, shift_size)
 }
 
-type Standings = Map<(Size, Size), Standing>
+type Standings = Map<Positions, Standing>
 
 // Returns each pair's best lead, in order. Two sequences that resemble themselves have thousands.
-fn best_leads(
-  sequences: Map<Text, Sequence>,
-  all: [Sketch],
-  is_named: [Bool],
-  is_wanted: pure fn(Str, Str, Size) -> Bool,
-) -> List<Lead> {
-  groups = fits.fold_all(sequences, all, is_named, Standings(), (edit standings, fit) => {
-    edit standing =
-      standings.get_or_insert(pair_of(fit.probe.sequence, fit.opener.sequence), Standing {})
+fn best_leads(catalog: Catalog, is_wanted: pure fn(Str, Str, Size) -> Bool) -> List<Lead> {
+  groups = fits.fold_all(catalog, Standings(), (edit standings, fit) => {
+    pair = newer_first(fit.probe.sequence, fit.opener.sequence)
+    edit standing = standings.get_or_insert(pair, Standing {})
     if standing.outranks(fit) { return }
 
-    each_lead(all, fit, lead => {
+    each_lead(catalog, fit, lead => {
       if lead.length <= standing.unwanted_length { return }
       if standing.best is some(best) and best.order() <= lead.order() { return }
-      if lead.lacks_constant(all) { return }
+      if lead.lacks_constant(catalog) { return }
 
-      if is_wanted(sequences.key_at(lead.target), sequences.key_at(lead.source), lead.length) {
+      [target, source] = lead.names(catalog)
+      if is_wanted(target, source, lead.length) {
         standing.best = lead
       } else {
         standing.unwanted_length = lead.length
@@ -147,14 +167,16 @@ fn best_leads(
   leads
 }
 
-// Returns every lead between two sequences, from best to worst.
-fn all_leads(sequences: Map<Text, Sequence>, pair: (Size, Size)) -> List<Lead> {
-  positions = [pair.1, pair.0]
+// Returns every lead between two sequences, from best to worst. It searches a catalog of just
+// those two.
+fn all_leads(catalog: Catalog, pair: Positions) -> List<Lead> {
+  (newer, older) = pair
+  positions = [older, newer]
   both: Map<Text, Sequence> =
-    Map.of(positions, at => (sequences.key_at(at), sequences.value_at(at)))
-  all = positions.map(at => Sketch.of(sequences.value_at(at).terms))
-  groups = fits.fold_all(both, all, [true, true], List<Lead>(), (edit leads, fit) => {
-    each_lead(all, fit, lead => {
+    Map.of(positions, at => (catalog.name(at), catalog.sequences.value_at(at)))
+  just_both = Catalog.of(both, _ => true)
+  groups = fits.fold_all(just_both, List<Lead>(), (edit leads, fit) => {
+    each_lead(just_both, fit, lead => {
       leads.push(Lead { ..lead, target: positions[lead.target], source: positions[lead.source] })
     })
   })
@@ -162,53 +184,42 @@ fn all_leads(sequences: Map<Text, Sequence>, pair: (Size, Size)) -> List<Lead> {
   groups.join([]).sorted_by(lead => lead.order())
 }
 
-// Returns the relationship that the lead stands for, if it holds exactly.
-fn Lead.proposal(self, all: [Sketch], cache: Cache) -> Proposal? {
-  (target, source) = (cache.sequences.key_at(@target), cache.sequences.key_at(@source))
-  relation = try @solve(all, cache.get(target).value, cache.get(source).value)
-  Proposal { target, source, relation }
-}
-
-fn Lead.names(self, sequences: Map<Text, Sequence>) -> [Str; 2] {
-  [sequences.key_at(@target), sequences.key_at(@source)]
+fn cache_for(leads: [Lead], catalog: Catalog) -> Cache {
+  Cache.of(catalog.sequences, leads.flat_map(lead => lead.names(catalog)))
 }
 
 // A pair's best lead may only hold modulo the search's prime. Then each of the others is tried.
 fn next_best(
   failed: Lead,
-  sequences: Map<Text, Sequence>,
-  all: [Sketch],
+  catalog: Catalog,
   is_wanted: pure fn(Str, Str, Size) -> Bool,
 ) -> Proposal? {
-  leads = all_leads(sequences, failed.pair()).filter(lead => {
-    [target, source] = lead.names(sequences)
+  leads = all_leads(catalog, failed.pair()).filter(lead => {
+    [target, source] = lead.names(catalog)
     is_wanted(target, source, lead.length)
   })
 
-  cache = Cache.of(sequences, leads.flat_map(lead => lead.names(sequences)))
+  cache = cache_for(leads, catalog)
   for lead in leads {
-    if lead.proposal(all, cache) is some(found) { return found }
+    if lead.proposal(catalog, cache) is some(found) { return found }
   }
 
   none
 }
 
-// Returns the simplest relationship of each related pair that includes a `named` sequence.
+// Returns the simplest relationship of each related pair that includes a sequence that `is_named`.
 // `is_wanted` is given two names and the length of an overlap, and may rule that overlap out. If it
 // does, it has to rule out the pair's shorter ones too.
 pub fn find(
   sequences: Map<Text, Sequence>,
-  named: Set<Text>,
+  is_named: pure fn(Str) -> Bool,
   is_wanted: pure fn(Str, Str, Size) -> Bool,
 ) -> List<Proposal> {
-  if named.is_empty() { return [] }
-
-  all = parallel.filled_by(sequences.size, at => Sketch.of(sequences.value_at(at).terms))
-  is_named = List.filled_by(sequences.size, at => named.has(sequences.key_at(at)))
-  leads = best_leads(sequences, all, is_named, is_wanted)
-  cache = Cache.of(sequences, leads.flat_map(lead => lead.names(sequences)))
+  catalog = Catalog.of(sequences, is_named)
+  leads = best_leads(catalog, is_wanted)
+  cache = cache_for(leads, catalog)
   found = parallel.map(leads, lead => {
-    lead.proposal(all, cache) else next_best(lead, sequences, all, is_wanted)
+    lead.proposal(catalog, cache) else next_best(lead, catalog, is_wanted)
   })
 
   found.filter_map(proposal => proposal)

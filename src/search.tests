@@ -11,7 +11,7 @@ fn search_terms(older: Terms, newer: Terms) -> List<Proposal> {
     ("old", Sequence { offset: 0, terms: older }),
     ("new", Sequence { offset: 0, terms: newer }),
   ])
-  find(sequences, Set.of(["new"]), (_, _, _) => true)
+  find(sequences, name => name == "new", (_, _, _) => true)
 }
 
 fn search(older: [Int], newer: [Int]) -> List<Proposal> {
@@ -218,6 +218,7 @@ test "a huge scale is found exactly" {
 
 test "only pairs with a named sequence are searched" {
   sequences: Map<Text, Sequence> = Map.of(["a", "b", "c"], name => (name, sequence_of(primes)))
-  expect find(sequences, Set.of(["a"]), (_, _, _) => true).map(found => found.target + found.source)
+  expect find(sequences, name => name == "a", (_, _, _) => true)
+      .map(found => found.target + found.source)
     == ["ba", "ca"]
 }
