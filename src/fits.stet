@@ -55,6 +55,16 @@ fn Openings.of(take openings: List<Opening>) -> Openings {
   Openings { sorted: openings, ranges }
 }
 
+fn Openings.of_all(catalog: Catalog) -> Openings {
+  Openings.of(
+    joined(parallel.filled_by(catalog.size(), at => openings_of(catalog.sketches[at], at)))
+  )
+}
+
+fn Openings.only_named(self, catalog: Catalog) -> Openings {
+  Openings.of(@sorted.filter(opening => catalog.is_named[opening.side.sequence]))
+}
+
 // Returns the openings that have this print, in order of `length` and then `whole`.
 fn Openings.alike(self, print: u64) -> [Opening] {
   (start, end) = @ranges.get(print) else (0, 0)
@@ -86,7 +96,7 @@ type Subject {
   sequence: Size,
   sketched: read Sketch,
   terms: read Terms,
-  exact: ExactTerms? = none,
+  exact: ExactTerms? = none,  // read once, for the first view that needs them
   progressions: Map<View, Progressions> = Map(),
 }
 
@@ -96,9 +106,9 @@ fn Subject.of(catalog: Catalog, sequence: Size) -> Subject {
 
 fn Subject.rules_out(edit self, view: View, start: Size, end: Size) -> Bool {
   if not @progressions.has(view) {
-    exact = @exact.take() else ExactTerms.of(@terms.integers())
+    if @exact is none { @exact = ExactTerms.of(@terms.integers()) }
+    exact = @exact else panic("the exact terms were just read")
     @progressions[view] = Progressions.of(@sketched, exact, view)
-    @exact = exact
   }
 
   @progressions[view].rule_out(start, end)
@@ -167,45 +177,71 @@ fn Subject.continuing(edit self, tails: Tails, handle: fn(Fit)) {
   }
 }
 
-// Finds every fit that includes a named sequence, and is informative if it's exact. There
-// may be far too many to hold, so `add` sums them up in groups, each starting from `empty`.
-pub fn fold_all<T: Owned + Copy>(catalog: Catalog, empty: T, add: pure fn(edit T, Fit)) -> List<T> {
-  every_opening = Openings.of(
-    joined(parallel.filled_by(catalog.size(), at => openings_of(catalog.sketches[at], at)))
-  )
-  named_openings =
-    Openings.of(every_opening.sorted.filter(opening => catalog.is_named[opening.side.sequence]))
+// The tails that the scans left, for the sequences that may continue them.
+type LooseEnds { named: Tails = Tails(), others: Tails = Tails(), prints: Set<u64> = Set() }
+
+fn LooseEnds.add(edit self, tail: Tail, catalog: Catalog) {
+  edit tails = if catalog.is_named[tail.side.sequence] { @named } else { @others }
+  tails.get_or_insert((tail.whole, tail.is_tip), []).push(tail)
+  @prints.add(tail.print)
+}
+
+// Returns the sequences that have a view that opens as one of these tails does.
+fn LooseEnds.opened_by(self, openings: Openings) -> List<Size> {
+  var sequences = Set<Size>()
+  for print in @prints {
+    for opening in openings.alike(print) { sequences.add(opening.side.sequence) }
+  }
+
+  sequences.keys()
+}
+
+// Finds the fits that end where their opener does, in a group for each probe's sequence.
+fn fold_whole_openers<T: Owned + Copy>(
+  catalog: Catalog,
+  openings: Openings,
+  empty: T,
+  add: pure fn(edit T, Fit),
+) -> (List<T>, LooseEnds) {
+  named_openings = openings.only_named(catalog)
   scans = parallel.filled_by(catalog.size(), at => {
-    var group = copy empty
-    openings = if catalog.is_named[at] { every_opening } else { named_openings }
-    var subject = Subject.of(catalog, at)
-    tails = subject.scan(openings, fit => add(edit group, fit))
+    var group = copy empty, subject = Subject.of(catalog, at)
+    wanted = if catalog.is_named[at] { openings } else { named_openings }
+    tails = subject.scan(wanted, fit => add(edit group, fit))
     (group, tails)
   })
 
-  var groups = List<T>(), named_tails = Tails(), other_tails = Tails(), tail_prints = Set<u64>()
-  for (group, some_tails) in take scans {
+  var groups = List<T>(), ends = LooseEnds {}
+  for (group, tails) in take scans {
     groups.push(group)
-    for tail in some_tails {
-      edit tails = if catalog.is_named[tail.side.sequence] { named_tails } else { other_tails }
-      tails.get_or_insert((tail.whole, tail.is_tip), []).push(tail)
-      tail_prints.add(tail.print)
-    }
+    for tail in tails { ends.add(tail, catalog) }
   }
 
-  var open_like_a_tail = Set<Size>()
-  for print in tail_prints {
-    for opening in every_opening.alike(print) { open_like_a_tail.add(opening.side.sequence) }
-  }
+  (groups, ends)
+}
 
-  groups.append(parallel.map(open_like_a_tail.keys(), at => {
-    var group = copy empty
-    var subject = Subject.of(catalog, at)
-    subject.continuing(named_tails, fit => add(edit group, fit))
-    if catalog.is_named[at] { subject.continuing(other_tails, fit => add(edit group, fit)) }
+// Finds the fits whose opener goes on past the probe's end, in a group for each opener's sequence.
+fn fold_continued_tails<T: Owned + Copy>(
+  catalog: Catalog,
+  openings: Openings,
+  ends: LooseEnds,
+  empty: T,
+  add: pure fn(edit T, Fit),
+) -> List<T> {
+  parallel.map(ends.opened_by(openings), at => {
+    var group = copy empty, subject = Subject.of(catalog, at)
+    subject.continuing(ends.named, fit => add(edit group, fit))
+    if catalog.is_named[at] { subject.continuing(ends.others, fit => add(edit group, fit)) }
     group
-  }))
+  })
+}
 
+// Finds every fit that includes a named sequence, and is informative if it's exact. There may be
+// far too many to hold, so `add` sums them up in groups, each starting from `empty`.
+pub fn fold_all<T: Owned + Copy>(catalog: Catalog, empty: T, add: pure fn(edit T, Fit)) -> List<T> {
+  openings = Openings.of_all(catalog)
+  var (groups, ends) = fold_whole_openers(catalog, openings, empty, add)
+  groups.append(fold_continued_tails(catalog, openings, ends, empty, add))
   groups
 }
 
