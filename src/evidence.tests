@@ -1,5 +1,4 @@
-import random
-import ./helpers { generate, integers, is_square, is_varied, ones_at, terms_of, thue_morse }
+import ./helpers { generate, is_square, ones_at, terms_of, thue_morse }
 import ./residue
 
 fn counts(ours: [Int], theirs: [Int], shift: Int = 0) -> Bool {
@@ -68,38 +67,4 @@ test "values that are only equal, or only geometric, modulo the search's prime a
   powers = generate(12, n => 2.pow(n))
   expect not counts(powers + [4096 + prime], powers)
   expect counts(powers + [4096 + prime, 1], powers + [4096 + prime])
-}
-
-fn ends_by_trying(values: [Integer]) -> List<Size> {
-  var ends = List<Size>()
-  for start in 0..values.size {
-    for end in start..=values.size {
-      if is_varied(values[start..end]) {
-        ends.push(end)
-        break
-      }
-    }
-  }
-
-  ends
-}
-
-test "the shortest varied stretches are those that trying every end finds" (seed: u64) {
-  var rng = random.new(seed)
-  kinds = 2 + rng.below(7)
-  values = integers(generate(rng.below(70), _ => rng.below(kinds) - 1))
-  expect varied_stretch_ends(keys_of(values)) == ends_by_trying(values)
-}
-
-test "the shortest varied stretches of a sparse pattern are those that trying every end finds" (
-  seed: u64,
-) {
-  var rng = random.new(seed), values = generate(rng.below(12), _ => 0)
-  (kinds, longest_gap) = (1 + rng.below(7), 6 + rng.below(8))
-  for _ in 0..rng.below(16) {
-    values.push(1 + rng.below(kinds))
-    values.grow_by(rng.below(longest_gap), 0)
-  }
-
-  expect varied_stretch_ends(keys_of(integers(values))) == ends_by_trying(integers(values))
 }

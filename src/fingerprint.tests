@@ -1,12 +1,12 @@
-import ./evidence
 import ./helpers { generate, terms_of, thue_morse }
 import ./sketch { Sketch }
+import ./variety
 
 // Returns the fingerprint of the shortest varied stretch at each start.
 fn prints_of(values: [Int]) -> List<u64> {
   made = Sketch.of(terms_of(values))
   prints = Fingerprints.of(made.stand_ins(:terms))
-  ends = evidence.varied_stretch_ends(made.keys(:terms))
+  ends = variety.varied_stretch_ends(made.keys(:terms))
   List.filled_by(ends.size, start => prints.between(start, ends[start]))
 }
 

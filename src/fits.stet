@@ -13,11 +13,13 @@
 // such fits at once, whatever it's paired with.
 import parallel
 import ./catalog { Catalog }
-import ./evidence { Progressions }
+import ./evidence
 import ./exact { ExactTerms }
 import ./fingerprint { Fingerprints }
+import ./progressions { Progressions }
 import ./sketch { Sketch }
 import ./terms { Terms }
+import ./variety
 import ./view { View }
 
 // A view of the sequence that has this position in the catalog.
@@ -32,7 +34,7 @@ data Opening { side: Side, length: Size, print: u64, whole: u64 }
 
 fn openings_of(sketched: Sketch, sequence: Size) -> List<Opening> {
   View.all.filter_map(view => {
-    end = try evidence.first_varied_end(sketched.keys(view))
+    end = try variety.first_varied_end(sketched.keys(view))
     (prints, length) = (Fingerprints.of(sketched.stand_ins(view)), sketched.length(view))
     Opening {
       side: Side { sequence, view },
@@ -126,7 +128,7 @@ fn Subject.scan(edit self, openings: Openings, handle: fn(Fit)) -> List<Tail> {
   for view in View.all {
     (probe, length) = (Side { sequence, view }, sketched.length(view))
     prints = Fingerprints.of(sketched.stand_ins(view))
-    for start, end in evidence.varied_stretch_ends(sketched.keys(view)) {
+    for start, end in variety.varied_stretch_ends(sketched.keys(view)) {
       print = prints.between(start, end)
       alike = openings.alike(print)
       if alike.all(opening => opening.side.sequence == sequence) { continue }

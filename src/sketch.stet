@@ -6,10 +6,10 @@
 // Nearly always, residues do for both stand-ins and keys. But multiples of the prime would pass for
 // zeros, and values that differ by such a multiple for a run.
 import big { Integer }
-import ./evidence
 import ./exact { ExactTerms }
 import ./residue { Residue, Residues }
 import ./terms { Terms }
+import ./variety
 import ./view { View }
 
 data ExactView { view: View, stand_ins: List<Residue>, keys: List<u64> }
@@ -68,7 +68,7 @@ pub fn Sketch.of(terms: Terms) -> Sketch {
     if view is :totals and tell_totals_apart(residues, exact) { return none }
     values = view.values(exact.terms)
     stand_ins = values.map(value => stand_in(value))
-    ExactView { view, stand_ins, keys: evidence.keys_of(values) }
+    ExactView { view, stand_ins, keys: variety.keys_of(values) }
   })
 
   Sketch { residues, exact_views }
