@@ -4,9 +4,9 @@ import parallel
 import ./exact { ExactTerms }
 import ./sequence { Sequence }
 
-// Exact terms take many times the memory of their text. So a sequence that's needed no more often
+// Exact terms take many times the memory of their text. So a sequence that's in no more pairs
 // than this is read each time, and not kept.
-const few_uses = 8
+const few_pairs = 8
 
 pub type Cache {
   pub readonly sequences: read Map<Text, Sequence>,
@@ -16,15 +16,18 @@ pub type Cache {
     @sequences.get(name) is some(stored) and kept.terms == stored.terms.integers()
   }
 
-// `needed` has a sequence's name once for each time that it will be asked for.
-pub fn Cache.of(sequences: Map<Text, Sequence>, needed: [Str]) -> Cache {
+// Makes a cache for checking each of these pairs of sequences once.
+pub fn Cache.for_pairs(sequences: Map<Text, Sequence>, pairs: [(Str, Str)]) -> Cache {
   claim identical(result.sequences, sequences)
 
   var uses = Map<Text, Int>()
-  for name in needed { uses.increment(name) }
+  for (one, other) in pairs {
+    uses.increment(one)
+    uses.increment(other)
+  }
 
-  names = uses.keys().filter(name => uses[name] > few_uses)
-  all = parallel.map(names, name => ExactTerms.of(sequences[name].terms.integers()))
+  names = uses.keys().filter(name => uses[name] > few_pairs)
+  all = parallel.map(names, name => ExactTerms.of(sequences[name].terms))
   var kept = Map<Text, Frozen<ExactTerms>>()
   for at, terms in take all { kept[names[at]] = Frozen.of(terms) }
   Cache { sequences, kept }
@@ -33,5 +36,5 @@ pub fn Cache.of(sequences: Map<Text, Sequence>, needed: [Str]) -> Cache {
 pub fn Cache.get(self, name: Str) -> Frozen<ExactTerms> {
   claim @sequences.get(name) is some(stored) and result.terms == stored.terms.integers()
 
-  @kept.get(name) else Frozen.of(ExactTerms.of(@sequences[name].terms.integers()))
+  @kept.get(name) else Frozen.of(ExactTerms.of(@sequences[name].terms))
 }

@@ -26,7 +26,7 @@ fn Profile.of(terms: Terms, view: View) -> Profile {
   Profile {
     length: sketched.length(view),
     varied_ends: variety.varied_stretch_ends(sketched.keys(view)),
-    progressions: Progressions.of(sketched, ExactTerms.of(terms.integers()), view),
+    progressions: Progressions.of(sketched, ExactTerms.of(terms), view),
   }
 }
 

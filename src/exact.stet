@@ -1,6 +1,7 @@
 // A sequence's exact terms, from which any value of any view can be had without going through the
 // ones before it.
 import big { Integer }
+import ./terms { Terms }
 import ./view { View, sum_of, value_of }
 
 const block = 16
@@ -23,12 +24,18 @@ fn added_up(terms: [Integer]) -> Integer {
   total
 }
 
-pub fn ExactTerms.of(take terms: List<Integer>) -> ExactTerms {
+pub fn ExactTerms.of(terms: Terms) -> ExactTerms {
+  claim result.terms == terms.integers()
+
+  ExactTerms.of_integers(terms.integers())
+}
+
+pub fn ExactTerms.of_integers(take terms: List<Integer>) -> ExactTerms {
   claim result.terms == old terms
 
   if terms.size < block * block { return ExactTerms { terms, blocks: none } }
   sums = List.filled_by(terms.size / block, k => added_up(terms[block * k..block * (k + 1)]))
-  ExactTerms { terms, blocks: Box.of(ExactTerms.of(sums)) }
+  ExactTerms { terms, blocks: Box.of(ExactTerms.of_integers(sums)) }
 }
 
 proof fn blocks_add_up(sums: [Integer], terms: [Integer], first: Int, last: Int) {

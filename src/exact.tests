@@ -7,5 +7,5 @@ test "any value of any view is the one that listing them all gives" (seed: u64, 
   skipped = rng.below(terms.size - 1)
   values = view.values(terms[skipped..])
   k = rng.below(values.size)
-  expect ExactTerms.of(terms).view_value(view, k, skipped) == values[k]
+  expect ExactTerms.of_integers(terms).view_value(view, k, skipped) == values[k]
 }

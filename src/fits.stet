@@ -108,7 +108,7 @@ fn Subject.of(catalog: Catalog, sequence: Size) -> Subject {
 
 fn Subject.rules_out(edit self, view: View, start: Size, end: Size) -> Bool {
   if not @progressions.has(view) {
-    if @exact is none { @exact = ExactTerms.of(@terms.integers()) }
+    if @exact is none { @exact = ExactTerms.of(@terms) }
     exact = @exact else panic("the exact terms were just read")
     @progressions[view] = Progressions.of(@sketched, exact, view)
   }

@@ -8,7 +8,7 @@ import ./view { View }
 // never varied.
 pub type Progressions { ends: List<Size> }  // of the longest one from each start
 
-// Exact values are only worked out where the stand-ins make a progression.
+// A value is only worked out from the exact terms where the stand-ins make a progression.
 pub fn Progressions.of(sketched: Sketch, exact: ExactTerms, view: View) -> Progressions {
   (keys, stand_ins) = (sketched.keys(view), sketched.stand_ins(view))
   var ends = List<Size>()

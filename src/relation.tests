@@ -1,7 +1,7 @@
 import ./helpers { integers, relation_of }
 
 fn Relation.check_on(self, target: [Integer], source: [Integer]) -> Verdict {
-  @check(target, ExactTerms.of(source))
+  @check(target, ExactTerms.of_integers(source))
 }
 
 test "a relation holds on the whole overlap, and says nothing outside it" {

@@ -56,7 +56,7 @@ pub fn judge(cache: Cache, target: Str, source: Str, relation: Relation) -> Verd
 pub fn judge_all(proposals: [Proposal], sequences: Map<Text, Sequence>) -> List<Match> {
   claim every found in result { is_current(found, sequences) and not found.is_confirmed }
 
-  cache = Cache.of(sequences, proposals.flat_map(both => [both.target[..], both.source[..]]))
+  cache = Cache.for_pairs(sequences, proposals.map(both => (both.target[..], both.source[..])))
   parallel.map(proposals, proposal => {
     Proposal { target, source, relation } = proposal
     Match { target, source, relation, verdict: judge(cache, target, source, relation) }

@@ -135,12 +135,12 @@ fn judge_again(edit found: Match, cache: Cache, changes: Changes) {
 fn cache_for(matches: Map<Pair, Match>, sequences: Map<Text, Sequence>, changes: Changes) -> Cache {
   claim identical(result.sequences, sequences)
 
-  var names = List<Str>()
+  var affected = List<(Str, Str)>()
   for _, found in matches {
-    if is_affected(changes, found) { names.extend([found.target[..], found.source[..]]) }
+    if is_affected(changes, found) { affected.push((found.target, found.source)) }
   }
 
-  Cache.of(sequences, names)
+  Cache.for_pairs(sequences, affected)
 }
 
 // Returns what to report of the matches, given each as it was and as it is now.

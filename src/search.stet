@@ -35,7 +35,9 @@ fn newer_first(one: Size, other: Size) -> Positions { (max(one, other), min(one,
 
 fn Lead.pair(self) -> Positions { newer_first(@target, @source) }
 
-fn Lead.names(self, catalog: Catalog) -> [Str; 2] { [catalog.name(@target), catalog.name(@source)] }
+fn Lead.names(self, catalog: Catalog) -> (Str, Str) {
+  (catalog.name(@target), catalog.name(@source))
+}
 
 // Orders the leads of each pair from best to worst: the simplest form, then one that explains the
 // newer sequence by the older, then the longest overlap, then the smallest shift.
@@ -107,7 +109,7 @@ fn Lead.solve(self, catalog: Catalog, target: ExactTerms, source: ExactTerms) ->
 
 // Returns the relationship that the lead stands for, if it holds exactly.
 fn Lead.proposal(self, catalog: Catalog, cache: Cache) -> Proposal? {
-  [target, source] = @names(catalog)
+  (target, source) = @names(catalog)
   relation = try @solve(catalog, cache.get(target).value, cache.get(source).value)
   Proposal { target, source, relation }
 }
@@ -151,7 +153,7 @@ fn best_leads(catalog: Catalog, is_wanted: pure fn(Str, Str, Size) -> Bool) -> L
       if standing.best is some(best) and best.order() <= lead.order() { return }
       if lead.lacks_constant(catalog) { return }
 
-      [target, source] = lead.names(catalog)
+      (target, source) = lead.names(catalog)
       if is_wanted(target, source, lead.length) {
         standing.best = lead
       } else {
@@ -185,7 +187,7 @@ fn all_leads(catalog: Catalog, pair: Positions) -> List<Lead> {
 }
 
 fn cache_for(leads: [Lead], catalog: Catalog) -> Cache {
-  Cache.of(catalog.sequences, leads.flat_map(lead => lead.names(catalog)))
+  Cache.for_pairs(catalog.sequences, leads.map(lead => lead.names(catalog)))
 }
 
 // A pair's best lead may only hold modulo the search's prime. Then each of the others is tried.
@@ -195,7 +197,7 @@ fn next_best(
   is_wanted: pure fn(Str, Str, Size) -> Bool,
 ) -> Proposal? {
   leads = all_leads(catalog, failed.pair()).filter(lead => {
-    [target, source] = lead.names(catalog)
+    (target, source) = lead.names(catalog)
     is_wanted(target, source, lead.length)
   })
 

@@ -12,12 +12,10 @@ import ./terms { Terms }
 import ./variety
 import ./view { View }
 
-data ExactView { view: View, stand_ins: List<Residue>, keys: List<u64> }
+// A view for which the residues won't do. Its stand-ins and keys are listed, from its own values.
+data ListedView { view: View, stand_ins: List<Residue>, keys: List<u64> }
 
-pub type Sketch {
-  residues: Residues,
-  exact_views: List<ExactView>,  // those for which the residues won't do
-}
+pub type Sketch { residues: Residues, listed_views: List<ListedView> }
 
 // Returns the residue of what's left once the prime is divided out. As with plain residues, a
 // product's is the product of its factors'.
@@ -61,36 +59,36 @@ fn tell_totals_apart(residues: Residues, exact: ExactTerms) -> Bool {
 pub fn Sketch.of(terms: Terms) -> Sketch {
   residues = Residues.of(terms)
   doubtful = View.all.filter(view => not residues.tell_values_apart(view))
-  if doubtful.is_empty() { return Sketch { residues, exact_views: [] } }
+  if doubtful.is_empty() { return Sketch { residues, listed_views: [] } }
 
-  exact = ExactTerms.of(terms.integers())
-  exact_views = doubtful.filter_map(view => {
+  exact = ExactTerms.of(terms)
+  listed_views = doubtful.filter_map(view => {
     if view is :totals and tell_totals_apart(residues, exact) { return none }
     values = view.values(exact.terms)
     stand_ins = values.map(value => stand_in(value))
-    ExactView { view, stand_ins, keys: variety.keys_of(values) }
+    ListedView { view, stand_ins, keys: variety.keys_of(values) }
   })
 
-  Sketch { residues, exact_views }
+  Sketch { residues, listed_views }
 }
 
 pub fn Sketch.length(self, view: View) -> Size { @residues.length(view) }
 
-fn Sketch.exact(self, view: View) -> read ExactView? {
-  @exact_views.first_where(exact => exact.view == view)
+fn Sketch.listed(self, view: View) -> read ListedView? {
+  @listed_views.first_where(listed => listed.view == view)
 }
 
 pub fn Sketch.stand_in(self, view: View, k: Int) -> Residue {
-  exact = @exact(view) else return @residues.value(view, k)
-  exact.stand_ins[k]
+  listed = @listed(view) else return @residues.value(view, k)
+  listed.stand_ins[k]
 }
 
 pub fn Sketch.stand_ins(self, view: View) -> List<Residue> {
-  exact = @exact(view) else return @residues.values(view)
-  exact.stand_ins
+  listed = @listed(view) else return @residues.values(view)
+  listed.stand_ins
 }
 
 pub fn Sketch.keys(self, view: View) -> List<u64> {
-  if @exact(view) is some(exact) { return exact.keys }
+  if @listed(view) is some(listed) { return listed.keys }
   List<u64>.filled_by(@length(view), k => @residues.value(view, k))
 }

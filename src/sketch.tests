@@ -53,14 +53,14 @@ test "a multiple's stand-ins are a multiple of the original's" (
   }
 }
 
-test "large terms don't need exact views just because small ones repeat" {
+test "large terms don't need listed views just because small ones repeat" {
   powers = List.filled_by(40, n => Integer.from_int(n).pow(n * n))
-  expect Sketch.of(terms_of_integers([Integer.from_int(0)] + powers)).exact_views.is_empty()
+  expect Sketch.of(terms_of_integers([Integer.from_int(0)] + powers)).listed_views.is_empty()
 }
 
 test "one huge term doesn't have all the running totals after it worked out" {
   terms = [Integer.from_int(7).pow(1000)] + helpers.integers([1, 2, 1, 1, 0, 3, -3, 1])
-  expect Sketch.of(terms_of_integers(terms)).exact(:totals) is none
+  expect Sketch.of(terms_of_integers(terms)).listed(:totals) is none
   expect_values_told_apart(terms)
 }
 
@@ -79,7 +79,7 @@ test "totals are only worked out if two differ by a multiple of the prime" (step
     Integer.from_int(step.size.base).pow(step.size.power).mul_int(if step.is_down { -1 } else { 1 })
   })
 
-  expect Sketch.of(terms_of_integers(terms)).exact(:totals) is none
+  expect Sketch.of(terms_of_integers(terms)).listed(:totals) is none
   expect_values_told_apart(terms)
 }
 
