@@ -1,5 +1,6 @@
 // Helpers for the tests of several modules.
 import big { Integer }
+import random
 import ./relation { Relation }
 import ./sequence { Offset, Sequence, Version }
 import ./terms { Terms }
@@ -55,6 +56,25 @@ pub fn ones_at(count: Size, positions: [Int]) -> List<Int> {
 }
 
 pub fn is_square(count: Size) -> List<Int> { generate(count, n => Int(n.isqrt().pow(2) == n)) }
+
+// Draws values from 1 to `kinds`, each with fewer than `gap_limit` zeros after it, until it has
+// drawn `least_count` of them and has `least_length` terms.
+pub fn random_sparse(
+  edit rng: random.Rng,
+  kinds: Int,
+  gap_limit: Int,
+  least_count: Int = 0,
+  least_length: Int = 0,
+) -> List<Int> {
+  var values = List<Int>(), count = 0
+  while count < least_count or values.size < least_length {
+    values.push(1 + rng.below(kinds))
+    values.grow_by(rng.below(gap_limit), 0)
+    count += 1
+  }
+
+  values
+}
 
 // README.md's rule of variety, on exact values.
 pub fn is_varied(values: [Integer]) -> Bool {

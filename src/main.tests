@@ -54,6 +54,7 @@ fn line_of(name: Str, values: [Int]) -> Text {
   "{name} ,{values.map(value => "{value},").join("")}\n"
 }
 
+// Submits these on standard input. Each brings its own line ending, so that one can be left out.
 fn submit_lines(lines: [Text]) -> CommandResult { run_command("submit -", input: lines.join("")) }
 
 // What's printed when a submission's only news is one candidate that holds from the first term.
@@ -121,7 +122,7 @@ test "a match is broken by new terms, restored by a correction and withdrawn by 
         twice(n) = 2 * fib(n + 2)
           first disagrees at twice(9) = 177, where the formula gives 178
       """)
-    expect run_command("submit -", input: "twice 2 4 6 10 16 26 42 68 110 178\n") == prints("""
+    expect submit_lines(["twice 2 4 6 10 16 26 42 68 110 178\n"]) == prints("""
       Read 1 sequence: 1 corrected.
         twice is corrected, so its new terms replace all the old ones.
 
@@ -129,7 +130,7 @@ test "a match is broken by new terms, restored by a correction and withdrawn by 
         twice(n) = 2 * fib(n + 2)
           holds on all 10 overlapping terms, n = 0 to 9
       """)
-    expect run_command("submit -", input: "fib 1 0 1 2\n").stdout.ends_with("""
+    expect submit_lines(["fib 1 0 1 2\n"]).stdout.ends_with("""
       Withdrawn, as a correction leaves too little evidence (1):
         fib and twice
 
@@ -196,10 +197,10 @@ test "a confirmed match that broke earlier isn't replaced without a word" with s
   with_tool(() => {
     turn = "1 4 2 8 5 7"
     start = "{turn} {turn}"
-    expect run_command("submit -", input: "a {start}\nb {start}\n").exit_code == 0
+    expect submit_lines(["a {start}\n", "b {start}\n"]).exit_code == 0
     expect run_command("confirm a b").exit_code == 0
-    expect run_command("submit -", input: "a {start} 9\nb {start} 1\n").exit_code == 0
-    expect run_command("submit -", input: "b {start} {turn} 9\n") == prints("""
+    expect submit_lines(["a {start} 9\n", "b {start} 1\n"]).exit_code == 0
+    expect submit_lines(["b {start} {turn} 9\n"]) == prints("""
       Read 1 sequence: 1 extended.
 
       Fresh candidates (1):
@@ -215,7 +216,7 @@ test "a confirmed match that broke earlier isn't replaced without a word" with s
 
 test "corrections and shorter versions are pointed out" with scenarios {
   with_tool(() => {
-    expect run_command("submit -", input: "fib 0 1 1\nodd 1 3 6\n") == prints("""
+    expect submit_lines(["fib 0 1 1\n", "odd 1 3 6\n"]) == prints("""
       Read 2 sequences: 1 corrected, 1 shorter.
         fib has more terms in the index, which are kept.
         odd is corrected, so its new terms replace all the old ones.
@@ -229,15 +230,14 @@ test "a new offset is pointed out, and rewords the sequence's matches" with scen
   with_tool(() => {
     expect run_command("submit new").exit_code == 0
     expect run_command("submit longer").exit_code == 0
-    expect run_command("submit -", input: "odd@1 1 3\ntwice@-2 2 4 6 10 16 26 42 68 110 177\n")
-      == prints("""
-        Read 2 sequences: 1 shorter, 1 renumbered.
-          odd has more terms in the index, which are kept.
-          odd now begins at n = 1, not 0.
-          twice now begins at n = -2, not 0.
+    expect submit_lines(["odd@1 1 3\n", "twice@-2 2 4 6 10 16 26 42 68 110 177\n"]) == prints("""
+      Read 2 sequences: 1 shorter, 1 renumbered.
+        odd has more terms in the index, which are kept.
+        odd now begins at n = 1, not 0.
+        twice now begins at n = -2, not 0.
 
-        Nothing to report.
-        """)
+      Nothing to report.
+      """)
     expect run_command("list") == prints("""
       The index has 4 sequences.
 
@@ -357,7 +357,7 @@ test "the primes and their lookalikes are numbered, extended by b-files and give
 test "rulings are remembered and listed" with scenarios {
   with_tool(() => {
     expect run_command("submit new").exit_code == 0
-    expect run_command("submit -", input: "copy 1 3 5 7 9 11\nhalf 1 2 3 5 8 13").exit_code == 0
+    expect submit_lines(["copy 1 3 5 7 9 11\n", "half 1 2 3 5 8 13"]).exit_code == 0
     expect run_command("confirm twice fib") == prints("Confirmed fib and twice.")
     expect run_command("confirm odd copy") == prints("Confirmed copy and odd.")
     expect run_command("dismiss half fib") == prints("Dismissed fib and half.")
@@ -384,7 +384,7 @@ test "rulings are remembered and listed" with scenarios {
         half and twice
         odd and squares
       """)
-    expect run_command("submit -", input: "squares 1 2\n").stdout
+    expect submit_lines(["squares 1 2\n"]).stdout
       .ends_with("Dismissals lifted by a correction (1):\n  odd and squares\n")
   })
 }
@@ -519,8 +519,13 @@ test "a dismissed pair stays dismissed when its draft is removed and sent again"
     expect run_command("remove twice") == prints("Removed twice.")
 
     write_file("twice.txt", numbered_lines(3, [2, 4, 6, 10, 16, 26]))
-    expect run_command(each("submit -", "bfiles twice.txt"), input: "twice 2 4 6 10 16 26 42\n")
-      == prints("Read 1 sequence: 1 added.\n\nNothing to report.")
+    answer = if each(false, true) {
+      run_command("bfiles twice.txt")
+    } else {
+      submit_lines(["twice 2 4 6 10 16 26 42\n"])
+    }
+
+    expect answer == prints("Read 1 sequence: 1 added.\n\nNothing to report.")
     expect run_command("list")
       == prints("The index has 3 sequences.\n\nDismissed pairs (1):\n  fib and twice")
   })
@@ -551,7 +556,7 @@ test "another index is separate" with scenarios {
 test "bad input changes nothing" with scenarios {
   with_tool(() => {
     before = read_file_bytes("lookalikes.index")
-    expect run_command("submit -", input: "a 1 2\nb 1 x\n")
+    expect submit_lines(["a 1 2\n", "b 1 x\n"])
       == refuses(1, "line 2: term 1, counting from 0, isn't an integer")
     expect run_command("submit missing") == refuses(2, "\"missing\": no such file or folder")
     expect read_file_bytes("lookalikes.index") == before
@@ -561,7 +566,7 @@ test "bad input changes nothing" with scenarios {
 test "a version with no n in common refuses the whole file" with scenarios {
   with_tool(() => {
     before = read_file_bytes("lookalikes.index")
-    expect run_command("submit -", input: "new 1 2\n\nodd@8 17 19\nfib@1 1 1 2\n") == refuses(
+    expect submit_lines(["new 1 2\n", "\n", "odd@8 17 19\n", "fib@1 1 1 2\n"]) == refuses(
       1,
       "line 3: this version of odd shares no n with the stored one, and begins differently",
     )
@@ -570,13 +575,7 @@ test "a version with no n in common refuses the whole file" with scenarios {
 }
 
 test "a correction that begins two or more after the stored offset is refused" with scenarios {
-  scenarios.run(main, autostart: false, () => {
-    expect submit_lines([
-      line_of("A000040@1", primes[..12]),
-      line_of("draft@1", primes[..10]),
-    ]).exit_code == 0
-    expect run_command("dismiss draft A000040") == prints("Dismissed A000040 and draft.")
-
+  with_dismissed_draft(() => {
     before = read_file_bytes("lookalikes.index")
     reason = "this version of A000040 disagrees with the stored one, and begins later. "
       + "To correct it, send the whole sequence at its stored offset, 1, and renumber it afterwards"
@@ -597,14 +596,21 @@ test "a correction that begins two or more after the stored offset is refused" w
   })
 }
 
-// Runs a test's commands on an index where A000040 gained a term in front after its dismissal.
-fn with_term_in_front(scene: fn()) {
+// Runs a test's commands on an index of the primes and a draft of them, which were dismissed.
+fn with_dismissed_draft(scene: fn()) {
   scenarios.run(main, autostart: false, () => {
     expect submit_lines([
       line_of("A000040@1", primes[..12]),
       line_of("draft@1", primes[..10]),
     ]).exit_code == 0
-    expect run_command("dismiss draft A000040").exit_code == 0
+    expect run_command("dismiss draft A000040") == prints("Dismissed A000040 and draft.")
+    scene()
+  })
+}
+
+// Runs a test's commands on an index where A000040 gained a term in front after its dismissal.
+fn with_term_in_front(scene: fn()) {
+  with_dismissed_draft(() => {
     expect submit_lines(["A000040@0 ,1,2,3,\n"]) == prints("""
       Read 1 sequence: 1 extended.
         A000040 now begins at n = 0, not 1.
@@ -672,7 +678,7 @@ test "stored terms are still a correction with a wrong offset, or with one left 
 
 test "a later stretch that changes nothing needs no line ending" with scenarios {
   with_tool(() => {
-    expect run_command("submit -", input: "odd@2 5 7") == prints("""
+    expect submit_lines(["odd@2 5 7"]) == prints("""
       Read 1 sequence: 1 shorter.
         odd has more terms in the index, which are kept.
 
@@ -685,7 +691,7 @@ test "input that stops in the middle of a term isn't taken for a correction" wit
   with_tool(() => {
     expect run_command("submit new").exit_code == 0
     expect run_command("dismiss fib twice").exit_code == 0
-    expect run_command("submit -", input: "odd 1 3 5\nfib ,0,1,1,2,3,5,8,1") == refuses(
+    expect submit_lines(["odd 1 3 5\n", "fib ,0,1,1,2,3,5,8,1"]) == refuses(
       1,
       "line 2: it would change fib, but has no line ending, so it may have been cut short",
     )
@@ -706,15 +712,15 @@ test "wherever a stored sequence's line is cut, the index stays as it was" with 
     "twice@5 26 42",
   )
   with_tool(() => {
-    expect run_command("submit -", input: "twice 2 4 6 10 16 26\n").exit_code == 0
+    expect submit_lines(["twice 2 4 6 10 16 26\n"]).exit_code == 0
     expect run_command("{each("confirm", "dismiss")} fib twice").exit_code == 0
     before = read_file_bytes("lookalikes.index")
     for end in 0..line.size {
-      _ = run_command("submit -", input: line[..end])
+      _ = submit_lines([line[..end]])
       expect read_file_bytes("lookalikes.index") == before
     }
 
-    expect run_command("submit -", input: line + each("\n", "\r\n", "\n# The end")).exit_code == 0
+    expect submit_lines([line + each("\n", "\r\n", "\n# The end")]).exit_code == 0
   })
 }
 
@@ -725,7 +731,7 @@ test "wherever a removed sequence's line is cut, its dismissal stays" with scena
     expect run_command("dismiss fib twice").exit_code == 0
     for end in 0..=line.size {
       expect run_command("remove twice") == prints("Removed twice.")
-      _ = run_command("submit -", input: line[..end])
+      _ = submit_lines([line[..end]])
       expect submit_lines(["{line}\n"]).stdout.ends_with("Nothing to report.\n")
     }
   })
@@ -899,7 +905,7 @@ test "two commands at once act as if one ran after the other" (
   second: Concurrent,
 ) with scenarios {
   with_tool(() => {
-    expect run_command("submit -", input: "twice 2 4 6 10 16 26").exit_code == 0
+    expect submit_lines(["twice 2 4 6 10 16 26"]).exit_code == 0
     check_concurrent(first.arguments, second.arguments)
   })
 }

@@ -3,7 +3,7 @@
 // calls none of the program's code.
 import big { Integer }
 import random
-import ./helpers { generate, integers, is_varied, terms_of_integers }
+import ./helpers { generate, integers, is_varied, random_sparse, terms_of_integers }
 import ./index { Index, Outcome, Refusal, overlook }
 import ./pairs { Pair }
 import ./relation { Disagreement, Relation, Span, Verdict }
@@ -402,14 +402,8 @@ fn original(edit rng: random.Rng) -> List<Integer> {
 
 // Some versions of this will have enough different distances, and some won't.
 fn sparse_original(edit rng: random.Rng) -> List<Integer> {
-  var values = List<Int>()
   kinds = 1 + rng.below(2)
-  while values.size < 70 {
-    values.push(1 + rng.below(kinds))
-    values.grow_by(rng.below(11), 0)
-  }
-
-  integers(values)
+  integers(random_sparse(edit rng, kinds, gap_limit: 11, least_length: 70))
 }
 
 // The search works modulo this, so it's the scale, constant or typo that's likeliest to fool it.

@@ -1,5 +1,5 @@
 import random
-import ./helpers { generate, integers, is_varied }
+import ./helpers { generate, integers, is_varied, random_sparse }
 
 fn ends_by_trying(values: [Integer]) -> List<Size> {
   var ends = List<Size>()
@@ -25,12 +25,9 @@ test "the shortest varied stretches are those that trying every end finds" (seed
 test "the shortest varied stretches of a sparse pattern are those that trying every end finds" (
   seed: u64,
 ) {
-  var rng = random.new(seed), values = generate(rng.below(12), _ => 0)
-  (kinds, longest_gap) = (1 + rng.below(7), 6 + rng.below(8))
-  for _ in 0..rng.below(16) {
-    values.push(1 + rng.below(kinds))
-    values.grow_by(rng.below(longest_gap), 0)
-  }
-
-  expect varied_stretch_ends(keys_of(integers(values))) == ends_by_trying(integers(values))
+  var rng = random.new(seed)
+  leading_zeros = generate(rng.below(12), _ => 0)
+  (kinds, gap_limit, least_count) = (1 + rng.below(7), 6 + rng.below(8), rng.below(16))
+  values = integers(leading_zeros + random_sparse(edit rng, kinds, gap_limit, least_count))
+  expect varied_stretch_ends(keys_of(values)) == ends_by_trying(values)
 }
