@@ -5,6 +5,8 @@ import server/scenarios {
 }
 import ./helpers { generate, is_square, ones_at, primes }
 
+// ## Setups and helpers
+
 const files: List<(Text, Text)> = [
   ("old", "fib ,0,1,1,2,3,5,8,13,21,34,55,89,\nodd: 1 3 5 7 9 11 13 15\n"),
   ("new", "twice: 2, 4, 6, 10, 16, 26, 42, 68\nsquares: 0 1 4 9 16 25 36 49\n"),
@@ -13,6 +15,12 @@ const files: List<(Text, Text)> = [
   ("twice.txt", "-1 2\n0 2\n1 4\n"),
   ("more/odd.txt", "7 15\n8 17\n"),
 ]
+
+// This was saved before an index's terms and pairs were tested as it's read.
+const first_release: [u8] = embed "golden/first-release.bin"
+
+// This has the squares' pattern twice, and was saved by a release that didn't match the two.
+const before_sparse_patterns: [u8] = embed "golden/before-sparse-patterns.bin"
 
 // Runs a test's commands on a machine whose index has the sequences of the file `old`.
 fn with_tool(scene: fn()) {
@@ -28,11 +36,70 @@ fn with_tool(scene: fn()) {
   )
 }
 
+// Runs a test's commands on an index of the primes and a draft of them, which were dismissed.
+fn with_dismissed_draft(scene: fn()) {
+  scenarios.run(main, autostart: false, () => {
+    expect submit_lines([
+      line_of("A000040@1", primes[..12]),
+      line_of("draft@1", primes[..10]),
+    ]).exit_code == 0
+    expect run_command("dismiss draft A000040") == prints("Dismissed A000040 and draft.")
+    scene()
+  })
+}
+
+// Runs a test's commands on an index where A000040 gained a term in front after its dismissal.
+fn with_term_in_front(scene: fn()) {
+  with_dismissed_draft(() => {
+    expect submit_lines(["A000040@0 ,1,2,3,\n"]) == prints("""
+      Read 1 sequence: 1 extended.
+        A000040 now begins at n = 0, not 1.
+
+      Nothing to report.
+      """)
+    scene()
+  })
+}
+
+fn line_of(name: Str, values: [Int]) -> Text {
+  "{name} ,{values.map(value => "{value},").join("")}\n"
+}
+
+fn numbered_lines(offset: Int, values: [Int]) -> Text {
+  List.filled_by(values.size, at => "{offset + at} {values[at]}\n").join("")
+}
+
+// Submits these on standard input. Each brings its own line ending, so that one can be left out.
+fn submit_lines(lines: [Text]) -> CommandResult { run_command("submit -", input: lines.join("")) }
+
 fn prints(text: Str) -> CommandResult { CommandResult { stdout: "{text}\n" } }
+
+// What's printed when a submission's only news is one candidate that holds from the first term.
+fn offers(summary: Str, formula: Str, count: Int) -> CommandResult {
+  prints("""
+    {summary}
+
+    Fresh candidates (1):
+      {formula}
+        holds on all {count} overlapping terms, n = 0 to {count - 1}
+    """)
+}
 
 fn refuses(exit_code: Int, message: Str) -> CommandResult {
   CommandResult { exit_code, stderr: "lookalikes: {message}\n" }
 }
+
+table Concurrent | arguments: Str {
+  submit_new     | "submit new"
+  submit_longer  | "submit longer"
+  correct        | "submit corrected"
+  bfiles         | "bfiles twice.txt more/odd.txt"
+  confirm        | "confirm twice fib"
+  dismiss        | "dismiss twice fib"
+  remove         | "remove twice"
+}
+
+// ## Fresh candidates
 
 test "fresh candidates are reported once" with scenarios {
   with_tool(() => {
@@ -48,24 +115,6 @@ test "fresh candidates are reported once" with scenarios {
     expect run_command("submit new")
       == prints("Read 2 sequences: 2 unchanged.\n\nNothing to report.")
   })
-}
-
-fn line_of(name: Str, values: [Int]) -> Text {
-  "{name} ,{values.map(value => "{value},").join("")}\n"
-}
-
-// Submits these on standard input. Each brings its own line ending, so that one can be left out.
-fn submit_lines(lines: [Text]) -> CommandResult { run_command("submit -", input: lines.join("")) }
-
-// What's printed when a submission's only news is one candidate that holds from the first term.
-fn offers(summary: Str, formula: Str, count: Int) -> CommandResult {
-  prints("""
-    {summary}
-
-    Fresh candidates (1):
-      {formula}
-        holds on all {count} overlapping terms, n = 0 to {count - 1}
-    """)
 }
 
 test "the squares' pattern is matched with its double, once" with scenarios {
@@ -108,6 +157,20 @@ test "evenly spaced ones aren't matched with their multiple" with scenarios {
     ninths = generate(99, n => Int(n % 9 == 0))
     expect submit_lines([line_of("ninths", ninths), line_of("thrice", ninths.map(bit => 3 * bit))])
       == prints("Read 2 sequences: 2 added.\n\nNothing to report.")
+  })
+}
+
+// ## Corrections, and matches that break
+
+test "corrections and shorter versions are pointed out" with scenarios {
+  with_tool(() => {
+    expect submit_lines(["fib 0 1 1\n", "odd 1 3 6\n"]) == prints("""
+      Read 2 sequences: 1 corrected, 1 shorter.
+        fib has more terms in the index, which are kept.
+        odd is corrected, so its new terms replace all the old ones.
+
+      Nothing to report.
+      """)
   })
 }
 
@@ -214,17 +277,59 @@ test "a confirmed match that broke earlier isn't replaced without a word" with s
   })
 }
 
-test "corrections and shorter versions are pointed out" with scenarios {
-  with_tool(() => {
-    expect submit_lines(["fib 0 1 1\n", "odd 1 3 6\n"]) == prints("""
-      Read 2 sequences: 1 corrected, 1 shorter.
-        fib has more terms in the index, which are kept.
-        odd is corrected, so its new terms replace all the old ones.
+// ## Rulings
 
-      Nothing to report.
+test "rulings are remembered and listed" with scenarios {
+  with_tool(() => {
+    expect run_command("submit new").exit_code == 0
+    expect submit_lines(["copy 1 3 5 7 9 11\n", "half 1 2 3 5 8 13"]).exit_code == 0
+    expect run_command("confirm twice fib") == prints("Confirmed fib and twice.")
+    expect run_command("confirm odd copy") == prints("Confirmed copy and odd.")
+    expect run_command("dismiss half fib") == prints("Dismissed fib and half.")
+    expect run_command("dismiss half twice") == prints("Dismissed half and twice.")
+    expect run_command("dismiss odd squares") == prints("Dismissed odd and squares.")
+    expect run_command("submit longer").exit_code == 0
+    expect run_command("list") == prints("""
+      The index has 6 sequences.
+
+      Candidates awaiting a ruling (1):
+        copy(n) = squares(n + 1) - squares(n)
+          holds on all 6 overlapping terms, n = 0 to 5
+
+      Confirmed matches (1):
+        copy(n) = odd(n)
+          holds on all 6 overlapping terms, n = 0 to 5
+
+      Broken matches (1):
+        twice(n) = 2 * fib(n + 2)
+          first disagrees at twice(9) = 177, where the formula gives 178 (was confirmed)
+
+      Dismissed pairs (3):
+        fib and half
+        half and twice
+        odd and squares
       """)
+    expect submit_lines(["squares 1 2\n"]).stdout
+      .ends_with("Dismissals lifted by a correction (1):\n  odd and squares\n")
   })
 }
+
+test "a ruling that makes no sense is refused" with scenarios {
+  with_tool(() => {
+    expect run_command("{each("confirm", "dismiss")} fib odd")
+      == refuses(1, "there's no remembered match between fib and odd")
+    expect run_command("submit new").exit_code == 0
+    expect run_command("submit longer").exit_code == 0
+    expect run_command("confirm fib twice")
+      == refuses(1, "the match between fib and twice is broken, so it can't be confirmed")
+    expect run_command("dismiss fib twice").exit_code == 0
+    expect run_command("confirm fib twice")
+      == refuses(1, "fib and twice were dismissed, and stay so unless one is corrected")
+    expect run_command("-i typo list") == refuses(2, "\"typo\": no such file or folder")
+  })
+}
+
+// ## Offsets
 
 test "a new offset is pointed out, and rewords the sequence's matches" with scenarios {
   with_tool(() => {
@@ -250,10 +355,6 @@ test "a new offset is pointed out, and rewords the sequence's matches" with scen
           first disagrees at twice(7) = 177, where the formula gives 178
       """)
   })
-}
-
-fn numbered_lines(offset: Int, values: [Int]) -> Text {
-  List.filled_by(values.size, at => "{offset + at} {values[at]}\n").join("")
 }
 
 test "the primes and their lookalikes are numbered, extended by b-files and given terms in front"
@@ -354,55 +455,85 @@ test "the primes and their lookalikes are numbered, extended by b-files and give
   })
 }
 
-test "rulings are remembered and listed" with scenarios {
+test "a version with no n in common refuses the whole file" with scenarios {
   with_tool(() => {
-    expect run_command("submit new").exit_code == 0
-    expect submit_lines(["copy 1 3 5 7 9 11\n", "half 1 2 3 5 8 13"]).exit_code == 0
-    expect run_command("confirm twice fib") == prints("Confirmed fib and twice.")
-    expect run_command("confirm odd copy") == prints("Confirmed copy and odd.")
-    expect run_command("dismiss half fib") == prints("Dismissed fib and half.")
-    expect run_command("dismiss half twice") == prints("Dismissed half and twice.")
-    expect run_command("dismiss odd squares") == prints("Dismissed odd and squares.")
-    expect run_command("submit longer").exit_code == 0
-    expect run_command("list") == prints("""
-      The index has 6 sequences.
+    before = read_file_bytes("lookalikes.index")
+    expect submit_lines(["new 1 2\n", "\n", "odd@8 17 19\n", "fib@1 1 1 2\n"]) == refuses(
+      1,
+      "line 3: this version of odd shares no n with the stored one, and begins differently",
+    )
+    expect read_file_bytes("lookalikes.index") == before
+  })
+}
 
-      Candidates awaiting a ruling (1):
-        copy(n) = squares(n + 1) - squares(n)
-          holds on all 6 overlapping terms, n = 0 to 5
+test "a correction that begins two or more after the stored offset is refused" with scenarios {
+  with_dismissed_draft(() => {
+    before = read_file_bytes("lookalikes.index")
+    reason = "this version of A000040 disagrees with the stored one, and begins later. "
+      + "To correct it, send the whole sequence at its stored offset, 1, and renumber it afterwards"
+    expect submit_lines([line_of("other", primes[..10]), "A000040@11 ,31,38,41,\n"])
+      == refuses(1, "line 2: {reason}")
+    write_file("b000040.txt", "3 5\n4 8\n5 11\n")
+    expect run_command("bfiles b000040.txt") == refuses(1, "b000040.txt: line 1: {reason}")
+    expect read_file_bytes("lookalikes.index") == before
 
-      Confirmed matches (1):
-        copy(n) = odd(n)
-          holds on all 6 overlapping terms, n = 0 to 5
+    expect submit_lines(["A000040@2 ,3,5,8,\n"]) == prints("""
+      Read 1 sequence: 1 corrected.
+        A000040 is corrected, so its new terms replace all the old ones.
+        A000040 now begins at n = 2, not 1.
 
-      Broken matches (1):
-        twice(n) = 2 * fib(n + 2)
-          first disagrees at twice(9) = 177, where the formula gives 178 (was confirmed)
-
-      Dismissed pairs (3):
-        fib and half
-        half and twice
-        odd and squares
+      Dismissals lifted by a correction (1):
+        A000040 and draft
       """)
-    expect submit_lines(["squares 1 2\n"]).stdout
-      .ends_with("Dismissals lifted by a correction (1):\n  odd and squares\n")
   })
 }
 
-test "a ruling that makes no sense is refused" with scenarios {
-  with_tool(() => {
-    expect run_command("{each("confirm", "dismiss")} fib odd")
-      == refuses(1, "there's no remembered match between fib and odd")
-    expect run_command("submit new").exit_code == 0
-    expect run_command("submit longer").exit_code == 0
-    expect run_command("confirm fib twice")
-      == refuses(1, "the match between fib and twice is broken, so it can't be confirmed")
-    expect run_command("dismiss fib twice").exit_code == 0
-    expect run_command("confirm fib twice")
-      == refuses(1, "fib and twice were dismissed, and stay so unless one is corrected")
-    expect run_command("-i typo list") == refuses(2, "\"typo\": no such file or folder")
+test "stored terms that are sent again with no offset change nothing" with scenarios {
+  with_term_in_front(() => {
+    before = read_file_bytes("lookalikes.index")
+    line = line_of("A000040", primes[each(0, 5)..each(8, 12)])
+    expect submit_lines([if each(false, true) { line.trim_end() } else { line }]) == prints("""
+      Read 1 sequence: 1 shorter.
+        A000040 has more terms in the index, which are kept.
+
+      Nothing to report.
+      """)
+    expect read_file_bytes("lookalikes.index") == before
   })
 }
+
+test "stored terms are still a correction with a wrong offset, or with one left out"
+    with scenarios {
+  with_term_in_front(() => {
+    expect submit_lines([line_of("A000040@0", primes[..12])]) == prints("""
+      Read 1 sequence: 1 corrected.
+        A000040 is corrected, so its new terms replace all the old ones.
+
+      Fresh candidates (1):
+        draft(n) = A000040(n - 1)
+          holds on all 10 overlapping terms, n = 1 to 10
+
+      Dismissals lifted by a correction (1):
+        A000040 and draft
+      """)
+    expect submit_lines([
+      line_of("A000040@1", primes[..11] + [38]),
+      line_of("draft", primes[..8] + [29]),
+    ])
+      == prints("""
+        Read 2 sequences: 2 corrected.
+          A000040 is corrected, so its new terms replace all the old ones.
+          A000040 now begins at n = 1, not 0.
+          draft is corrected, so its new terms replace all the old ones.
+
+        Broken matches (1):
+          draft(n) = A000040(n)
+            first disagrees at draft(9) = 29, where the formula gives 23
+        """)
+  })
+}
+
+// ## Removing a sequence, and sending it again
 
 test "a rejected draft is removed with its matches, and sent again" with scenarios {
   scenarios.run(main, autostart: false, () => {
@@ -531,110 +662,6 @@ test "a dismissed pair stays dismissed when its draft is removed and sent again"
   })
 }
 
-test "a draft that's removed from an old index and comes back corrected lifts its dismissal"
-    with scenarios {
-  with_tool(() => {
-    write_file("lookalikes.index", first_release)
-    expect run_command("remove squares").exit_code == 0
-    expect run_command("remove copy") == prints("Removed copy.")
-    expect submit_lines(["copy 1 4\n"]) == prints("""
-      Read 1 sequence: 1 added.
-
-      Dismissals lifted by a correction (1):
-        copy and odd
-      """)
-  })
-}
-
-test "another index is separate" with scenarios {
-  with_tool(() => {
-    expect run_command("--index other submit new")
-      == prints("Read 2 sequences: 2 added.\n\nNothing to report.")
-  })
-}
-
-test "bad input changes nothing" with scenarios {
-  with_tool(() => {
-    before = read_file_bytes("lookalikes.index")
-    expect submit_lines(["a 1 2\n", "b 1 x\n"])
-      == refuses(1, "line 2: term 1, counting from 0, isn't an integer")
-    expect run_command("submit missing") == refuses(2, "\"missing\": no such file or folder")
-    expect read_file_bytes("lookalikes.index") == before
-  })
-}
-
-test "a version with no n in common refuses the whole file" with scenarios {
-  with_tool(() => {
-    before = read_file_bytes("lookalikes.index")
-    expect submit_lines(["new 1 2\n", "\n", "odd@8 17 19\n", "fib@1 1 1 2\n"]) == refuses(
-      1,
-      "line 3: this version of odd shares no n with the stored one, and begins differently",
-    )
-    expect read_file_bytes("lookalikes.index") == before
-  })
-}
-
-test "a correction that begins two or more after the stored offset is refused" with scenarios {
-  with_dismissed_draft(() => {
-    before = read_file_bytes("lookalikes.index")
-    reason = "this version of A000040 disagrees with the stored one, and begins later. "
-      + "To correct it, send the whole sequence at its stored offset, 1, and renumber it afterwards"
-    expect submit_lines([line_of("other", primes[..10]), "A000040@11 ,31,38,41,\n"])
-      == refuses(1, "line 2: {reason}")
-    write_file("b000040.txt", "3 5\n4 8\n5 11\n")
-    expect run_command("bfiles b000040.txt") == refuses(1, "b000040.txt: line 1: {reason}")
-    expect read_file_bytes("lookalikes.index") == before
-
-    expect submit_lines(["A000040@2 ,3,5,8,\n"]) == prints("""
-      Read 1 sequence: 1 corrected.
-        A000040 is corrected, so its new terms replace all the old ones.
-        A000040 now begins at n = 2, not 1.
-
-      Dismissals lifted by a correction (1):
-        A000040 and draft
-      """)
-  })
-}
-
-// Runs a test's commands on an index of the primes and a draft of them, which were dismissed.
-fn with_dismissed_draft(scene: fn()) {
-  scenarios.run(main, autostart: false, () => {
-    expect submit_lines([
-      line_of("A000040@1", primes[..12]),
-      line_of("draft@1", primes[..10]),
-    ]).exit_code == 0
-    expect run_command("dismiss draft A000040") == prints("Dismissed A000040 and draft.")
-    scene()
-  })
-}
-
-// Runs a test's commands on an index where A000040 gained a term in front after its dismissal.
-fn with_term_in_front(scene: fn()) {
-  with_dismissed_draft(() => {
-    expect submit_lines(["A000040@0 ,1,2,3,\n"]) == prints("""
-      Read 1 sequence: 1 extended.
-        A000040 now begins at n = 0, not 1.
-
-      Nothing to report.
-      """)
-    scene()
-  })
-}
-
-test "stored terms that are sent again with no offset change nothing" with scenarios {
-  with_term_in_front(() => {
-    before = read_file_bytes("lookalikes.index")
-    line = line_of("A000040", primes[each(0, 5)..each(8, 12)])
-    expect submit_lines([if each(false, true) { line.trim_end() } else { line }]) == prints("""
-      Read 1 sequence: 1 shorter.
-        A000040 has more terms in the index, which are kept.
-
-      Nothing to report.
-      """)
-    expect read_file_bytes("lookalikes.index") == before
-  })
-}
-
 test "a removed sequence's terms that come back with no offset lift no dismissal" with scenarios {
   with_term_in_front(() => {
     expect run_command("remove A000040") == prints("Removed A000040.")
@@ -645,132 +672,15 @@ test "a removed sequence's terms that come back with no offset lift no dismissal
   })
 }
 
-test "stored terms are still a correction with a wrong offset, or with one left out"
-    with scenarios {
-  with_term_in_front(() => {
-    expect submit_lines([line_of("A000040@0", primes[..12])]) == prints("""
-      Read 1 sequence: 1 corrected.
-        A000040 is corrected, so its new terms replace all the old ones.
+// ## Bad input
 
-      Fresh candidates (1):
-        draft(n) = A000040(n - 1)
-          holds on all 10 overlapping terms, n = 1 to 10
-
-      Dismissals lifted by a correction (1):
-        A000040 and draft
-      """)
-    expect submit_lines([
-      line_of("A000040@1", primes[..11] + [38]),
-      line_of("draft", primes[..8] + [29]),
-    ])
-      == prints("""
-        Read 2 sequences: 2 corrected.
-          A000040 is corrected, so its new terms replace all the old ones.
-          A000040 now begins at n = 1, not 0.
-          draft is corrected, so its new terms replace all the old ones.
-
-        Broken matches (1):
-          draft(n) = A000040(n)
-            first disagrees at draft(9) = 29, where the formula gives 23
-        """)
-  })
-}
-
-test "a later stretch that changes nothing needs no line ending" with scenarios {
+test "bad input changes nothing" with scenarios {
   with_tool(() => {
-    expect submit_lines(["odd@2 5 7"]) == prints("""
-      Read 1 sequence: 1 shorter.
-        odd has more terms in the index, which are kept.
-
-      Nothing to report.
-      """)
-  })
-}
-
-test "input that stops in the middle of a term isn't taken for a correction" with scenarios {
-  with_tool(() => {
-    expect run_command("submit new").exit_code == 0
-    expect run_command("dismiss fib twice").exit_code == 0
-    expect submit_lines(["odd 1 3 5\n", "fib ,0,1,1,2,3,5,8,1"]) == refuses(
-      1,
-      "line 2: it would change fib, but has no line ending, so it may have been cut short",
-    )
-    expect run_command("submit old")
-      == prints("Read 2 sequences: 2 unchanged.\n\nNothing to report.")
-  })
-}
-
-test "wherever a stored sequence's line is cut, the index stays as it was" with scenarios {
-  // Whole, these would leave it unchanged, extend it, correct it, renumber it and add to either
-  // end.
-  line = each(
-    "twice ,2,4,6,10,16,26,",
-    "twice: 2, 4, 6, 10, 16, 26, 42",
-    "twice 2 -4 6 10 16 26",
-    "twice@10 2 4 6 10 16 26",
-    "twice@-1 2 2 4",
-    "twice@5 26 42",
-  )
-  with_tool(() => {
-    expect submit_lines(["twice 2 4 6 10 16 26\n"]).exit_code == 0
-    expect run_command("{each("confirm", "dismiss")} fib twice").exit_code == 0
     before = read_file_bytes("lookalikes.index")
-    for end in 0..line.size {
-      _ = submit_lines([line[..end]])
-      expect read_file_bytes("lookalikes.index") == before
-    }
-
-    expect submit_lines([line + each("\n", "\r\n", "\n# The end")]).exit_code == 0
-  })
-}
-
-test "wherever a removed sequence's line is cut, its dismissal stays" with scenarios {
-  line = "twice@1 ,2,4,6,10,16,26,"
-  with_tool(() => {
-    expect submit_lines([line]).exit_code == 0
-    expect run_command("dismiss fib twice").exit_code == 0
-    for end in 0..=line.size {
-      expect run_command("remove twice") == prints("Removed twice.")
-      _ = submit_lines([line[..end]])
-      expect submit_lines(["{line}\n"]).stdout.ends_with("Nothing to report.\n")
-    }
-  })
-}
-
-test "a removed sequence needs a line ending only to lift a dismissal" with scenarios {
-  with_tool(() => {
-    (ruling, last) = (each("confirm", "dismiss"), each(26, 2))
-    expect submit_lines(["twice 2 4 6 10 16 26\n"]).exit_code == 0
-    expect run_command("{ruling} fib twice").exit_code == 0
-    expect run_command("remove twice").exit_code == 0
-
-    write_file("twice.txt", numbered_lines(0, [2, 4, 6, 10, 16, last]).trim_end())
-    answer = run_command("bfiles twice.txt")
-    if ruling == "dismiss" and last == 2 {
-      expect answer == refuses(
-        1,
-        "twice.txt: line 6: it would change twice, but has no line ending, "
-          + "so it may have been cut short",
-      )
-    } else {
-      expect answer.stdout.starts_with("Read 1 sequence: 1 added.\n")
-    }
-  })
-}
-
-test "a stored sequence's refusal comes before that of a removed one in an earlier b-file"
-    with scenarios {
-  with_tool(() => {
-    expect submit_lines(["twice 2 4 6 10 16 26\n"]).exit_code == 0
-    expect run_command("dismiss fib twice").exit_code == 0
-    expect run_command("remove twice").exit_code == 0
-
-    write_file("twice.txt", "0 2\n1 5")
-    write_file("odd.txt", "8 17\n")
-    expect run_command("bfiles twice.txt odd.txt") == refuses(
-      1,
-      "odd.txt: line 1: this version of odd shares no n with the stored one, and begins differently",
-    )
+    expect submit_lines(["a 1 2\n", "b 1 x\n"])
+      == refuses(1, "line 2: term 1, counting from 0, isn't an integer")
+    expect run_command("submit missing") == refuses(2, "\"missing\": no such file or folder")
+    expect read_file_bytes("lookalikes.index") == before
   })
 }
 
@@ -815,6 +725,72 @@ test "bfiles needs files that it can name and read" with scenarios {
   })
 }
 
+test "a stored sequence's refusal comes before that of a removed one in an earlier b-file"
+    with scenarios {
+  with_tool(() => {
+    expect submit_lines(["twice 2 4 6 10 16 26\n"]).exit_code == 0
+    expect run_command("dismiss fib twice").exit_code == 0
+    expect run_command("remove twice").exit_code == 0
+
+    write_file("twice.txt", "0 2\n1 5")
+    write_file("odd.txt", "8 17\n")
+    expect run_command("bfiles twice.txt odd.txt") == refuses(
+      1,
+      "odd.txt: line 1: this version of odd shares no n with the stored one, and begins differently",
+    )
+  })
+}
+
+// ## Input that's cut short
+
+test "input that stops in the middle of a term isn't taken for a correction" with scenarios {
+  with_tool(() => {
+    expect run_command("submit new").exit_code == 0
+    expect run_command("dismiss fib twice").exit_code == 0
+    expect submit_lines(["odd 1 3 5\n", "fib ,0,1,1,2,3,5,8,1"]) == refuses(
+      1,
+      "line 2: it would change fib, but has no line ending, so it may have been cut short",
+    )
+    expect run_command("submit old")
+      == prints("Read 2 sequences: 2 unchanged.\n\nNothing to report.")
+  })
+}
+
+test "wherever a stored sequence's line is cut, the index stays as it was" with scenarios {
+  // Whole, these would leave it unchanged, extend it, correct it, renumber it and add to either
+  // end.
+  line = each(
+    "twice ,2,4,6,10,16,26,",
+    "twice: 2, 4, 6, 10, 16, 26, 42",
+    "twice 2 -4 6 10 16 26",
+    "twice@10 2 4 6 10 16 26",
+    "twice@-1 2 2 4",
+    "twice@5 26 42",
+  )
+  with_tool(() => {
+    expect submit_lines(["twice 2 4 6 10 16 26\n"]).exit_code == 0
+    expect run_command("{each("confirm", "dismiss")} fib twice").exit_code == 0
+    before = read_file_bytes("lookalikes.index")
+    for end in 0..line.size {
+      _ = submit_lines([line[..end]])
+      expect read_file_bytes("lookalikes.index") == before
+    }
+
+    expect submit_lines([line + each("\n", "\r\n", "\n# The end")]).exit_code == 0
+  })
+}
+
+test "a later stretch that changes nothing needs no line ending" with scenarios {
+  with_tool(() => {
+    expect submit_lines(["odd@2 5 7"]) == prints("""
+      Read 1 sequence: 1 shorter.
+        odd has more terms in the index, which are kept.
+
+      Nothing to report.
+      """)
+  })
+}
+
 test "a b-file that changes no stored sequence needs no line ending" with scenarios {
   with_tool(() => {
     write_file("fib.txt", "0 0\n1 1")
@@ -824,19 +800,41 @@ test "a b-file that changes no stored sequence needs no line ending" with scenar
   })
 }
 
-test "a damaged index is refused, and left as it is" (position: u8, is_cut: Bool) with scenarios {
+test "wherever a removed sequence's line is cut, its dismissal stays" with scenarios {
+  line = "twice@1 ,2,4,6,10,16,26,"
   with_tool(() => {
-    var damaged = read_file_bytes("lookalikes.index") else panic("the index was saved")
-    at = Int(position) % damaged.size
-    if is_cut { damaged.truncate(at) } else { damaged[at] ^= 1 }
-    write_file("lookalikes.index", damaged)
-    expect run_command("submit new") == refuses(2, "the index file is damaged, or isn't an index")
-    expect read_file_bytes("lookalikes.index") == damaged
+    expect submit_lines([line]).exit_code == 0
+    expect run_command("dismiss fib twice").exit_code == 0
+    for end in 0..=line.size {
+      expect run_command("remove twice") == prints("Removed twice.")
+      _ = submit_lines([line[..end]])
+      expect submit_lines(["{line}\n"]).stdout.ends_with("Nothing to report.\n")
+    }
   })
 }
 
-// This was saved before an index's terms and pairs were tested as it's read.
-const first_release: [u8] = embed "golden/first-release.bin"
+test "a removed sequence needs a line ending only to lift a dismissal" with scenarios {
+  with_tool(() => {
+    (ruling, last) = (each("confirm", "dismiss"), each(26, 2))
+    expect submit_lines(["twice 2 4 6 10 16 26\n"]).exit_code == 0
+    expect run_command("{ruling} fib twice").exit_code == 0
+    expect run_command("remove twice").exit_code == 0
+
+    write_file("twice.txt", numbered_lines(0, [2, 4, 6, 10, 16, last]).trim_end())
+    answer = run_command("bfiles twice.txt")
+    if ruling == "dismiss" and last == 2 {
+      expect answer == refuses(
+        1,
+        "twice.txt: line 6: it would change twice, but has no line ending, "
+          + "so it may have been cut short",
+      )
+    } else {
+      expect answer.stdout.starts_with("Read 1 sequence: 1 added.\n")
+    }
+  })
+}
+
+// ## Indexes that older releases saved
 
 test "an index that the first release saved still reads" with scenarios {
   with_tool(() => {
@@ -862,8 +860,20 @@ test "an index that the first release saved still reads" with scenarios {
   })
 }
 
-// This has the squares' pattern twice, and was saved by a release that didn't match the two.
-const before_sparse_patterns: [u8] = embed "golden/before-sparse-patterns.bin"
+test "a draft that's removed from an old index and comes back corrected lifts its dismissal"
+    with scenarios {
+  with_tool(() => {
+    write_file("lookalikes.index", first_release)
+    expect run_command("remove squares").exit_code == 0
+    expect run_command("remove copy") == prints("Removed copy.")
+    expect submit_lines(["copy 1 4\n"]) == prints("""
+      Read 1 sequence: 1 added.
+
+      Dismissals lifted by a correction (1):
+        copy and odd
+      """)
+  })
+}
 
 test "resubmitting either sequence finds a pair that an older release missed, once" with scenarios {
   name = each("squares", "copy")
@@ -890,14 +900,24 @@ test "two resubmissions at once act as if one ran after the other" with scenario
   })
 }
 
-table Concurrent | arguments: Str {
-  submit_new     | "submit new"
-  submit_longer  | "submit longer"
-  correct        | "submit corrected"
-  bfiles         | "bfiles twice.txt more/odd.txt"
-  confirm        | "confirm twice fib"
-  dismiss        | "dismiss twice fib"
-  remove         | "remove twice"
+// ## The index file, other runs and failures
+
+test "another index is separate" with scenarios {
+  with_tool(() => {
+    expect run_command("--index other submit new")
+      == prints("Read 2 sequences: 2 added.\n\nNothing to report.")
+  })
+}
+
+test "a damaged index is refused, and left as it is" (position: u8, is_cut: Bool) with scenarios {
+  with_tool(() => {
+    var damaged = read_file_bytes("lookalikes.index") else panic("the index was saved")
+    at = Int(position) % damaged.size
+    if is_cut { damaged.truncate(at) } else { damaged[at] ^= 1 }
+    write_file("lookalikes.index", damaged)
+    expect run_command("submit new") == refuses(2, "the index file is damaged, or isn't an index")
+    expect read_file_bytes("lookalikes.index") == damaged
+  })
 }
 
 test "two commands at once act as if one ran after the other" (
