@@ -92,10 +92,16 @@ pub fn retest(
   claim if changes_no_terms(changes) { result.0 == matches and result.1 == Retested {} }
 
   var kept = brought_up_to_date(matches, sequences, changes)
-  retested = news_between(matches, kept, sequences, changes)
-  withdrawn = Set.of(retested.withdrawn.map(found => found.pair()))
-  if not withdrawn.is_empty() { kept.retain((pair, _) => not withdrawn.has(pair)) }
-  (kept, retested)
+  broken = newly_broken(matches, kept, changes)
+  withdrawn = left_without_evidence(kept, sequences, changes)
+  dropped = Set.of(withdrawn.map(found => found.pair()))
+  if not dropped.is_empty() { kept.retain((pair, _) => not dropped.has(pair)) }
+  restored = holding_again(matches, kept)
+  prove if changes_no_terms(changes) {
+    broken.is_empty() and withdrawn.is_empty() and restored.is_empty()
+  }
+
+  (kept, Retested { broken, restored, withdrawn })
 }
 
 // Returns how each remembered match stands after these changes, before any is dropped.
@@ -143,53 +149,79 @@ fn cache_for(matches: Map<Pair, Match>, sequences: Map<Text, Sequence>, changes:
   Cache.for_pairs(sequences, affected)
 }
 
-// Returns what to report of the matches, given each as it was and as it is now.
-fn news_between(
+// Returns the matches that are broken `after` the changes, unless they broke the same way `before`.
+fn newly_broken(
   before: Map<Pair, Match>,
   after: Map<Pair, Match>,
-  sequences: Map<Text, Sequence>,
   changes: Changes,
-) -> Retested {
-  proved require every pair, was in before {
-    pair == was.pair()
-      and after.get(pair) is some(now)
-      and is_up_to_date(now, was, sequences, changes)
+) -> List<Match> {
+  proved require every pair, now in after {
+    pair == now.pair() and before.get(pair) is some(was) and was.target == now.target
   }
 
-  claim every pair, was in before { is_reported(was, after[pair], changes, result) }
-  claim every now in result.broken {
+  claim every now in result {
     after.get(now.pair()) == now
       and not now.verdict.holds()
-      and before.get(now.pair()) is some(was)
-      and not is_same_break(now, was, changes)
+      and not is_same_break(now, before[now.pair()], changes)
   }
 
-  claim every now in result.restored {
+  claim every pair, now in after {
+    now.verdict.holds() or is_same_break(now, before[pair], changes) or result.has(now)
+  }
+
+  var broken = List<Match>()
+  for pair, now in after {
+    if now.verdict.holds() { continue }
+    is_known = now.verdict.repeats_break(before[pair].verdict, prepended(changes, now.target))
+    if not is_known { broken.push(now) }
+  }
+
+  broken
+}
+
+// Returns the matches that hold, but that a correction has left too little evidence.
+fn left_without_evidence(
+  matches: Map<Pair, Match>,
+  sequences: Map<Text, Sequence>,
+  changes: Changes,
+) -> List<Match> {
+  proved require every pair, found in matches { pair == found.pair() }
+  claim every found in result {
+    matches.get(found.pair()) == found
+      and found.verdict.holds()
+      and has_correction(changes, found.pair())
+  }
+
+  var withdrawn = List<Match>(), assessor = Assessor(sequences)
+  for pair, found in matches {
+    if not found.verdict.holds() or not has_correction(changes, pair) { continue }
+    if not assessor.supports(found.target, found.source, found.relation) { withdrawn.push(found) }
+  }
+
+  withdrawn
+}
+
+// Returns the matches that were broken `before` the changes, and hold `after` them.
+fn holding_again(before: Map<Pair, Match>, after: Map<Pair, Match>) -> List<Match> {
+  proved require every pair, now in after { pair == now.pair() }
+  claim every now in result {
     after.get(now.pair()) == now
       and now.verdict.holds()
       and before.get(now.pair()) is some(was)
       and not was.verdict.holds()
   }
 
-  claim every now in result.withdrawn {
-    after.get(now.pair()) == now and now.verdict.holds() and has_correction(changes, now.pair())
-  }
-
-  var retested = Retested {}, assessor = Assessor(sequences)
-  for pair, was in before {
-    if not is_affected(changes, was) { continue }
-
-    now = after[pair]
-    if not now.verdict.holds() {
-      is_known = now.verdict.repeats_break(was.verdict, prepended(changes, was.target))
-      if not is_known { retested.broken.push(now) }
-    } else if has_correction(changes, pair)
-        and not assessor.supports(now.target, now.source, now.relation) {
-      retested.withdrawn.push(now)
-    } else if not was.verdict.holds() {
-      retested.restored.push(now)
+  claim every pair, was in before {
+    if after.get(pair) is some(now) and now.verdict.holds() {
+      was.verdict.holds() or result.has(now)
     }
   }
 
-  retested
+  var restored = List<Match>()
+  for pair, was in before {
+    if was.verdict.holds() { continue }
+    if after.get(pair) is some(now) and now.verdict.holds() { restored.push(now) }
+  }
+
+  restored
 }
